@@ -1,0 +1,69 @@
+// Places and directions in the forest, which is seen from the side. x runs from left to right, and
+// y runs up from the floor.
+
+// The length of one segment of a stem. Other lengths are written as multiples of it.
+pub const step = 1000
+pub const width = 160 * step
+pub const roof = 72 * step
+
+pub type X = Int where 0 <= it <= width
+pub type Y = Int where 0 <= it <= roof
+pub data Point { x: X, y: Y }
+
+// Returns the place in the forest that's nearest to these coordinates.
+pub fn Point.nearest(x: Int, y: Int) -> Point {
+  Point { x: x.clamp(0, width), y: y.clamp(0, roof) }
+}
+
+pub fn Point.distance(self, other: Point) -> Int {
+  (across, up) = (other.x - @x, other.y - @y)
+  (across * across + up * up).isqrt()
+}
+
+pub const heading_count = 16
+
+// A point of the compass. 0 is straight up, and they go clockwise.
+pub type Heading = Int where 0 <= it < heading_count
+
+// How far one step climbs on each heading.
+const rises = [1000, 924, 707, 383, 0, -383, -707, -924, -1000, -924, -707, -383, 0, 383, 707, 924]
+
+// Turns clockwise, or the other way if `notches` is negative.
+pub fn turned(heading: Heading, notches: Int) -> Heading {
+  (heading + notches).floor_mod(heading_count)
+}
+
+// Returns how far one step on this heading goes to the right, and how far up.
+pub fn stride(heading: Heading) -> (Int, Int) { (rises[turned(heading, -4)], rises[heading]) }
+
+// Returns the place that's one step away, or none if that's outside the forest.
+pub fn Point.ahead(self, heading: Heading) -> Point? {
+  (across, up) = stride(heading)
+  Point { x: try X.of(@x + across), y: try Y.of(@y + up) }
+}
+
+// Returns the heading nearest to this one that has room for a step, so that a tip slides along the
+// roof, the floor or a side.
+pub fn Point.open_heading(self, wanted: Heading) -> Heading {
+  inward = if (@x < width / 2) == (@y > roof / 2) { 1 } else { -1 }
+  for notches in 0..=heading_count / 2 {
+    for heading in [turned(wanted, notches * inward), turned(wanted, -notches * inward)] {
+      if @ahead(heading) is not none { return heading }
+    }
+  }
+
+  panic("the forest is more than a step wide")
+}
+
+expect stride(0) == (0, step) and stride(4) == (step, 0) and stride(10) == (-707, -707)
+expect turned(0, -1) == 15 and turned(15, 1) == 0
+expect Point { x: 5000, y: roof }.open_heading(0) == 4
+expect Point { x: width - 5000, y: roof }.open_heading(0) == 12
+expect Point { x: 5000, y: 0 }.open_heading(9) == 12
+
+test "from anywhere, there's a full step to take" (from: Point, wanted: Heading) {
+  heading = from.open_heading(wanted)
+  next = from.ahead(heading) else panic("it's blocked")
+  expect step - 1 <= from.distance(next) <= step
+  if from.ahead(wanted) is not none { expect heading == wanted }
+}

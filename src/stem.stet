@@ -1,0 +1,124 @@
+// The body of a vine: a chain of nodes with leaves on it, held up as far as its last grip.
+import ./space { Point, step }
+
+// A segment of stem weighs 1.
+pub const leaf_weight = 5
+pub const weight_limit = 26
+
+pub type Side = left | right
+
+// `opened` is the tick at which it began to unfold.
+pub data Leaf { node: Size, side: Side, opened: Size }
+
+pub type Stem {
+  pub readonly nodes: List<Point>,
+  pub readonly leaves: List<Leaf> = [],
+  // The nodes that hold on to bark or to the floor, starting with the root.
+  pub readonly grips: List<Size> = [0],
+  pub readonly last_grip: Size = 0,
+} where last_grip < nodes.size
+
+pub fn Stem.new(root: Point) -> Stem { Stem { nodes: [root] } }
+
+pub fn Stem.tip(self) -> Point { @nodes[@nodes.size - 1] }
+
+// The number of segments beyond the last grip.
+pub fn Stem.loose_length(self) -> Int { @nodes.size - 1 - @last_grip }
+
+// The weight of the stem and the leaves beyond the last grip.
+pub fn Stem.load(self) -> Int {
+  @loose_length() + leaf_weight * @leaves.count(leaf => leaf.node > @last_grip)
+}
+
+pub fn Stem.is_overloaded(self) -> Bool { @load() > weight_limit }
+
+pub fn Stem.extend(edit self, to: Point) { @nodes.push(to) }
+
+// Leaves come out on alternate sides.
+pub fn Stem.next_side(self) -> Side {
+  if @leaves.size % 2 == 0 { :right } else { :left }
+}
+
+pub fn Stem.add_leaf(edit self, now: Size) {
+  @leaves.push(Leaf { node: @nodes.size - 1, side: @next_side(), opened: now })
+}
+
+pub fn Stem.grip(edit self) { @hold_at(@nodes.size - 1) }
+
+fn Stem.hold_at(edit self, node: Size) {
+  require node < @nodes.size
+
+  @last_grip = node
+  @grips.push(node)
+}
+
+// The floor holds up whatever lies on it, so the last node to touch it counts as a grip.
+pub fn Stem.take_root(edit self) {
+  if @nodes.find_last_where(node => node.y == 0) is some(landed) and landed > @last_grip {
+    @hold_at(landed)
+  }
+}
+
+// **The rule of sagging,** for one tick. `after` may have grown more nodes since.
+pub spec fn follows_sag_rule(before: Stem, after: [Point]) -> Bool {
+  tip = before.nodes.size - 1
+  weight = (tip - before.last_grip)
+    + leaf_weight * before.leaves.count(leaf => leaf.node > before.last_grip)
+
+  after.size > tip
+    and (every i in 0..before.last_grip + 1 { after[i] == before.nodes[i] })
+    and (every i in 0..tip + 1 { after[i].y <= before.nodes[i].y })
+    and if weight <= weight_limit {
+      every i in 0..tip + 1 { after[i] == before.nodes[i] }
+    } else {
+      after[tip].y < before.nodes[tip].y or is_lowest(before.nodes, before.last_grip, tip)
+    }
+}
+
+// This node can't sink, because it's on the floor or it hangs straight down from the grip.
+spec fn is_lowest(nodes: [Point], grip: Int, node: Int) -> Bool {
+  0 <= grip <= node < nodes.size
+    and (nodes[node].y == 0
+      or every i in grip + 1..node + 1 { nodes[i].y <= nodes[i - 1].y - step })
+}
+
+// Lets an overloaded stem sink for one tick. Each loose segment swings toward the floor, faster if
+// the load is heavier or the segment is farther out, which bends the stem into an arch.
+pub fn Stem.sag(edit self) {
+  claim follows_sag_rule(old self, @nodes)
+  claim @nodes.size == old @nodes.size and @leaves == old @leaves
+  claim @last_grip == old @last_grip and @grips == old @grips
+
+  excess = @load() - weight_limit
+  if excess <= 0 { return }
+
+  spec before = @nodes
+  var base_was = @nodes[@last_grip]
+  for i in @last_grip + 1..@nodes.size {
+    invariant @nodes.size == before.size and base_was == before[i - 1]
+    invariant every j in 0..before.size {
+      if @last_grip < j < i { @nodes[j].y <= before[j].y } else { @nodes[j] == before[j] }
+    }
+
+    invariant @nodes[i - 1].y < before[i - 1].y or is_lowest(before, @last_grip, i - 1)
+
+    was = @nodes[i]
+    swing = min((4 + excess) * (6 + i - @last_grip) / 10, fastest_swing)
+    @nodes[i] = drooped(@nodes[i - 1], was.x - base_was.x, was.y - base_was.y, swing)
+    base_was = was
+  }
+}
+
+// In thousandths of a radian for each tick.
+const fastest_swing = 60
+
+// Returns the end of a segment that starts at `base`, and went `across` and `up` before it swung.
+fn drooped(base: Point, across: Int, up: Int, swing: Int) -> Point {
+  claim result.y <= max(base.y + up, 0)
+  claim if up > -step { result.y < base.y + up or result.y == 0 }
+
+  sunk = if up > -step { max(up - max(across.abs() * swing / 1000, 1), -step) } else { up }
+  rise = max(sunk, -base.y)  // It stops at the floor.
+  reach = max(step * step - rise * rise, 0).isqrt()
+  Point.nearest(if across < 0 { base.x - reach } else { base.x + reach }, base.y + rise)
+}

@@ -1,0 +1,62 @@
+import ./space { Heading }
+
+const perch = Point { x: 80 * step, y: 40 * step }
+
+fn Stem.grow(edit self, heading: Heading, segments: Int) {
+  for _ in 0..segments {
+    @extend(@tip().ahead(@tip().open_heading(heading)) else panic("blocked"))
+  }
+}
+
+fn grown(heading: Heading, segments: Int) -> Stem {
+  var stem = Stem.new(perch)
+  stem.grow(heading, segments)
+  stem
+}
+
+fn Stem.sagged(self, ticks: Int) -> Stem {
+  var stem = self
+  for _ in 0..ticks { stem.sag() }
+  stem
+}
+
+test "a stem at the limit holds, and one more segment makes it sag" {
+  heading = each(0, 2, 4, 12, 15)
+  expect grown(heading, 26).sagged(50).nodes == grown(heading, 26).nodes
+  expect grown(heading, 27).sagged(1).tip().y < grown(heading, 27).tip().y
+}
+
+test "a leaf weighs as much as five segments, unless it's behind the grip" {
+  var stem = grown(4, 22)
+  stem.add_leaf(0)
+  expect stem.load() == 27 and stem.sagged(1).tip().y < perch.y
+  stem.grip()
+  expect stem.load() == 0 and stem.sagged(50).nodes == stem.nodes
+}
+
+test "a heavier stem sinks faster" {
+  var heavy = grown(4, 27)
+  heavy.add_leaf(0)
+  expect heavy.sagged(10).tip().y < grown(4, 27).sagged(10).tip().y
+}
+
+test "in the end it hangs straight down from its grip" {
+  expect grown(each(0, 3, 13), 30).sagged(1000).tip() == Point { x: perch.x, y: 10 * step }
+}
+
+test "a stem that lands takes root, and stops sinking" {
+  var stem = grown(4, 50)
+  for _ in 0..200 {
+    stem.sag()
+    stem.take_root()
+  }
+
+  expect stem.nodes[stem.last_grip].y == 0 and not stem.is_overloaded()
+}
+
+test "sagging never stretches a stem" (root: Point, bends: [Heading; 6], ticks: u8) {
+  var stem = Stem.new(root)
+  for heading in bends { stem.grow(heading, 8) }
+  nodes = stem.sagged(ticks).nodes
+  for i in 1..nodes.size { expect nodes[i].distance(nodes[i - 1]) <= step }
+}
