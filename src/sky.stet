@@ -1,0 +1,64 @@
+// The gap in the roof as it closes, and the rays that come through it.
+import ./light { Ray }
+import ./space { step, width }
+
+pub const ticks_per_second = 20
+pub const round_ticks = 90 * ticks_per_second
+
+pub type Tick = Int where 0 <= it <= round_ticks
+pub type GapCenter = Int where 60 * step <= it <= 100 * step
+
+const first_gap_radius = 32 * step
+pub const ray_spacing = step / 2
+
+// The sun is drawn close, so that its rays fan out and a leaf catches more the higher it is.
+pub const sun_height = 24 * step
+const sun_travel = 8 * step
+
+// A few rays slip through the leaves of the roof, so that a plant far from the gap can still live.
+const fleck_spacing = 8 * step
+const fleck_drift = 10
+
+pub data Sky { center: GapCenter, now: Tick = 0 }
+
+// The distance from the middle of the gap to its edge.
+pub fn Sky.gap_radius(self) -> Int {
+  (first_gap_radius * (round_ticks - @now)).ceil_div(round_ticks)
+}
+
+pub fn Sky.is_shut(self) -> Bool { @now == round_ticks }
+
+pub proof fn the_gap_only_narrows(earlier: Sky, later: Sky) {
+  require earlier.now < later.now
+
+  claim later.gap_radius() < earlier.gap_radius()
+  claim later.is_shut() == (later.gap_radius() == 0)
+}
+
+// The sun crosses from left to right in the course of a round, and the shadows swing with it.
+pub fn Sky.sun_x(self) -> Int { @center - sun_travel / 2 + sun_travel * @now / round_ticks }
+
+pub fn Sky.rays(self) -> List<Ray> { @gap_rays() + @flecks() }
+
+pub fn Sky.gap_rays(self) -> List<Ray> {
+  each_side = @gap_radius() / ray_spacing
+  List.filled_by(2 * each_side, i => {
+    x = @center + (i - each_side) * ray_spacing + ray_spacing / 2
+    Ray { x, lean: i32((x - @sun_x()) * 1000 / sun_height) }
+  })
+}
+
+pub fn Sky.flecks(self) -> List<Ray> {
+  shift = @now * fleck_drift % fleck_spacing
+  List.filled_by(width / fleck_spacing, i => Ray { x: i * fleck_spacing + shift, lean: 0 })
+}
+
+test "the sun's rays come through the gap" (sky: Sky) {
+  expect sky.gap_rays().all(ray => (ray.x - sky.center).abs() < sky.gap_radius())
+}
+
+test "the light dwindles to the flecks" {
+  expect Sky { center: 80 * step }.rays().size == 128 + 20
+  expect Sky { center: 80 * step, now: round_ticks / 2 }.rays().size == 64 + 20
+  expect Sky { center: 80 * step, now: round_ticks }.rays().size == 20
+}
