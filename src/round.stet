@@ -1,0 +1,121 @@
+// One round of the race. Nothing here knows which plant is the player's, so all are treated alike.
+import random { Rng }
+import ./forest { Forest }
+import ./light { Blade }
+import ./plant { Command, Plant, Refusal }
+import ./sky { Sky }
+import ./space { Point, step }
+import ./stem { Side }
+
+pub const leaf_length = 8 * step
+const ticks_to_unfold = 10
+
+pub type Round {
+  pub readonly forest: Forest,
+  pub readonly sky: Sky,
+  pub readonly plants: List<Plant>,
+  // All the rays that have fallen so far, whether or not a leaf caught them.
+  pub readonly rays_fallen: Size = 0,
+}
+  // Between them, the plants have never caught more light than there was.
+  claim @plants.sum(each => each.caught) <= @rays_fallen
+
+// The seedbeds are dealt out at random.
+pub fn Round.new(edit rng: Rng) -> Round {
+  woods = Forest.generate(edit rng)
+  var beds = woods.seedbeds()
+  rng.shuffle(edit beds)
+  Round {
+    forest: woods,
+    sky: Sky { center: woods.center },
+    plants: beds.map(bed => Plant.new(bed)),
+  }
+}
+
+pub fn Round.is_over(self) -> Bool { @sky.is_shut() }
+
+pub fn Round.command(edit self, who: Size, order: Command) -> Refusal? {
+  require who < @plants.size, not @is_over()
+
+  // No plant can touch another, or the sky.
+  claim @sky == old @sky and @plants.size == old @plants.size
+  claim every i in 0..@plants.size { i == who or @plants[i] == (old @plants)[i] }
+
+  @plants[who].obey(order, @forest)
+}
+
+// Returns a leaf of this length that sticks out to one side of a node.
+pub fn blade_at(who: Size, node: Point, side: Side, length: Int, opened: Size) -> Blade {
+  left = if side is :left { node.x - length } else { node.x }
+  Blade { plant: who, left, right: left + length, y: node.y, opened }
+}
+
+// Every leaf of every plant, where it is now.
+pub fn Round.blades(self) -> List<Blade> {
+  var blades = List<Blade>()
+  for who, each in @plants {
+    for leaf in each.stem.leaves {
+      length = leaf_length * min(@sky.now - leaf.opened + 1, ticks_to_unfold) / ticks_to_unfold
+      blades.push(blade_at(who, each.stem.nodes[leaf.node], leaf.side, length, leaf.opened))
+    }
+  }
+
+  blades
+}
+
+// The light falls, every plant lives through a tick, and the gap closes a little.
+pub fn Round.tick(edit self) {
+  require not @is_over()
+
+  claim @sky.now == old @sky.now + 1 and @plants.size == old @plants.size
+  claim @rays_fallen == old @rays_fallen + (old @sky).rays().size
+
+  // Each plant is fed by just the rays that meet one of its leaves first.
+  claim every i in 0..@plants.size {
+    @plants[i].caught
+      == (old @plants)[i].caught
+        + (old @sky).rays().count(ray => ray.feeds((old self).blades()) == some(i))
+  }
+
+  // Every stem sags by the same rule.
+  claim every i in 0..@plants.size {
+    stem.follows_sag_rule((old @plants)[i].stem, @plants[i].stem.nodes)
+  }
+
+  rays = @sky.rays()
+  caught = light.harvest(rays, @blades(), @plants.size)
+  @rays_fallen += rays.size
+  @sky.now += 1
+
+  spec before = @plants
+  for i in 0..@plants.size {
+    invariant @plants.size == before.size
+    invariant every j in i..before.size { @plants[j] == before[j] }
+    invariant every j in 0..i { @plants[j].caught == before[j].caught + caught[j] }
+    invariant every j in 0..i { stem.follows_sag_rule(before[j].stem, @plants[j].stem.nodes) }
+    invariant @plants.sum(each => each.caught)
+      == before.sum(each => each.caught) + caught[..i].sum()
+
+    @plants[i].live(caught[i], @sky.now)
+  }
+}
+
+// A plant's share of all the sun so far, to the nearest percent.
+pub fn Round.share(self, who: Size) -> Int {
+  require who < @plants.size
+
+  claim 0 <= result <= 100
+  claim 2 * (result * @rays_fallen - 100 * @plants[who].caught).abs() <= @rays_fallen
+
+  if @rays_fallen == 0 { return 0 }
+  (200 * @plants[who].caught + @rays_fallen) / (2 * @rays_fallen)
+}
+
+// 1 for the plant that has caught the most. Plants that tie have the same place.
+pub fn Round.place(self, who: Size) -> Int {
+  require who < @plants.size
+
+  claim (result == 1) == every other in @plants { other.caught <= @plants[who].caught }
+
+  1 + @plants.count(other => other.caught > @plants[who].caught)
+}
