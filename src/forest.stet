@@ -26,7 +26,7 @@ pub fn Limb.section(self, along: Int) -> (Point, Int) {
 }
 
 // Returns how far the point is from the limb's bark. It's negative in front of the limb.
-fn Limb.clearance(self, point: Point) -> Int {
+pub fn Limb.clearance(self, point: Point) -> Int {
   length = @length()
   overlap = (point.x - @from.x) * (@to.x - @from.x) + (point.y - @from.y) * (@to.y - @from.y)
   (middle, radius) = @section((overlap / length).clamp(0, length))

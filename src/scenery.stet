@@ -1,0 +1,150 @@
+// Paints all that isn't a vine: the light in the air, the trees, the roof and the soil.
+import random
+import ./camera { Camera }
+import ./canvas { Canvas, Rgb, rgb }
+import ./forest { Limb }
+import ./light { Blade, Ray }
+import ./round { Round }
+import ./space { roof, step, width }
+import ./sky
+
+pub data Palette {
+  shade: Rgb,
+  sunlight: Rgb,
+  sky: Rgb,
+  bark: Rgb,
+  dead_wood: Rgb,
+  foliage: Rgb,
+  soil: Rgb,
+}
+
+pub const daylight = Palette {
+  shade: rgb(0x0a1412),
+  sunlight: rgb(0x8f8a4a),
+  sky: rgb(0xfff3c0),
+  bark: rgb(0x5a4030),
+  dead_wood: rgb(0x62584a),
+  foliage: rgb(0x1c4a2a),
+  soil: rgb(0x33261a),
+}
+
+pub fn paint(race: Round, lens: Camera, columns: Size, rows: Size, colors: Palette) -> Canvas {
+  glow = sunbeams(race, lens, columns, rows)
+  var picture = Canvas.new(columns, rows, (column, row) => {
+    (x, y) = lens.place(F64(2 * column + 1), F64(4 * row + 2))
+    if y > roof and (x - race.sky.center).abs() < race.sky.gap_radius() + 6 * step {
+      colors.sunlight.mix(colors.sky, 0.5 + F64(y - roof) / F64(10 * step))
+    } else {
+      colors.shade.mix(colors.sunlight, glow[row * columns + column])
+    }
+  })
+
+  for limb in race.forest.limbs { paint_limb(edit picture, lens, limb, glow, colors) }
+  paint_surroundings(edit picture, lens, race, colors)
+  picture
+}
+
+// Returns how brightly each cell is lit, from 0 to about 1. It follows the same rays that feed the
+// leaves, so the shadows on the screen are the real ones.
+fn sunbeams(race: Round, lens: Camera, columns: Size, rows: Size) -> List<F64> {
+  blades = race.blades()
+  var glow = List.filled(columns * rows, 0.0)
+  for (rays, fans_out) in [(race.sky.gap_rays(), true), (race.sky.flecks(), false)] {
+    for ray in rays {
+      end = ray_end(ray, blades)
+      for half_row in 0..2 * rows {
+        (_, y) = lens.place(0.0, F64(2 * half_row + 1))
+        if not end <= y <= roof { continue }
+
+        spread = F64(sky.sun_height + roof - y) / F64(sky.sun_height)
+        (breadth, strength) = if fans_out {
+          (F64(sky.ray_spacing) * spread, 1.0 / spread.pow(0.8))
+        } else {
+          (F64(2 * step), 0.05)
+        }
+
+        middle = (lens.left + F64(ray.x_at(y)) * lens.across) / 2.0
+        row_start = half_row / 2 * columns
+        brighten(
+          edit glow[row_start..row_start + columns],
+          middle,
+          breadth * lens.across / 2.0,
+          strength / 2.0,
+        )
+      }
+    }
+  }
+
+  glow
+}
+
+fn ray_end(ray: Ray, blades: [Blade]) -> Int {
+  if ray.first_blade(blades) is some(first) { blades[first].y } else { 0 }
+}
+
+// Adds light to each cell of a row, by how much of it a beam covers.
+fn brighten(edit row: [F64], middle: F64, breadth: F64, strength: F64) {
+  (left, right) = (middle - breadth / 2.0, middle + breadth / 2.0)
+  for column in left.floor().to_int_clamped(0, row.size)..right.ceil().to_int_clamped(0, row.size) {
+    row[column] += strength * (min(right, F64(column + 1)) - max(left, F64(column)))
+  }
+}
+
+fn paint_limb(edit picture: Canvas, lens: Camera, limb: Limb, glow: [F64], colors: Palette) {
+  wood = if limb.wood is :fallen { colors.dead_wood } else { colors.bark }
+  margin = max(limb.from_radius, limb.to_radius)
+  (left, top) = lens.dot(min(limb.from.x, limb.to.x) - margin, max(limb.from.y, limb.to.y) + margin)
+  (right, bottom) =
+    lens.dot(max(limb.from.x, limb.to.x) + margin, min(limb.from.y, limb.to.y) - margin)
+  for half_row in max(top / 2, 0)..min(bottom / 2 + 1, 2 * picture.rows) {
+    for dot_x in max(left, 0)..min(right + 1, 2 * picture.columns) {
+      (x, y) = lens.place(F64(dot_x) + 0.5, F64(2 * half_row + 1))
+      if limb.clearance(space.Point.nearest(x, y)) > step / 4 { continue }
+
+      lit = glow[half_row / 2 * picture.columns + dot_x / 2]
+      grain = wood.mix(colors.shade, 0.3 * speckle(dot_x / 2, half_row / 5))
+      picture.fill(dot_x, 2 * half_row, grain.mix(colors.sunlight, 0.35 * lit))
+    }
+  }
+}
+
+// Paints the soil, the roof, and thickets at the sides if the picture is wider than the forest.
+fn paint_surroundings(edit picture: Canvas, lens: Camera, race: Round, colors: Palette) {
+  for half_row in 0..2 * picture.rows {
+    for dot_x in 0..2 * picture.columns {
+      (x, y) = lens.place(F64(dot_x) + 0.5, F64(2 * half_row + 1))
+      rough = speckle(dot_x / 3, half_row / 2)
+
+      // This is measured from the gap's edge, so that the clumps creep in along with it.
+      past_edge = F64((x - race.sky.center).abs() - race.sky.gap_radius()) / F64(step)
+      above = F64(y - roof) / F64(step)
+      droop = min(past_edge / 8.0, 1.0) * (1.0 + 1.6 * (past_edge / 4.0).sin().abs())
+      if y < 0 {
+        picture.fill(dot_x, 2 * half_row, colors.soil.mix(colors.shade, 0.4 * rough))
+      } else if not 0 <= x <= width {
+        picture.fill(dot_x, 2 * half_row, colors.foliage.mix(colors.shade, 0.5 + 0.3 * rough))
+      } else if above > -droop and past_edge > (above / 2.5).sin().abs() * min(above, 8.0) / 3.0 {
+        leaves = colors.foliage.mix(colors.shade, 0.45 * rough)
+        picture.fill(dot_x, 2 * half_row, leaves.mix(colors.sunlight, 0.5 - past_edge / 20.0))
+      }
+    }
+  }
+}
+
+// A number from 0 to 1 that looks random, and is always the same for the same place.
+fn speckle(x: Int, y: Int) -> F64 {
+  var rng = random.new(x * 7919 + y)
+  rng.float()
+}
+
+test "a leaf casts a shadow" {
+  var rng = random.new(1)
+  var race = Round.new(edit rng)
+  for _ in 0..150 { race.tick() }
+  race_lens = Camera.new(160, 42)
+  glow = sunbeams(race, race_lens, 160, 42)
+  for blade in race.blades() {
+    (x, y) = race_lens.dot((blade.left + blade.right) / 2, blade.y)
+    expect glow[(y / 4 - 1) * 160 + x / 2] > 0.2 and glow[(y / 4 + 1) * 160 + x / 2] < 0.1
+  }
+}
