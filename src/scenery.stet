@@ -20,10 +20,10 @@ pub data Palette {
 
 pub const daylight = Palette {
   shade: rgb(0x0a1412),
-  sunlight: rgb(0x8f8a4a),
+  sunlight: rgb(0x948c50),
   sky: rgb(0xfff3c0),
-  bark: rgb(0x5a4030),
-  dead_wood: rgb(0x62584a),
+  bark: rgb(0x4a3020),
+  dead_wood: rgb(0x584638),
   foliage: rgb(0x1c4a2a),
   soil: rgb(0x33261a),
 }
@@ -33,7 +33,7 @@ pub fn paint(race: Round, lens: Camera, columns: Size, rows: Size, colors: Palet
   var picture = Canvas.new(columns, rows, (column, row) => {
     (x, y) = lens.place(F64(2 * column + 1), F64(4 * row + 2))
     if y > roof and (x - race.sky.center).abs() < race.sky.gap_radius() + 6 * step {
-      colors.sunlight.mix(colors.sky, 0.5 + F64(y - roof) / F64(10 * step))
+      colors.sunlight.mix(colors.sky, 0.2 + F64(y - roof) / F64(8 * step))
     } else {
       colors.shade.mix(colors.sunlight, glow[row * columns + column])
     }
@@ -53,8 +53,8 @@ fn sunbeams(race: Round, lens: Camera, columns: Size, rows: Size) -> List<F64> {
     for ray in rays {
       end = ray_end(ray, blades)
       for half_row in 0..2 * rows {
-        (_, y) = lens.place(0.0, F64(2 * half_row + 1))
-        if not end <= y <= roof { continue }
+        y = min(lens.place(0.0, F64(2 * half_row + 1)).1, roof)
+        if y < end { break }
 
         spread = F64(sky.sun_height + roof - y) / F64(sky.sun_height)
         (breadth, strength) = if fans_out {
@@ -103,7 +103,7 @@ fn paint_limb(edit picture: Canvas, lens: Camera, limb: Limb, glow: [F64], color
 
       lit = glow[half_row / 2 * picture.columns + dot_x / 2]
       grain = wood.mix(colors.shade, 0.3 * speckle(dot_x / 2, half_row / 5))
-      picture.fill(dot_x, 2 * half_row, grain.mix(colors.sunlight, 0.35 * lit))
+      picture.fill(dot_x, 2 * half_row, grain.mix(colors.sunlight, 0.15 * lit))
     }
   }
 }

@@ -1,0 +1,80 @@
+// Draws the vines, and says how each one looks.
+import ./camera { Camera }
+import ./canvas { Canvas, Rgb, rgb }
+import ./light { Blade }
+import ./plant { Plant }
+import ./round { Round }
+import ./space { step }
+
+// In the order of a round's plants.
+pub table Vine | title: Str | tip: Char | color: Rgb {
+  player       | "You"      | '@'       | rgb(0x8cff5a)
+  ivy          | "Ivy"      | 'I'       | rgb(0x5ac8ff)
+  bindweed     | "Bindweed" | 'B'       | rgb(0xff8cd2)
+  fig          | "Fig"      | 'F'       | rgb(0xffaa46)
+}
+
+pub const alarm = rgb(0xff4040)
+const gloom = rgb(0x18201c)
+const white = rgb(0xffffff)
+
+// Draws the race as it's being run. Leaves in the shade are dull, and a sagging stem is red.
+pub fn draw_live(edit picture: Canvas, lens: Camera, race: Round) {
+  // The player comes last, so as to be in front.
+  for who, each in reverse race.plants {
+    color = Vine.all[who].color
+    held = color.mix(gloom, 0.35)
+    draw_stem(edit picture, lens, each, held, if each.stem.is_overloaded() { alarm } else { color })
+  }
+
+  blades = race.blades()
+  lit = Set.of(race.sky.gap_rays().filter_map(ray => ray.first_blade(blades)))
+  for i, blade in reverse blades {
+    color = Vine.all[blade.plant].color
+    draw_leaf(edit picture, lens, blade, if lit.has(i) { color } else { color.mix(gloom, 0.55) })
+  }
+
+  draw_aim(edit picture, lens, race.plants[Int(Vine.player)])
+  for who, each in reverse race.plants {
+    (x, y) = lens.dot_of(each.stem.tip())
+    picture.mark(x, y, Vine.all[who].tip, Vine.all[who].color.mix(white, 0.6))
+  }
+}
+
+pub fn draw_stem(edit picture: Canvas, lens: Camera, vine: Plant, held: Rgb, loose: Rgb) {
+  nodes = vine.stem.nodes
+  for i in 1..nodes.size {
+    color = if i <= vine.stem.last_grip { held } else { loose }
+    picture.line(lens.dot_of(nodes[i - 1]), lens.dot_of(nodes[i]), color)
+  }
+
+  // A grip is a knot in the stem.
+  for node in vine.stem.grips {
+    (x, y) = lens.dot_of(nodes[node])
+    picture.line((x - 1, y), (x + 1, y), held)
+    picture.line((x, y - 1), (x, y + 1), held)
+  }
+}
+
+// A leaf is pointed at both ends, and fullest in the middle.
+pub fn draw_leaf(edit picture: Canvas, lens: Camera, blade: Blade, color: Rgb) {
+  (left, y) = lens.dot(blade.left, blade.y)
+  (right, _) = lens.dot(blade.right, blade.y)
+  for x in left..=right {
+    along = F64(x - left) / F64(max(right - left, 1))
+    depth = F64(blade.right - blade.left) * lens.up * along * (1.0 - along)
+    (above, below) =
+      ((depth * 0.95).round().to_int_clamped(0, 99), (depth * 0.65).round().to_int_clamped(0, 99))
+    picture.line((x, y - above), (x, y + below), color)
+  }
+}
+
+const arrows = ['↑', '↗', '→', '↘', '↓', '↙', '←', '↖']
+
+// An arrow ahead of the tip shows where it's going. Its place is finer than its shape.
+fn draw_aim(edit picture: Canvas, lens: Camera, vine: Plant) {
+  (tip, (across, up)) = (vine.stem.tip(), space.stride(vine.heading))
+  (x, y) = lens.dot(tip.x + 6 * across, tip.y + 6 * up)
+  arrow = if vine.heading % 2 == 0 { vine.heading / 2 } else { vine.heading / 4 * 2 + 1 }
+  picture.mark(x, y, arrows[arrow], white)
+}
