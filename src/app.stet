@@ -1,6 +1,7 @@
 // A sitting at the game: the round that's on, and what the player can do to it.
 import random
 import ./plant { Command }
+import ./rival { Rival, Temper }
 import ./round { Round }
 import ./vines { Vine }
 
@@ -13,13 +14,18 @@ pub type App {
   pub readonly number: ForestNumber,
   pub readonly race: Round,
   pub readonly phase: Phase = :ready,
+  rivals: List<Rival>,
 }
 
 pub const player = Int(Vine.player)
 
+const cast: [(Vine, Temper); 3] = [(:ivy, :steady), (:bindweed, :hasty), (:fig, :greedy)]
+
 pub fn App.new(number: ForestNumber) -> App {
   var rng = random.new(number)
-  App { number, race: Round.new(edit rng) }
+  race = Round.new(edit rng)
+  rivals = cast.map(((vine, temper)) => Rival.new(Int(vine), temper, race.forest, edit rng))
+  App { number, race, rivals }
 }
 
 // The same plants start again in the same forest.
@@ -41,6 +47,10 @@ pub fn App.command(edit self, order: Command) {
 
 pub fn App.tick(edit self) {
   if @phase is not :racing { return }
+  for edit mind in @rivals {
+    if mind.decide(@race) is some(order) { _ = @race.command(mind.who, order) }
+  }
+
   @race.tick()
   if @race.is_over() { @phase = :finished }
 }

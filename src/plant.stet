@@ -4,10 +4,10 @@ import ./space { Heading, Point, step }
 import ./stem { Stem }
 
 // One ray gives a leaf 1 sugar in each tick.
-pub const seed_sugar = 1600
-pub const leaf_price = 500
+pub const seed_sugar = 1800
+pub const leaf_price = 250
 pub const grip_price = 60
-const lowest_segment_price = 35
+const lowest_segment_price = 40
 
 // The segments of bare stem that there must be between two leaves.
 pub const leaf_spacing = 3
@@ -16,8 +16,8 @@ pub const leaf_spacing = 3
 pub table Pace | ticks_per_segment: Int | segment_price: Int   | slower: Pace | faster: Pace {
   rest         | 0                      | lowest_segment_price | :rest        | :creep
   creep        | 8                      | lowest_segment_price | :rest        | :climb
-  climb        | 4                      | 50                   | :creep       | :sprint
-  sprint       | 2                      | 85                   | :climb       | :sprint
+  climb        | 4                      | 65                   | :creep       | :sprint
+  sprint       | 2                      | 115                  | :climb       | :sprint
 }
 
 // All that a player or a rival can do.

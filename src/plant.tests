@@ -28,11 +28,11 @@ fn told(commands: [Command]) -> Plant {
 }
 
 test "each pace has its speed and its price" {
-  (presses, segments, cost) = each((0, 0, 0), (1, 2, 70), (2, 4, 200), (3, 8, 680), (4, 8, 680))
+  (presses, segments, cost) = each((0, 0, 0), (1, 2, 80), (2, 4, 260), (3, 8, 920), (4, 8, 920))
   var plant = told([:slower, :slower])
   for _ in 0..presses { _ = plant.obey(:faster, grove) }
   plant.wait(16)
-  expect plant.stem.nodes.size == 4 + segments and plant.sugar == 995 - cost
+  expect plant.stem.nodes.size == 4 + segments and plant.sugar == 1430 - cost
 }
 
 test "the tip goes where it's steered" {
@@ -44,17 +44,19 @@ test "the tip goes where it's steered" {
 test "in the dark it stalls with enough left to grip, and light starts it again" {
   var plant = told([:faster, :faster])
   plant.wait(500)
-  expect plant.stem.nodes.size == 15 and plant.sugar == 60
-  expect plant.obey(:grip, grove) is none and plant.sugar == 0
-  plant.wait(29, rays: 5)
+  expect plant.stem.nodes.size == 15 and plant.sugar == 165
+  expect plant.obey(:grip, grove) is none and plant.sugar == 105
+  plant.wait(13, rays: 5)
+  expect plant.stem.nodes.size == 15
+  plant.wait(1, rays: 5)
   expect plant.stem.nodes.size == 16
 }
 
 test "a grip needs bark, and isn't paid for twice" {
   var plant = Plant.new(root)
-  expect plant.obey(:grip, clearing) == :no_bark and plant.stem.load() == 8
+  expect plant.obey(:grip, clearing) == :no_bark and plant.stem.load() == 7
   expect plant.obey(:grip, grove) is none and plant.stem.load() == 0
-  expect plant.obey(:grip, grove) == :already_gripping and plant.sugar == 995 - 60
+  expect plant.obey(:grip, grove) == :already_gripping and plant.sugar == 1430 - 60
 }
 
 test "a leaf needs some bare stem" {
@@ -71,7 +73,7 @@ test "the tip waits while it saves up for a leaf, unless that's called off" {
   var plant = told([:faster, :faster])
   plant.wait(100)
   _ = plant.obey(:leaf, grove)
-  plant.wait(99, rays: 5)
+  plant.wait(28, rays: 5)
   expect plant.stem.nodes.size == 15 and plant.stem.leaves.size == 1
 
   is_called_off = each(false, true)

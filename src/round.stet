@@ -7,7 +7,7 @@ import ./sky { Sky }
 import ./space { Point, step }
 import ./stem { Side }
 
-pub const leaf_length = 8 * step
+pub const leaf_length = 7 * step
 const ticks_to_unfold = 10
 
 pub type Round {

@@ -29,9 +29,9 @@ test "every seedling starts in about the same light" (seed: u32) {
 test "a leaf unfolds from its node, to its full length" {
   var round = started(1)
   x = round.plants[2].stem.tip().x
-  expect round.blades()[2] == Blade { plant: 2, left: x, right: x + 800, y: 3 * step, opened: 0 }
+  expect round.blades()[2] == Blade { plant: 2, left: x, right: x + 700, y: 3 * step, opened: 0 }
   for _ in 0..15 { round.tick() }
-  expect round.blades()[2] == Blade { plant: 2, left: x, right: x + 8000, y: 3 * step, opened: 0 }
+  expect round.blades()[2] == Blade { plant: 2, left: x, right: x + 7000, y: 3 * step, opened: 0 }
 }
 
 test "a round lasts 90 seconds, and plants that tie share a place" {

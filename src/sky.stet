@@ -16,7 +16,7 @@ pub const sun_height = 24 * step
 const sun_travel = 8 * step
 
 // A few rays slip through the leaves of the roof, so that a plant far from the gap can still live.
-const fleck_spacing = 8 * step
+const fleck_spacing = 5 * step
 const fleck_drift = 10
 
 pub data Sky { center: GapCenter, now: Tick = 0 }
@@ -58,7 +58,7 @@ test "the sun's rays come through the gap" (sky: Sky) {
 }
 
 test "the light dwindles to the flecks" {
-  expect Sky { center: 80 * step }.rays().size == 128 + 20
-  expect Sky { center: 80 * step, now: round_ticks / 2 }.rays().size == 64 + 20
-  expect Sky { center: 80 * step, now: round_ticks }.rays().size == 20
+  expect Sky { center: 80 * step }.rays().size == 128 + 32
+  expect Sky { center: 80 * step, now: round_ticks / 2 }.rays().size == 64 + 32
+  expect Sky { center: 80 * step, now: round_ticks }.rays().size == 32
 }

@@ -2,8 +2,8 @@
 import ./space { Point, step }
 
 // A segment of stem weighs 1.
-pub const leaf_weight = 5
-pub const weight_limit = 26
+pub const leaf_weight = 4
+pub const weight_limit = 28
 
 pub type Side = left | right
 

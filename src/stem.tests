@@ -22,22 +22,22 @@ fn Stem.sagged(self, ticks: Int) -> Stem {
 
 test "a stem at the limit holds, and one more segment makes it sag" {
   heading = each(0, 2, 4, 12, 15)
-  expect grown(heading, 26).sagged(50).nodes == grown(heading, 26).nodes
-  expect grown(heading, 27).sagged(1).tip().y < grown(heading, 27).tip().y
+  expect grown(heading, 28).sagged(50).nodes == grown(heading, 28).nodes
+  expect grown(heading, 29).sagged(1).tip().y < grown(heading, 29).tip().y
 }
 
-test "a leaf weighs as much as five segments, unless it's behind the grip" {
-  var stem = grown(4, 22)
+test "a leaf weighs as much as four segments, unless it's behind the grip" {
+  var stem = grown(4, 25)
   stem.add_leaf(0)
-  expect stem.load() == 27 and stem.sagged(1).tip().y < perch.y
+  expect stem.load() == 29 and stem.sagged(1).tip().y < perch.y
   stem.grip()
   expect stem.load() == 0 and stem.sagged(50).nodes == stem.nodes
 }
 
 test "a heavier stem sinks faster" {
-  var heavy = grown(4, 27)
+  var heavy = grown(4, 29)
   heavy.add_leaf(0)
-  expect heavy.sagged(10).tip().y < grown(4, 27).sagged(10).tip().y
+  expect heavy.sagged(10).tip().y < grown(4, 29).sagged(10).tip().y
 }
 
 test "in the end it hangs straight down from its grip" {

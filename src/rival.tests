@@ -1,0 +1,55 @@
+// Plays a round between three rivals and plant 0, which does what `policy` says.
+fn played(seed: Int, policy: fn(Round) -> Command?) -> Round {
+  var rng = random.new(seed)
+  var race = Round.new(edit rng)
+  var minds = List.filled_by(3, i => Rival.new(i + 1, Temper.all[i], race.forest, edit rng))
+  while not race.is_over() {
+    if policy(race) is some(order) { _ = race.command(0, order) }
+    for edit mind in minds {
+      if mind.decide(race) is some(order) { _ = race.command(mind.who, order) }
+    }
+
+    race.tick()
+  }
+
+  race
+}
+
+// Crawls across the floor under the gap, spreading leaves.
+fn carpet(race: Round) -> Command? {
+  vine = race.plants[0]
+  wanted: Heading = if vine.stem.nodes[0].x < race.sky.center { 5 } else { 11 }
+  if vine.stem.tip().y > 0 and vine.heading != wanted {
+    return if wanted == 5 { :turn_right } else { :turn_left }
+  }
+
+  newest = vine.stem.leaves.last() else panic("a seedling has a leaf")
+  if vine.stem.nodes.size - newest.node > 6 and not vine.is_budding { :leaf } else { none }
+}
+
+expect notches_to(15, 1) == 2 and notches_to(1, 15) == -2 and notches_to(3, 3) == 0
+expect bearing(Point { x: 9000, y: 9000 }, Point { x: 0, y: 9000 }) == 12
+
+test "rivals climb, grip and spread leaves, and beat a player who does nothing" {
+  race = played(each(0..12), _ => none)
+  expect race.place(0) > 2
+  expect race.plants.any(vine => vine.stem.nodes.any(node => node.y > 50 * step))
+  expect race.plants[1..].all(vine => vine.stem.leaves.size > 1 and vine.stem.grips.size > 1)
+}
+
+test "staying on the floor seldom wins" {
+  places = List.filled_by(20, seed => played(seed, carpet).place(0))
+  expect places.count(place => place == 1) <= 3
+}
+
+test "a hasty rival overreaches and sags, as a player would" {
+  var sagged_ticks = 0
+  for seed in 0..5 {
+    _ = played(seed, race => {
+      if race.plants[1 + Int(Temper.hasty)].stem.is_overloaded() { sagged_ticks += 1 }
+      none
+    })
+  }
+
+  expect sagged_ticks > 0
+}
