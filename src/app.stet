@@ -1,8 +1,9 @@
 // A sitting at the game: the round that's on, and what the player can do to it.
 import random
-import ./plant { Command }
+import ./plant { Command, Refusal }
 import ./rival { Rival, Temper }
 import ./round { Round }
+import ./sky { Tick }
 import ./vines { Vine }
 
 // A forest's number is all that's needed to grow it again.
@@ -15,9 +16,12 @@ pub type App {
   pub readonly race: Round,
   pub readonly phase: Phase = :ready,
   rivals: List<Rival>,
+  last_refusal: (Refusal, Tick)? = none,
 }
 
 pub const player = Int(Vine.player)
+
+const refusal_ticks = 30
 
 const cast: [(Vine, Temper); 3] = [(:ivy, :steady), (:bindweed, :hasty), (:fig, :greedy)]
 
@@ -42,7 +46,18 @@ pub fn App.pause(edit self) {
 }
 
 pub fn App.command(edit self, order: Command) {
-  if @phase is :racing { _ = @race.command(player, order) }
+  if @phase is not :racing { return }
+  if @race.command(player, order) is some(reason) {
+    @last_refusal = (reason, @race.sky.now)
+  } else if order is :grip | :leaf {
+    @last_refusal = none
+  }
+}
+
+// Why the player's grip or leaf was refused, for a moment afterward.
+pub fn App.refusal(self) -> Refusal? {
+  (reason, tick) = try @last_refusal
+  if @race.sky.now - tick < refusal_ticks { reason } else { none }
 }
 
 pub fn App.tick(edit self) {

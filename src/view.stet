@@ -3,6 +3,7 @@ import extra/term_ui as ui
 import extra/tui { Frame, Key }
 import ./app { App }
 import ./camera { Camera }
+import ./dashboard
 import ./plant { Command }
 import ./scenery
 import ./sky
@@ -12,7 +13,13 @@ import ./vines
 pub fn show(edit game: App) {
   ui.intercept_keys(event => if event is :key(key, :plain) { press(edit game, key) } else { false })
   if game.phase is :racing and ui.every("tick", 1s / sky.ticks_per_second) { game.tick() }
+
+  dashboard.standings(game.race)
   ui.canvas((edit frame) => draw_race(edit frame, game))
+  dashboard.gauges(game.race)
+  dashboard.keys()
+  if game.phase is :ready { dashboard.welcome(game) }
+  if game.phase is :paused { dashboard.pause_notice() }
 }
 
 table command_for(key: Key) -> Command? {
@@ -51,4 +58,5 @@ fn draw_race(edit frame: Frame, game: App) {
   var picture = scenery.paint(game.race, lens, frame.columns, frame.rows, scenery.daylight)
   vines.draw_live(edit picture, lens, game.race)
   picture.show(edit frame)
+  dashboard.draw_warning(edit frame, game)
 }

@@ -74,3 +74,35 @@ test "a screen of any size can be drawn" {
   sitting.wait(2)
   expect sitting.game.race.sky.now == 2
 }
+
+test "the welcome says how to play, and goes away" {
+  var sitting = Sitting.new()
+  welcome = sitting.screen()
+  expect welcome.contains("Space starts forest 1.") and not welcome.contains("…")
+  racing = sitting.type_keys(" ")
+  expect not racing.contains("Race for the Gap") and racing.contains("Gap shuts in 90s")
+  expect sitting.type_keys("p").contains("Paused")
+}
+
+test "the gauges show sugar, pace and weight" {
+  var sitting = Sitting.new()
+  screen = sitting.type_keys(" w")
+  expect screen.contains("Sugar 143 ") and screen.contains("▸▸  climb  -32/s")
+  expect screen.contains("Weight ███··········· 7/28")
+}
+
+test "a refusal is explained for a moment" {
+  var sitting = Sitting.new()
+  expect sitting.type_keys(" f").contains("too close to your last leaf")
+  sitting.wait(30)
+  expect not sitting.screen().contains("too close")
+}
+
+test "the player is warned as the stem starts to sag" {
+  var sitting = Sitting.new()
+  _ = sitting.type_keys(" w")
+  sitting.wait(21 * 4)
+  expect sitting.screen().contains("28/28") and not sitting.screen().contains("Too heavy")
+  sitting.wait(4)
+  expect sitting.screen().contains("29/28") and sitting.screen().contains("Too heavy")
+}

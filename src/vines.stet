@@ -4,7 +4,8 @@ import ./canvas { Canvas, Rgb, rgb }
 import ./light { Blade }
 import ./plant { Plant }
 import ./round { Round }
-import ./space { step }
+import ./space
+import ./stem
 
 // In the order of a round's plants.
 pub table Vine | title: Str | tip: Char | color: Rgb {
@@ -14,17 +15,24 @@ pub table Vine | title: Str | tip: Char | color: Rgb {
   fig          | "Fig"      | 'F'       | rgb(0xffaa46)
 }
 
-pub const alarm = rgb(0xff4040)
+const alarm = rgb(0xff4040)
+const strain = rgb(0xfff040)
 const gloom = rgb(0x18201c)
 const white = rgb(0xffffff)
 
-// Draws the race as it's being run. Leaves in the shade are dull, and a sagging stem is red.
+// The stem is close enough to the limit that the player should be looking for bark.
+pub fn is_straining(vine: Plant) -> Bool { 4 * vine.stem.load() >= 3 * stem.weight_limit }
+
+// Draws the race as it's being run. Leaves that the gap doesn't light are dull, and a sagging stem
+// is red.
 pub fn draw_live(edit picture: Canvas, lens: Camera, race: Round) {
   // The player comes last, so as to be in front.
   for who, each in reverse race.plants {
     color = Vine.all[who].color
     held = color.mix(gloom, 0.35)
-    draw_stem(edit picture, lens, each, held, if each.stem.is_overloaded() { alarm } else { color })
+    is_warned = who == Int(Vine.player) and is_straining(each)
+    loose = if each.stem.is_overloaded() { alarm } else if is_warned { strain } else { color }
+    draw_stem(edit picture, lens, each, held, loose)
   }
 
   blades = race.blades()

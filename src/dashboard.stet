@@ -1,0 +1,155 @@
+// The words and gauges around the picture of the race.
+import extra/term_ui as ui
+import extra/tui { Run, Style }
+import ./app { App, player }
+import ./light
+import ./plant { Plant, Refusal }
+import ./round { Round }
+import ./sky
+import ./stem { leaf_weight, weight_limit }
+import ./vines { Vine }
+
+// The screen counts sugar in tens, to keep its numbers short and steady.
+const sugar_unit = 10
+
+const muted = Style { dim: true }
+const strong = Style { bold: true }
+const caution = Style { color: :yellow, bold: true }
+const danger = Style { color: :red, bold: true }
+
+pub fn standings(race: Round) {
+  var runs = List<Run>()
+  for who, vine in Vine.all {
+    is_leading = race.place(who) == 1 and race.plants[who].caught > 0
+    style = Style { color: vine.color.color(), bold: is_leading, reverse: is_leading }
+    runs.push(Run { text: " {vine.tip} {vine.title} {"{race.share(who)}".pad_start(2)}% ", style })
+  }
+
+  seconds = (sky.round_ticks - race.sky.now).ceil_div(sky.ticks_per_second)
+  ui.row(() => {
+    ui.styled_text(runs, wraps: false, width: :fill)
+    ui.label("Gap shuts in {seconds}s ", style: if seconds <= 10 { danger } else { strong })
+  })
+}
+
+pub fn gauges(race: Round) {
+  vine = race.plants[player]
+  income =
+    light.harvest(race.sky.rays(), race.blades(), race.plants.size)[player] * sky.ticks_per_second
+  load = vine.stem.load()
+  load_style = if vine.stem.is_overloaded() {
+    danger
+  } else if vines.is_straining(vine) {
+    caution
+  } else {
+    Style { color: :green }
+  }
+
+  pace_marks = "▸".repeat(Int(vine.pace)).pad_end(3)
+  ui.styled_text(
+    runs: [
+      Run { text: " Sugar ", style: muted },
+      Run { text: "{vine.sugar / sugar_unit}".pad_end(5), style: strong },
+      Run {
+        text: "+{income / sugar_unit}/s".pad_end(8),
+        style: if income == 0 { danger } else { Style {} },
+      },
+      Run { text: "Pace ", style: muted },
+      Run { text: "{pace_marks} {vine.pace.name.pad_end(6)} ", style: strong },
+      Run { text: "-{upkeep(vine) / sugar_unit}/s".pad_end(8) },
+      Run { text: "Weight ", style: muted },
+      Run {
+        text: "{bar(load, weight_limit, 14)} {load}/{weight_limit}".pad_end(21),
+        style: load_style,
+      },
+      Run {
+        text: if race.forest.is_in_reach(vine.stem.tip()) { " BARK" } else { "" },
+        style: strong,
+      },
+    ],
+    wraps: false,
+  )
+}
+
+// The sugar that it takes to keep up the plant's pace for a second.
+fn upkeep(vine: Plant) -> Int {
+  if vine.pace is :rest { return 0 }
+  vine.pace.segment_price * sky.ticks_per_second / vine.pace.ticks_per_segment
+}
+
+fn bar(amount: Int, full: Int, cells: Size) -> Text {
+  filled = min(amount, full) * cells / full
+  "█".repeat(filled) + "·".repeat(cells - filled)
+}
+
+table explain(refusal: Refusal) -> Str {
+  :no_bark          => "There's no bark in reach. Steer onto a trunk or a bough."
+  :already_gripping => "You're already holding on here."
+  :leaf_too_close   => "That's too close to your last leaf. Grow a little first."
+}
+
+// What the player most needs to know now, if anything.
+fn warning(game: App) -> Run? {
+  vine = game.race.plants[player]
+  if game.refusal() is some(refusal) { return Run { text: explain(refusal), style: caution } }
+  if vine.stem.is_overloaded() {
+    return Run { text: "Too heavy! Get to bark, and grip it with Space.", style: danger }
+  }
+
+  if vine.is_budding and not vine.can_afford(plant.leaf_price) {
+    return Run { text: "Saving up for a leaf. F calls it off.", style: caution }
+  }
+
+  none
+}
+
+pub fn keys() {
+  ui.label(" ←→ steer   ↑↓ pace   Space grip   F leaf   P pause   Q quit", style: muted)
+}
+
+// A warning is written over the soil, so that it hides neither the race nor the keys.
+pub fn draw_warning(edit frame: tui.Frame, game: App) {
+  notice = warning(game) else return
+  text = " {notice.text} "
+  frame.put((frame.columns - text.char_count()) / 2, frame.rows - 1, text, notice.style)
+}
+
+pub fn welcome(game: App) {
+  ui.overlay(:center, () => ui.panel("Race for the Gap", padding: (2, 0), () => {
+    ui.label("A giant has fallen. Catch the most sun before the gap shuts.")
+    ui.label("You are the green @ on the floor.", style: Style {
+      color: Vine.player.color.color(),
+      bold: true,
+    })
+
+    ui.label("")
+    instruction("← →", "Steer. The light is strongest just under the gap.")
+    instruction("↑ ↓", "Set the pace. Speed burns sugar.")
+    instruction(
+      "F",
+      "Unfold a leaf, for {plant.leaf_price / sugar_unit} sugar. It earns until it's shaded.",
+    )
+    instruction(
+      "Space",
+      "Grip bark, for {plant.grip_price / sugar_unit} sugar. Stem weighs 1 and a leaf {leaf_weight},",
+    )
+    instruction("", "and more than {weight_limit} beyond your last grip will sag.")
+    ui.label("")
+    ui.label("Space starts forest {game.number}. N finds another.", style: strong, align: :center)
+  }))
+}
+
+fn instruction(key: Str, meaning: Str) {
+  ui.styled_text(
+    [Run { text: key.pad_end(7), style: caution }, Run { text: meaning }],
+    wraps: false,
+  )
+}
+
+pub fn pause_notice() {
+  ui.overlay(:top_right, () => ui.panel("Paused", padding: (1, 0), () => {
+    ui.label("P carry on   R start again   N new forest")
+  }))
+}
+
+expect bar(0, 28, 4) == "····" and bar(27, 28, 4) == "███·" and bar(99, 28, 4) == "████"
