@@ -50,6 +50,7 @@ fn Canvas.cell_at(self, x: Int, y: Int) -> Size? {
 pub fn Canvas.fill(edit self, x: Int, y: Int, color: Rgb) {
   at = @cell_at(x, y) else return
   @cells[at].quarters[y % 4 / 2 * 2 + x % 2] = color
+  @cells[at].mark = none
 }
 
 // Braille's bit for each dot of a cell, row by row.
@@ -96,7 +97,7 @@ fn Cell.look(self) -> (Char, Rgb, Rgb) {
     solid = solid.mix(color, 1.0 / F64(count))
   }
 
-  behind = @air.mix(solid, F64(count) / 4.0)
+  behind = if count >= 2 { solid } else { @air }
   if @mark is some(glyph) { return (glyph, @ink, behind) }
   if @dots != 0 {
     return (Char.of(0x2800 + u32(@dots)) else panic("Braille has 256 patterns"), @ink, behind)
@@ -109,10 +110,15 @@ fn Cell.look(self) -> (Char, Rgb, Rgb) {
   (quarter_glyphs[shape], solid, @air)
 }
 
-pub fn Canvas.show(self, edit frame: Frame) {
+pub fn Canvas.show(self, edit frame: Frame, has_backgrounds: Bool = true) {
   for i, cell in @cells {
     (glyph, front, back) = cell.look()
-    style = Style { color: front.color(), background: back.color(), bold: cell.mark is not none }
+    style = Style {
+      color: front.color(),
+      background: if has_backgrounds { back.color() } else { :usual },
+      bold: cell.mark is not none,
+    }
+
     frame.put(i % @columns, i / @columns, "{glyph}", style)
   }
 }

@@ -32,5 +32,5 @@ test "dots and marks stand in front of what's solid, and keep its color behind t
   picture.dot(0, 0, white)
   picture.mark(2, 0, '@', white)
   expect picture.text() == "⠁@"
-  expect picture.cells[0].look() == ('⠁', white, rgb(0x404040))
+  expect picture.cells[0].look() == ('⠁', white, rgb(0x808080))
 }

@@ -1,32 +1,15 @@
 // Paints all that isn't a vine: the light in the air, the trees, the roof and the soil.
 import random
 import ./camera { Camera }
-import ./canvas { Canvas, Rgb, rgb }
+import ./canvas { Canvas, Rgb }
 import ./forest { Limb }
 import ./light { Blade, Ray }
+import ./palette { Palette }
 import ./round { Round }
 import ./space { roof, step, width }
 import ./sky
 
-pub data Palette {
-  shade: Rgb,
-  sunlight: Rgb,
-  sky: Rgb,
-  bark: Rgb,
-  dead_wood: Rgb,
-  foliage: Rgb,
-  soil: Rgb,
-}
-
-pub const daylight = Palette {
-  shade: rgb(0x0a1412),
-  sunlight: rgb(0x948c50),
-  sky: rgb(0xfff3c0),
-  bark: rgb(0x4a3020),
-  dead_wood: rgb(0x584638),
-  foliage: rgb(0x1c4a2a),
-  soil: rgb(0x33261a),
-}
+const light_levels = 16.0
 
 pub fn paint(race: Round, lens: Camera, columns: Size, rows: Size, colors: Palette) -> Canvas {
   glow = sunbeams(race, lens, columns, rows)
@@ -39,6 +22,7 @@ pub fn paint(race: Round, lens: Camera, columns: Size, rows: Size, colors: Palet
     }
   })
 
+  if not colors.has_backgrounds { paint_motes(edit picture, glow, colors.sunlight) }
   for limb in race.forest.limbs { paint_limb(edit picture, lens, limb, glow, colors) }
   paint_surroundings(edit picture, lens, race, colors)
   picture
@@ -75,7 +59,8 @@ fn sunbeams(race: Round, lens: Camera, columns: Size, rows: Size) -> List<F64> {
     }
   }
 
-  glow
+  // A row is sent to the terminal again if anything in it changes, so slight changes are dropped.
+  glow.map(light => (light * light_levels).round() / light_levels)
 }
 
 fn ray_end(ray: Ray, blades: [Blade]) -> Int {
@@ -87,6 +72,13 @@ fn brighten(edit row: [F64], middle: F64, breadth: F64, strength: F64) {
   (left, right) = (middle - breadth / 2.0, middle + breadth / 2.0)
   for column in left.floor().to_int_clamped(0, row.size)..right.ceil().to_int_clamped(0, row.size) {
     row[column] += strength * (min(right, F64(column + 1)) - max(left, F64(column)))
+  }
+}
+
+fn paint_motes(edit picture: Canvas, glow: [F64], color: Rgb) {
+  for i, light in glow {
+    (column, row) = (i % picture.columns, i / picture.columns)
+    if light > 0.2 and (column + row) % 2 == 0 { picture.mark(2 * column, 4 * row, '·', color) }
   }
 }
 
@@ -102,8 +94,8 @@ fn paint_limb(edit picture: Canvas, lens: Camera, limb: Limb, glow: [F64], color
       if limb.clearance(space.Point.nearest(x, y)) > step / 4 { continue }
 
       lit = glow[half_row / 2 * picture.columns + dot_x / 2]
-      grain = wood.mix(colors.shade, 0.3 * speckle(dot_x / 2, half_row / 5))
-      picture.fill(dot_x, 2 * half_row, grain.mix(colors.sunlight, 0.15 * lit))
+      grain = wood.mix(colors.shade, 0.3 * colors.texture * speckle(dot_x / 2, half_row / 5))
+      picture.fill(dot_x, 2 * half_row, grain.mix(colors.sunlight, 0.15 * colors.texture * lit))
     }
   }
 }
@@ -113,7 +105,7 @@ fn paint_surroundings(edit picture: Canvas, lens: Camera, race: Round, colors: P
   for half_row in 0..2 * picture.rows {
     for dot_x in 0..2 * picture.columns {
       (x, y) = lens.place(F64(dot_x) + 0.5, F64(2 * half_row + 1))
-      rough = speckle(dot_x / 3, half_row / 2)
+      rough = colors.texture * speckle(dot_x / 3, half_row / 2)
 
       // This is measured from the gap's edge, so that the clumps creep in along with it.
       past_edge = F64((x - race.sky.center).abs() - race.sky.gap_radius()) / F64(step)
@@ -125,7 +117,11 @@ fn paint_surroundings(edit picture: Canvas, lens: Camera, race: Round, colors: P
         picture.fill(dot_x, 2 * half_row, colors.foliage.mix(colors.shade, 0.5 + 0.3 * rough))
       } else if above > -droop and past_edge > (above / 2.5).sin().abs() * min(above, 8.0) / 3.0 {
         leaves = colors.foliage.mix(colors.shade, 0.45 * rough)
-        picture.fill(dot_x, 2 * half_row, leaves.mix(colors.sunlight, 0.5 - past_edge / 20.0))
+        picture.fill(
+          dot_x,
+          2 * half_row,
+          leaves.mix(colors.sunlight, colors.texture * (0.5 - (past_edge / 2.0).floor() / 10.0)),
+        )
       }
     }
   }

@@ -35,8 +35,13 @@ pub proof fn the_gap_only_narrows(earlier: Sky, later: Sky) {
   claim later.is_shut() == (later.gap_radius() == 0)
 }
 
+// The light shifts twice a second. If it did on every tick, so would every row of the screen.
+fn Sky.sun_time(self) -> Int { @now - @now % (ticks_per_second / 2) }
+
 // The sun crosses from left to right in the course of a round, and the shadows swing with it.
-pub fn Sky.sun_x(self) -> Int { @center - sun_travel / 2 + sun_travel * @now / round_ticks }
+pub fn Sky.sun_x(self) -> Int {
+  @center - sun_travel / 2 + sun_travel * @sun_time() / round_ticks
+}
 
 pub fn Sky.rays(self) -> List<Ray> { @gap_rays() + @flecks() }
 
@@ -49,7 +54,7 @@ pub fn Sky.gap_rays(self) -> List<Ray> {
 }
 
 pub fn Sky.flecks(self) -> List<Ray> {
-  shift = @now * fleck_drift % fleck_spacing
+  shift = @sun_time() * fleck_drift % fleck_spacing
   List.filled_by(width / fleck_spacing, i => Ray { x: i * fleck_spacing + shift, lean: 0 })
 }
 

@@ -1,21 +1,23 @@
 // What the screen shows, and what each key does.
+import colors { ColorSupport }
 import extra/term_ui as ui
 import extra/tui { Frame, Key }
 import ./app { App }
 import ./camera { Camera }
 import ./dashboard
+import ./palette { Palette }
 import ./plant { Command }
 import ./scenery
 import ./sky
 import ./vines
 
 // This runs again after every key or timer, so the state only changes inside a handler.
-pub fn show(edit game: App) {
+pub fn show(edit game: App, support: ColorSupport) {
   ui.intercept_keys(event => if event is :key(key, :plain) { press(edit game, key) } else { false })
   if game.phase is :racing and ui.every("tick", 1s / sky.ticks_per_second) { game.tick() }
 
   dashboard.standings(game.race)
-  ui.canvas((edit frame) => draw_race(edit frame, game))
+  ui.canvas((edit frame) => draw_race(edit frame, game, palette.daylight(support)))
   dashboard.gauges(game.race)
   dashboard.keys()
   if game.phase is :ready { dashboard.welcome(game) }
@@ -53,10 +55,10 @@ fn press(edit game: App, typed: Key) -> Bool {
   true
 }
 
-fn draw_race(edit frame: Frame, game: App) {
+fn draw_race(edit frame: Frame, game: App, tints: Palette) {
   lens = Camera.new(frame.columns, frame.rows)
-  var picture = scenery.paint(game.race, lens, frame.columns, frame.rows, scenery.daylight)
+  var picture = scenery.paint(game.race, lens, frame.columns, frame.rows, tints)
   vines.draw_live(edit picture, lens, game.race)
-  picture.show(edit frame)
+  picture.show(edit frame, tints.has_backgrounds)
   dashboard.draw_warning(edit frame, game)
 }

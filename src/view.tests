@@ -1,14 +1,15 @@
 import ./app { player }
 
 // A game on a screen, with no terminal.
-type Sitting { game: App, session: ui.Session }
+type Sitting { game: App, session: ui.Session, support: ColorSupport = :true_color }
 
 fn Sitting.new(columns: Int = 80, rows: Int = 24) -> Sitting {
   Sitting { game: App.new(1), session: ui.Session.new((columns, rows)) }
 }
 
 fn Sitting.screen(edit self) -> Text {
-  frame = @session.render((edit provider) => with ui.View = edit provider { show(edit @game) })
+  frame =
+    @session.render((edit provider) => with ui.View = edit provider { show(edit @game, @support) })
   frame.text()
 }
 
@@ -69,6 +70,7 @@ test "a slip of the finger doesn't throw a race away" {
 
 test "a screen of any size can be drawn" {
   var sitting = Sitting.new(each(0, 1, 7, 80, 300), each(0, 1, 4, 24, 90))
+  sitting.support = each(:true_color, :no_color)
   _ = sitting.screen()
   _ = sitting.type_keys(" ")
   sitting.wait(2)
@@ -105,4 +107,11 @@ test "the player is warned as the stem starts to sag" {
   expect sitting.screen().contains("28/28") and not sitting.screen().contains("Too heavy")
   sitting.wait(4)
   expect sitting.screen().contains("29/28") and sitting.screen().contains("Too heavy")
+}
+
+test "with few colors or none, sunlight is shown as motes" {
+  var sitting = Sitting.new()
+  sitting.support = each(ColorSupport.all)
+  expect sitting.type_keys(" ").contains("· · · ·")
+    == (sitting.support is not :true_color | :ansi256)
 }

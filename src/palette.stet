@@ -1,0 +1,56 @@
+// The scenery's colors, to suit what the terminal can show.
+import colors { ColorSupport }
+import ./canvas { Rgb, rgb }
+
+pub data Palette {
+  shade: Rgb,
+  sunlight: Rgb,
+  sky: Rgb,
+  bark: Rgb,
+  dead_wood: Rgb,
+  foliage: Rgb,
+  soil: Rgb,
+  // How much the colors of solid things vary, from 0 to 1. With few colors, they turn to noise.
+  texture: F64 = 1.0,
+  // Without backgrounds, sunlight is shown as motes of dust.
+  has_backgrounds: Bool = true,
+}
+
+const rich = Palette {
+  shade: rgb(0x0a1412),
+  sunlight: rgb(0x948c50),
+  sky: rgb(0xfff3c0),
+  bark: rgb(0x4a3020),
+  dead_wood: rgb(0x584638),
+  foliage: rgb(0x1c4a2a),
+  soil: rgb(0x33261a),
+}
+
+// These are all among a terminal's 256 colors, which have fine steps only in gray.
+const flat = Palette {
+  shade: rgb(0x080808),
+  sunlight: rgb(0x6c6c6c),
+  sky: rgb(0xeeeeee),
+  bark: rgb(0x5f0000),
+  dead_wood: rgb(0x5f0000),
+  foliage: rgb(0x005f00),
+  soil: rgb(0x262626),
+  texture: 0.0,
+}
+
+const gray = rgb(0x808080)
+
+const bare = Palette {
+  ..flat,
+  sunlight: rgb(0xc0c000),
+  bark: gray,
+  dead_wood: gray,
+  soil: gray,
+  has_backgrounds: false,
+}
+
+pub table daylight(support: ColorSupport) -> Palette {
+  :true_color                    => rich
+  :ansi256                       => flat
+  :ansi16 or :no_color or :plain => bare
+}
