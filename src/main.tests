@@ -41,3 +41,12 @@ test "a forest's number is checked" {
   Env.arguments = ["--forest", each("-1", "4294967296", "oak")]
   expect main() == 2
 }
+
+test "a whole round is played out on the clock" {
+  run_as_written()
+  set_time_limit(120s)
+  Env.arguments = ["--forest", "7"]
+  Stdin.after(1s, " ")
+  Stdin.after(93s, "q")
+  expect main() == 0 and Stdout.out.contains("Forest 7:") and Stdout.out.contains("of the sun")
+}

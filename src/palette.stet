@@ -54,3 +54,34 @@ pub table daylight(support: ColorSupport) -> Palette {
   :ansi256                       => flat
   :ansi16 or :no_color or :plain => bare
 }
+
+const parchment = Palette {
+  shade: rgb(0xf4ecd4),
+  sunlight: rgb(0xf4ecd4),
+  sky: rgb(0xf4ecd4),
+  bark: rgb(0xd8c6a4),
+  dead_wood: rgb(0xd0c8b4),
+  foliage: rgb(0xb4c49c),
+  soil: rgb(0xbca884),
+}
+
+const white = rgb(0xeeeeee)
+const pencil = rgb(0xd0d0d0)
+
+const sketch = Palette {
+  shade: white,
+  sunlight: white,
+  sky: white,
+  bark: pencil,
+  dead_wood: pencil,
+  foliage: rgb(0xafd7af),
+  soil: pencil,
+  texture: 0.0,
+}
+
+// For the portrait.
+pub table paper(support: ColorSupport) -> Palette {
+  :true_color                    => parchment
+  :ansi256                       => sketch
+  :ansi16 or :no_color or :plain => bare
+}

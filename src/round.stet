@@ -107,8 +107,11 @@ pub fn Round.share(self, who: Size) -> Int {
   claim 0 <= result <= 100
   claim 2 * (result * @rays_fallen - 100 * @plants[who].caught).abs() <= @rays_fallen
 
-  if @rays_fallen == 0 { return 0 }
-  (200 * @plants[who].caught + @rays_fallen) / (2 * @rays_fallen)
+  percent(@plants[who].caught, @rays_fallen)
+}
+
+pub fn percent(part: Int, whole: Size) -> Int {
+  if whole == 0 { 0 } else { (200 * part + whole) / (2 * whole) }
 }
 
 // 1 for the plant that has caught the most. Plants that tie have the same place.

@@ -111,11 +111,13 @@ fn paint_surroundings(edit picture: Canvas, lens: Camera, race: Round, colors: P
       past_edge = F64((x - race.sky.center).abs() - race.sky.gap_radius()) / F64(step)
       above = F64(y - roof) / F64(step)
       droop = min(past_edge / 8.0, 1.0) * (1.0 + 1.6 * (past_edge / 4.0).sin().abs())
+      notch =
+        (above / 2.5).sin().abs() * min(above / 3.0, F64(race.sky.gap_radius()) / F64(4 * step))
       if y < 0 {
         picture.fill(dot_x, 2 * half_row, colors.soil.mix(colors.shade, 0.4 * rough))
       } else if not 0 <= x <= width {
         picture.fill(dot_x, 2 * half_row, colors.foliage.mix(colors.shade, 0.5 + 0.3 * rough))
-      } else if above > -droop and past_edge > (above / 2.5).sin().abs() * min(above, 8.0) / 3.0 {
+      } else if above > -droop and past_edge >= min(notch, 3.0) {
         leaves = colors.foliage.mix(colors.shade, 0.45 * rough)
         picture.fill(
           dot_x,

@@ -7,6 +7,7 @@ import ./camera { Camera }
 import ./dashboard
 import ./palette { Palette }
 import ./plant { Command }
+import ./portrait
 import ./scenery
 import ./sky
 import ./vines
@@ -15,6 +16,7 @@ import ./vines
 pub fn show(edit game: App, support: ColorSupport) {
   ui.intercept_keys(event => if event is :key(key, :plain) { press(edit game, key) } else { false })
   if game.phase is :racing and ui.every("tick", 1s / sky.ticks_per_second) { game.tick() }
+  if game.phase is :finished { return portrait.show(game, support) }
 
   dashboard.standings(game.race)
   ui.canvas((edit frame) => draw_race(edit frame, game, palette.daylight(support)))

@@ -115,3 +115,34 @@ test "with few colors or none, sunlight is shown as motes" {
   expect sitting.type_keys(" ").contains("· · · ·")
     == (sitting.support is not :true_color | :ansi256)
 }
+
+test "a round ends with the portrait, which stray taps don't dismiss" {
+  var sitting = Sitting.new()
+  sitting.support = each(:true_color, :ansi256, :no_color)
+  _ = sitting.type_keys(" ")
+  while sitting.game.phase is :racing { sitting.game.tick() }
+  screen = sitting.type_keys(" fwasd\r")
+  expect screen.contains("won the gap") and screen.contains("✿") and not screen.contains("…")
+
+  // Each plant's row has its own count of rays, and that count's share of all the rays.
+  race = sitting.game.race
+  rows = screen.lines().filter(line => line.contains("of the sun"))
+  for i, who in [0, 1, 2, 3].sorted_by(each => -race.plants[each].caught) {
+    caught = race.plants[who].caught
+    share = (100.0 * F64(caught) / F64(race.rays_fallen)).round()
+    expect rows[i].contains("{i + 1}. {vines.Vine.all[who].title} ")
+    expect rows[i].contains(" {share}% of the sun")
+      and rows[i].contains(" {caught.with_commas()} rays")
+  }
+
+  expect sitting.type_keys("n").contains("Space starts forest 2.")
+}
+
+test "the portrait can be drawn at any size" {
+  (columns, rows) = (each(0, 3, 300), each(0, 8, 90))
+  var sitting = Sitting.new(columns, rows)
+  sitting.game.resume()
+  while sitting.game.phase is :racing { sitting.game.tick() }
+  screen = sitting.screen()
+  expect screen.contains("of the sun") == (columns == 300 and rows > 0)
+}

@@ -7,12 +7,12 @@ import ./round { Round }
 import ./space
 import ./stem
 
-// In the order of a round's plants.
-pub table Vine | title: Str | tip: Char | color: Rgb {
-  player       | "You"      | '@'       | rgb(0x8cff5a)
-  ivy          | "Ivy"      | 'I'       | rgb(0x5ac8ff)
-  bindweed     | "Bindweed" | 'B'       | rgb(0xff8cd2)
-  fig          | "Fig"      | 'F'       | rgb(0xffaa46)
+// In the order of a round's plants. `ink` is for drawing on paper.
+pub table Vine | title: Str | tip: Char | color: Rgb    | ink: Rgb {
+  player       | "You"      | '@'       | rgb(0x8cff5a) | rgb(0x14780a)
+  ivy          | "Ivy"      | 'I'       | rgb(0x5ac8ff) | rgb(0x145ab4)
+  bindweed     | "Bindweed" | 'B'       | rgb(0xff8cd2) | rgb(0xa0288c)
+  fig          | "Fig"      | 'F'       | rgb(0xffaa46) | rgb(0xbe5a00)
 }
 
 const alarm = rgb(0xff4040)
