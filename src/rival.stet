@@ -2,7 +2,7 @@
 // the player, one at a time.
 //
 // It goes from one hold on the bark to the next. On each trip it may make a detour, to unfold a
-// leaf where that would win light.
+// leaf where that would win light. Near the end, it stops coming back to the bark.
 import math
 import random { Rng }
 import ./forest { Forest }
@@ -27,15 +27,18 @@ const trips_considered = 40
 const hungry_below = 12
 const near = 2 * step
 
-// `made_at` is the last grip when the trip was planned, so that a new grip ends it.
-data Trip { leaf_at: Point?, hold: Point, made_at: Size }
+// From now on, a rival may lean out as far as it can bear and stay there.
+const last_push = 60 * sky.ticks_per_second
+
+// The places that are still to be visited, in this order.
+data Trip { leaf_at: Point? = none, grip_at: Point? = none }
 
 pub type Rival {
   pub readonly who: Size,
   temper: Temper,
   holds: List<Point>,
   rng: Rng,
-  trip: Trip? = none,
+  trip: Trip = Trip {},
 }
 
 pub fn Rival.new(who: Size, temper: Temper, woods: Forest, edit rng: Rng) -> Rival {
@@ -57,29 +60,35 @@ pub fn Rival.decide(edit self, race: Round) -> Command? {
   if (race.sky.now + @who) % ticks_per_command != 0 { return none }
   vine = race.plants[@who]
   tip = vine.stem.tip()
-  if @trip?.made_at != some(vine.stem.last_grip) { @trip = @plan(race) }
-  edit trip = @trip else return change_pace(vine, :rest)
+  if vine.stem.is_overloaded() { return @recover(race) }
+  if vine.is_budding { return none }
+  if @trip == Trip {} { @trip = @plan(race) }
 
-  if vine.stem.is_overloaded() {
-    if race.forest.is_in_reach(tip) { return :grip }
-    if vine.is_budding { return :leaf }  // This calls the leaf off.
-    trip.leaf_at = none
-    trip.hold = @holds.min_by(hold => hold.distance(tip)) else panic("a forest has trees")
+  if @trip.leaf_at is some(spot) {
+    if tip.distance(spot) > near { return @steer(vine, spot) }
+    @trip.leaf_at = none
+    return :leaf
   }
 
-  if trip.leaf_at is some(spot) and tip.distance(spot) <= near {
-    trip.leaf_at = none
-    if vine.has_room_for_leaf() { return :leaf }
-  }
+  hold = @trip.grip_at else return change_pace(vine, :rest)
+  if tip.distance(hold) > near { return @steer(vine, hold) }
+  @trip.grip_at = none
+  :grip
+}
 
-  if trip.leaf_at is none
-      and not vine.is_budding
-      and tip.distance(trip.hold) <= near
-      and vine.stem.loose_length() > 0 {
-    return :grip
-  }
+// A sagging rival forgets its plans, and makes for the nearest bark.
+fn Rival.recover(edit self, race: Round) -> Command? {
+  vine = race.plants[@who]
+  tip = vine.stem.tip()
+  @trip = Trip {}
+  if race.forest.is_in_reach(tip) { return :grip }
+  if vine.is_budding { return :leaf }  // This calls the leaf off.
+  @steer(vine, @holds.min_by(hold => hold.distance(tip)) else panic("a forest has trees"))
+}
 
-  goal = trip.leaf_at else trip.hold
+// It slows down for a sharp turn, so as not to circle its goal.
+fn Rival.steer(self, vine: Plant, goal: Point) -> Command? {
+  tip = vine.stem.tip()
   notches = notches_to(vine.heading, bearing(tip, goal))
   if notches.abs() >= 3 and vine.pace is :climb | :sprint { return :slower }
   if notches.abs() >= 5 and vine.pace is :creep { return :slower }
@@ -115,43 +124,51 @@ fn notches_to(from: Heading, to: Heading) -> Int {
   space.turned(to, half - from) - half
 }
 
-// Thinks of some trips at random, and picks the best that the stem could bear.
-fn Rival.plan(edit self, race: Round) -> Trip? {
+// Thinks of some trips at random, and picks the best that the stem could bear. It's empty if none
+// of them will do.
+fn Rival.plan(edit self, race: Round) -> Trip {
   vine = race.plants[@who]
   tip = vine.stem.tip()
+  blades = race.blades()
   range = (@temper.daring - vine.stem.load()) * step
   holds = @holds.filter(hold => hold.distance(tip) <= range)
-  blades = race.blades()
 
   // A plant that's short of light would give up more height for a ray.
   income = race.sky.rays().count(ray => ray.feeds(blades) == some(@who))
   ray_worth = if income < hungry_below { 6 * step } else { 2 * step }
 
-  var best: Trip? = none, best_score = Int.min_value()
+  var best = Trip {}, best_score = Int.min_value()
   for attempt in 0..trips_considered {
-    hold = try @rng.choice(holds)
-    var leaf_at: Point? = none, score = promise(race, hold)
-    if attempt % 4 != 0 {
-      spot = @spot_near(tip, hold, range / 2)
-      if tip.distance(spot) < 3 * near
-          or tip.distance(spot) + spot.distance(hold) > range - leaf_weight * step {
-        continue
-      }
+    hold = @rng.choice(holds) else break
+    trip = match attempt % 4 {
+      0 => Trip { grip_at: hold }
+      1 if race.sky.now >= last_push => Trip { leaf_at: @spot_near(tip, tip, range) }
+      else => Trip { leaf_at: @spot_near(tip, hold, range / 2), grip_at: hold }
+    }
 
+    // With no grip to come, there's no sense in going past the limit.
+    most = if trip.grip_at is none { min(@temper.daring, weight_limit) } else { @temper.daring }
+    if not trip.is_within(tip, most - vine.stem.load()) { continue }
+
+    var score = promise(race, vine, trip.grip_at else tip)
+    if trip.leaf_at is some(spot) {
       gain = light_gained(race, @who, blades, spot)
       if gain < @temper.least_gain { continue }
-      leaf_at = spot
-      score += gain * ray_worth + (spot.y - hold.y) / 2
-    } else if tip.distance(hold) < 3 * near {
-      continue
+      score += gain * ray_worth + (spot.y - tip.y) / 2
     }
 
-    if score > best_score {
-      (best, best_score) = (Trip { leaf_at, hold, made_at: vine.stem.last_grip }, score)
-    }
+    if score > best_score { (best, best_score) = (trip, score) }
   }
 
   best
+}
+
+// The trip from here is long enough to bother with, and adds no more than this weight.
+fn Trip.is_within(self, from: Point, weight: Int) -> Bool {
+  first_stop = @leaf_at else @grip_at else from
+  length = from.distance(first_stop) + first_stop.distance(@grip_at else first_stop)
+  leaves = if @leaf_at is none { 0 } else { 1 }
+  from.distance(first_stop) >= 3 * near and length / step + leaves * leaf_weight <= weight
 }
 
 fn Rival.spot_near(edit self, from: Point, to: Point, spread: Int) -> Point {
@@ -161,10 +178,13 @@ fn Rival.spot_near(edit self, from: Point, to: Point, spread: Int) -> Point {
   )
 }
 
-// A hold is better the higher it is, and the nearer to where the light will last.
-fn promise(race: Round, hold: Point) -> Int {
+// A hold is better the higher it is, and the nearer to where the light will last. It's worse for
+// each time that the vine has been there, or the vine would scribble on one bough.
+fn promise(race: Round, vine: Plant, hold: Point) -> Int {
   off_center = (hold.x - race.sky.center).abs()
-  3 * hold.y / 2 - 3 * max(off_center - race.sky.gap_radius(), 0) - off_center / 2
+  under_roof = max(off_center - race.sky.gap_radius(), 0)
+  visits = vine.stem.grips.count(node => vine.stem.nodes[node].distance(hold) < 3 * near)
+  3 * hold.y / 2 - 3 * under_roof - off_center / 2 - visits * 8 * step
 }
 
 // How many rays a new leaf at this spot would add to what the plant catches now.

@@ -53,3 +53,12 @@ test "a hasty rival overreaches and sags, as a player would" {
 
   expect sagged_ticks > 0
 }
+
+test "by the end, a rival has a leaf high up and close to the last of the light" {
+  races = List.filled_by(20, seed => played(seed, _ => none))
+  reached = races.count(race => race.blades().any(blade => {
+    blade.y > 45 * step and blade.left - 5 * step < race.sky.center < blade.right + 5 * step
+  }))
+
+  expect reached >= 15
+}
