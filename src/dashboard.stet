@@ -100,6 +100,11 @@ fn warning(game: App) -> Run? {
     return Run { text: "Saving up for a leaf. F calls it off.", style: caution }
   }
 
+  // This leaves a margin, or it would flicker as each segment is paid for.
+  if vine.pace is not :rest and not vine.can_afford(2 * vine.pace.segment_price) {
+    return Run { text: "Short of sugar. A slower pace goes farther on less.", style: caution }
+  }
+
   none
 }
 

@@ -146,3 +146,11 @@ test "the portrait can be drawn at any size" {
   screen = sitting.screen()
   expect screen.contains("of the sun") == (columns == 300 and rows > 0)
 }
+
+test "the player is told why the tip has stalled" {
+  var sitting = Sitting.new()
+  _ = sitting.type_keys(" ww")
+  sitting.wait(30)
+  expect sitting.screen().contains("Short of sugar")
+  expect not sitting.type_keys("sss").contains("Short of sugar")
+}
