@@ -101,6 +101,11 @@ pub fn Plant.live(edit self, rays: Size, now: Size) {
   claim @caught == old @caught + rays
   claim stem.follows_sag_rule(old @stem, @stem.nodes)
 
+  // It can't shed weight, and gets a new grip only by touching the floor.
+  claim (old @stem.leaves).is_prefix_of(@stem.leaves)
+  claim @stem.last_grip == old @stem.last_grip
+    or (@stem.last_grip > old @stem.last_grip and @stem.nodes[@stem.last_grip].y == 0)
+
   // It pays the exact price of what it grows.
   claim @sugar
     == old @sugar
