@@ -1,0 +1,44 @@
+// Plays a round with a rival's mind at the keys.
+fn piloted(number: ForestNumber) -> App {
+  var game = App.new(number), rng = random.new(number)
+  var pilot = Rival.new(player, :greedy, game.race.forest, edit rng)
+  game.resume()
+  while game.phase is :racing {
+    if pilot.decide(game.race) is some(order) { game.command(order) }
+    game.tick()
+  }
+
+  game
+}
+
+test "a player who plays as well as a rival wins about as often" {
+  places = List.filled_by(40, number => piloted(ForestNumber(number)).race.place(player))
+  expect 6 <= places.count(place => place == 1) <= 20
+}
+
+test "the same forest and the same keys give the same race" {
+  expect piloted(5).race.plants == piloted(5).race.plants
+  expect piloted(5).again().race.plants == App.new(5).race.plants
+}
+
+test "nothing changes once the gap has shut" {
+  var game = piloted(1)
+  plants = copy game.race.plants
+  game.resume()
+  game.command(each(Command.all))
+  game.tick()
+  expect game.phase is :finished and game.race.plants == plants
+}
+
+test "whatever is pressed, a round runs to its end" (number: ForestNumber, keys: [Command; 24]) {
+  var game = App.new(number)
+  game.resume()
+  for tick in 0..sky.round_ticks {
+    game.command(keys[tick / 3 % keys.size])
+    game.tick()
+  }
+
+  expect game.phase is :finished
+}
+
+expect App.new(4_294_967_295).next_forest().number == 0
