@@ -14,3 +14,19 @@ SPEC.md is a short brief. These were decided without the owner.
 5. A plant is never too poor to grab bark that it has reached.
 6. The gap only ever narrows, and the round ends when it shuts.
 7. The shares at the end are the light that each plant really caught.
+
+## Other rules
+- A stem that touches the floor takes root there, which counts as a grip and is free.
+- Growth and leaves always leave the price of one grip unspent.
+- A seedling starts with a short stem, one leaf and the rest of its seed's sugar, at a creep. The four seedbeds are dealt out at random.
+- Leaves come out on alternate sides, at least three segments apart. They take half a second to open, cost nothing to keep and never fall.
+- Asking for a leaf again while saving up for it calls it off.
+- Of two leaves at the same height, the newer is on top. If they're the same age too, the plant that's listed first gets the ray.
+- A plant's leaves shade each other. Stems and wood cast no shade, and vines can't block or grip each other.
+- The sun drifts from left to right. A few weak rays come straight down everywhere, and count toward the shares. A leaf is drawn dull unless light from the gap reaches it.
+- A tip that meets the roof, the floor or a side turns to slide along it.
+- A rival gives at most five commands a second. Ivy is steady, Bindweed takes on more weight than it can bear, and Fig unfolds a leaf for any gain.
+- Places go by the exact count of rays, and plants that tie share a place. Shares are rounded separately, so they may not add up to 100.
+- The screen shows sugar in tens: a ray earns 2 of those a second.
+- N goes to the forest with the next number. R and N do nothing in mid-race, and no key that plays the game dismisses the portrait.
+- The forest is the same at any terminal size, and is scaled to fit. Nothing is saved.
