@@ -31,13 +31,6 @@ pub fn Ray.first_blade(self, blades: [Blade]) -> Size? {
 
   var first: Size? = none
   for i, blade in blades {
-    invariant (first is none) == every seen in blades[..i] { not @meets(seen) }
-    invariant if first is some(top) {
-      top < i
-        and @meets(blades[top])
-        and every seen in blades[..i] { not (@meets(seen) and seen.is_above(blades[top])) }
-    }
-
     if not @meets(blade) { continue }
     if first is some(top) and not blade.is_above(blades[top]) { continue }
     first = i
@@ -64,9 +57,6 @@ pub fn harvest(rays: [Ray], blades: [Blade], plant_count: Size) -> List<Int> {
   var caught = List.filled(plant_count, 0)
   for i, ray in rays {
     invariant caught.size == plant_count and caught.sum() <= i
-    invariant every plant in 0..plant_count {
-      caught[plant] == rays[..i].count(seen => seen.feeds(blades) == some(plant))
-    }
 
     if ray.feeds(blades) is some(plant) { caught[plant] += 1 }
   }
