@@ -15,7 +15,7 @@ It needs a font with Braille characters, and looks best in true color at 80 by 2
 | Space | Grip bark, which takes the weight off everything behind the tip |
 | F or L | Unfold a leaf. If you can't pay yet, the tip waits until you can |
 | P or Esc | Pause. From there or the portrait, R starts again and N finds a new forest |
-| Q | Quit |
+| Q | Quit. In mid-race, press it twice |
 
 Put out a leaf or two early, and then climb a trunk beside the gap. The rays fan out, so a leaf catches more the higher it is. Your stem turns yellow near its weight limit, and red as it sags. Late in the round, lean out from a high bough, unfold a leaf in the last of the light, and rest.
 

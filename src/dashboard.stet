@@ -109,7 +109,7 @@ fn warning(game: App) -> Run? {
 }
 
 pub fn keys() {
-  ui.label(" ←→ steer   ↑↓ pace   Space grip   F leaf   P pause   Q quit", style: muted)
+  ui.label(" ←→ steer   ↑↓ pace   Space grip   F leaf   P pause   Q twice quit", style: muted)
 }
 
 // A warning is written over the soil, so that it hides neither the race nor the keys.
@@ -153,7 +153,7 @@ fn instruction(key: Str, meaning: Str) {
 
 pub fn pause_notice() {
   ui.overlay(:top_right, () => ui.panel("Paused", padding: (1, 0), () => {
-    ui.label("P carry on   R start again   N new forest")
+    ui.label("P carry on   R start again   N new forest   Q quit")
   }))
 }
 

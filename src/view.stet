@@ -46,8 +46,9 @@ fn press(edit game: App, typed: Key) -> Bool {
   }
 
   match (game.phase, key) {
+    // Q is next to the keys that steer, so one slip shouldn't end a race.
+    (:racing, :char('p') | :char('q') | :escape) => game.pause()
     (_, :char('q')) => ui.quit()
-    (:racing, :char('p') | :escape) => game.pause()
     (:ready | :paused, :char(' ') | :char('p') | :enter) => game.resume()
     (:paused | :finished, :char('r')) => game = game.again()
     (:ready | :paused | :finished, :char('n')) => game = game.next_forest()

@@ -62,7 +62,9 @@ test "a slip of the finger doesn't throw a race away" {
   sitting.wait(2)
   _ = sitting.type_keys("rn")
   expect sitting.game.race.sky.now == 2
-  _ = sitting.type_keys("pr")
+  _ = sitting.type_keys("q")
+  expect sitting.game.phase is :paused and not sitting.session.has_quit()
+  _ = sitting.type_keys("r")
   expect sitting.game.race.sky.now == 0 and sitting.game.number == 1
   _ = sitting.type_keys("n")
   expect sitting.game.number == 2
