@@ -5,7 +5,7 @@ import ./light { Blade }
 import ./plant { Command, Plant, Refusal }
 import ./sky { Sky }
 import ./space { Point, step }
-import ./stem { Side }
+import ./stem { Leaf, Side }
 
 pub const leaf_length = 7 * step
 const ticks_to_unfold = 10
@@ -50,11 +50,54 @@ pub fn blade_at(who: Size, node: Point, side: Side, length: Int, opened: Size) -
   Blade { plant: who, left, right: left + length, y: node.y, opened }
 }
 
+// **Where a leaf lies.** It's level with its node, and reaches out from there to its own side. It
+// opens by a tenth in each tick, until it's seven steps long.
+spec fn is_blade_of(blade: Blade, leaf: Leaf, nodes: [Point], now: Int) -> Bool {
+  node = nodes.get(leaf.node) else return false
+  length = 700 * min(now - leaf.opened + 1, 10)
+  blade.y == node.y and blade.opened == leaf.opened and match leaf.side {
+    :left => blade.left == node.x - length and blade.right == node.x
+    :right => blade.left == node.x and blade.right == node.x + length
+  }
+}
+
+spec fn has_leaf_at(race: Round, blade: Blade) -> Bool {
+  owner = race.plants.get(blade.plant) else return false
+  any leaf in owner.stem.leaves { is_blade_of(blade, leaf, owner.stem.nodes, race.sky.now) }
+}
+
+spec fn shows_leaf(blades: [Blade], who: Int, leaf: Leaf, nodes: [Point], now: Int) -> Bool {
+  any blade in blades { blade.plant == who and is_blade_of(blade, leaf, nodes, now) }
+}
+
 // Every leaf of every plant, where it is now.
 pub fn Round.blades(self) -> List<Blade> {
+  // No leaf is made up, and none is left out.
+  claim every blade in result { has_leaf_at(self, blade) }
+  claim every who, each in @plants {
+    every leaf in each.stem.leaves { shows_leaf(result, who, leaf, each.stem.nodes, @sky.now) }
+  }
+
+  // They're in the order of the plants, which settles a tie for a ray.
+  claim every i in 0..result.size {
+    every j in i..result.size { result[i].plant <= result[j].plant }
+  }
+
   var blades = List<Blade>()
   for who, each in @plants {
-    for leaf in each.stem.leaves {
+    for at, leaf in each.stem.leaves {
+      invariant every blade in blades { has_leaf_at(self, blade) and blade.plant <= who }
+
+      invariant every done in 0..who {
+        every other in @plants[done].stem.leaves {
+          shows_leaf(blades, done, other, @plants[done].stem.nodes, @sky.now)
+        }
+      }
+
+      invariant every k in 0..at {
+        shows_leaf(blades, who, each.stem.leaves[k], each.stem.nodes, @sky.now)
+      }
+
       length = leaf_length * min(@sky.now - leaf.opened + 1, ticks_to_unfold) / ticks_to_unfold
       blades.push(blade_at(who, each.stem.nodes[leaf.node], leaf.side, length, leaf.opened))
     }

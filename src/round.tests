@@ -3,15 +3,33 @@ fn started(seed: u32) -> Round {
   Round.new(edit rng)
 }
 
+data Strip { who: Size, from: F64, to: F64, height: Int, age: Int }
+
+// Lays the leaves out from the stems, without any help from `Round.blades`.
+fn strips(round: Round) -> List<Strip> {
+  var found = List<Strip>()
+  for who, vine in round.plants {
+    for leaf in vine.stem.leaves {
+      (node, age) = (vine.stem.nodes[leaf.node], round.sky.now - leaf.opened)
+      length = if age < 10 { 700 * (age + 1) } else { 7000 }
+      point = if leaf.side is :right { node.x + length } else { node.x - length }
+      (from, to) = (F64(min(node.x, point)), F64(max(node.x, point)))
+      found.push(Strip { who, from, to, height: node.y, age })
+    }
+  }
+
+  found
+}
+
 // Works out who catches what the slow way: each ray falls past the leaves, from the highest down.
 fn traced(round: Round) -> List<Int> {
-  from_the_top = round.blades().sorted_by(blade => (-blade.y, -blade.opened))
+  from_the_top = strips(round).sorted_by(strip => (-strip.height, strip.age, strip.who))
   var caught = List.filled(round.plants.size, 0)
   for ray in round.sky.rays() {
-    for blade in from_the_top {
-      x = F64(ray.x) + (F64(ray.lean) * F64(space.roof - blade.y) / 1000.0).trunc()
-      if F64(blade.left) <= x < F64(blade.right) {
-        caught[blade.plant] += 1
+    for strip in from_the_top {
+      x = F64(ray.x) + (F64(ray.lean) * F64(space.roof - strip.height) / 1000.0).trunc()
+      if strip.from <= x < strip.to {
+        caught[strip.who] += 1
         break
       }
     }
@@ -20,9 +38,23 @@ fn traced(round: Round) -> List<Int> {
   caught
 }
 
+fn Round.wait(edit self, ticks: Int) {
+  for _ in 0..ticks { @tick() }
+}
+
+// Seedlings in a clearing, this many steps from the middle of the gap.
+fn clearing(offsets: [Int]) -> Round {
+  center = 80 * step
+  Round {
+    forest: Forest { center },
+    sky: Sky { center },
+    plants: offsets.map(offset => Plant.new(Point { x: center + offset * step, y: 0 })),
+  }
+}
+
 test "every seedling starts in about the same light" (seed: u32) {
   var round = started(seed)
-  for _ in 0..20 { round.tick() }
+  round.wait(20)
   expect round.plants.size == 4 and traced(round).all(rays => 4 <= rays <= 6)
 }
 
@@ -30,8 +62,37 @@ test "a leaf unfolds from its node, to its full length" {
   var round = started(1)
   x = round.plants[2].stem.tip().x
   expect round.blades()[2] == Blade { plant: 2, left: x, right: x + 700, y: 3 * step, opened: 0 }
-  for _ in 0..15 { round.tick() }
+  round.wait(15)
   expect round.blades()[2] == Blade { plant: 2, left: x, right: x + 7000, y: 3 * step, opened: 0 }
+}
+
+test "a second leaf unfolds to the left, and ends at its node" {
+  var round = clearing([0])
+  round.wait(24)
+  expect round.command(0, :leaf) is none
+  round.wait(1)
+  bud = Blade { plant: 0, left: 79_300, right: 80_000, y: 6 * step, opened: 25 }
+  expect round.blades()[1] == bud
+  round.wait(8)
+  expect round.blades()[1] == Blade { ..bud, left: 73_700 }
+  round.wait(each(1, 2, 30))
+  expect round.blades()[1] == Blade { ..bud, left: 73_000 }
+}
+
+test "of two plants' leaves in the same place, the newer takes all the light" {
+  (early, late) = each((0, 1), (1, 0))
+  var round = clearing([0, 0])
+  round.wait(24)
+  _ = round.command(late, :slower)
+  _ = round.command(early, :leaf)
+  round.wait(5)
+  _ = round.command(late, :leaf)
+  round.wait(10)
+
+  shaded = round.blades().filter(blade => blade.y == 6 * step)
+  expect shaded.size == 2 and shaded[0].left == shaded[1].left
+  rays = round.sky.rays().filter(ray => ray.meets(shaded[0]))
+  expect rays.size > 0 and rays.all(ray => ray.feeds(round.blades()) == late)
 }
 
 test "a round lasts 90 seconds, and plants that tie share a place" {

@@ -17,6 +17,7 @@ pub type Stem {
   pub readonly grips: List<Size> = [0],
   pub readonly last_grip: Size = 0,
 } where last_grip < nodes.size
+  claim every leaf in @leaves { leaf.node < @nodes.size }
 
 pub fn Stem.new(root: Point) -> Stem { Stem { nodes: [root] } }
 
