@@ -2,7 +2,6 @@
 import extra/term_ui as ui
 import extra/tui { Run, Style }
 import ./app { App, player }
-import ./light
 import ./plant { Plant, Refusal }
 import ./round { Round }
 import ./sky
@@ -34,8 +33,7 @@ pub fn standings(race: Round) {
 
 pub fn gauges(race: Round) {
   vine = race.plants[player]
-  income =
-    light.harvest(race.sky.rays(), race.blades(), race.plants.size)[player] * sky.ticks_per_second
+  income = race.sunlight()[player] * sky.ticks_per_second
   load = vine.stem.load()
   load_style = if vine.stem.is_overloaded() {
     danger

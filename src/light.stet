@@ -29,6 +29,11 @@ pub fn Ray.first_blade(self, blades: [Blade]) -> Size? {
     every blade in blades { blade.y <= blades[first].y or not @meets(blade) }
   }
 
+  // Of blades that lie together, the one that's listed first gets the ray.
+  claim if result is some(first) {
+    every i in 0..first { not @meets(blades[i]) or blades[first].is_above(blades[i]) }
+  }
+
   var first: Size? = none
   for i, blade in blades {
     if not @meets(blade) { continue }

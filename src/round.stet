@@ -1,10 +1,10 @@
 // One round of the race. Nothing here knows which plant is the player's, so all are treated alike.
 import random { Rng }
 import ./forest { Forest }
-import ./light { Blade }
+import ./light { Blade, Ray }
 import ./plant { Command, Plant, Refusal }
 import ./sky { Sky }
-import ./space { Point, step }
+import ./space { Point, roof, step }
 import ./stem { Leaf, Side }
 
 pub const leaf_length = 7 * step
@@ -50,15 +50,20 @@ pub fn blade_at(who: Size, node: Point, side: Side, length: Int, opened: Size) -
   Blade { plant: who, left, right: left + length, y: node.y, opened }
 }
 
-// **Where a leaf lies.** It's level with its node, and reaches out from there to its own side. It
+// **Where a leaf lies,** from left to right. It reaches out from its node to its own side, and
 // opens by a tenth in each tick, until it's seven steps long.
+spec fn span(leaf: Leaf, node: Point, now: Int) -> (Int, Int) {
+  length = 700 * min(now - leaf.opened + 1, 10)
+  match leaf.side {
+    :left => (node.x - length, node.x)
+    :right => (node.x, node.x + length)
+  }
+}
+
 spec fn is_blade_of(blade: Blade, leaf: Leaf, nodes: [Point], now: Int) -> Bool {
   node = nodes.get(leaf.node) else return false
-  length = 700 * min(now - leaf.opened + 1, 10)
-  blade.y == node.y and blade.opened == leaf.opened and match leaf.side {
-    :left => blade.left == node.x - length and blade.right == node.x
-    :right => blade.left == node.x and blade.right == node.x + length
-  }
+  (left, right) = span(leaf, node, now)
+  blade.left == left and blade.right == right and blade.y == node.y and blade.opened == leaf.opened
 }
 
 spec fn has_leaf_at(race: Round, blade: Blade) -> Bool {
@@ -70,18 +75,23 @@ spec fn shows_leaf(blades: [Blade], who: Int, leaf: Leaf, nodes: [Point], now: I
   any blade in blades { blade.plant == who and is_blade_of(blade, leaf, nodes, now) }
 }
 
+// No leaf is made up, and none is left out. They're in the order of the plants, which settles a
+// tie.
+spec fn are_blades_of(blades: [Blade], race: Round) -> Bool {
+  (every blade in blades { has_leaf_at(race, blade) })
+    and (every who, each in race.plants {
+      every leaf in each.stem.leaves {
+        shows_leaf(blades, who, leaf, each.stem.nodes, race.sky.now)
+      }
+    })
+    and every i in 0..blades.size {
+      every j in i..blades.size { blades[i].plant <= blades[j].plant }
+    }
+}
+
 // Every leaf of every plant, where it is now.
 pub fn Round.blades(self) -> List<Blade> {
-  // No leaf is made up, and none is left out.
-  claim every blade in result { has_leaf_at(self, blade) }
-  claim every who, each in @plants {
-    every leaf in each.stem.leaves { shows_leaf(result, who, leaf, each.stem.nodes, @sky.now) }
-  }
-
-  // They're in the order of the plants, which settles a tie for a ray.
-  claim every i in 0..result.size {
-    every j in i..result.size { result[i].plant <= result[j].plant }
-  }
+  claim are_blades_of(result, self)
 
   var blades = List<Blade>()
   for who, each in @plants {
@@ -106,6 +116,65 @@ pub fn Round.blades(self) -> List<Blade> {
   blades
 }
 
+// The ray's straight line passes through this leaf.
+spec fn crosses(ray: Ray, leaf: Leaf, nodes: [Point], now: Int) -> Bool {
+  node = nodes.get(leaf.node) else return false
+  (left, right) = span(leaf, node, now)
+  left <= ray.x + ray.lean * (roof - node.y) / 1000 < right
+}
+
+// The ray crosses no leaf that lies over this one of `who`'s: none that's higher, none that's as
+// high and newer, and none that's as high and as new on a plant that's listed earlier.
+spec fn is_unshaded(race: Round, ray: Ray, who: Int, height: Int, opened: Int) -> Bool {
+  every owner, each in race.plants {
+    every leaf in each.stem.leaves {
+      if crosses(ray, leaf, each.stem.nodes, race.sky.now) {
+        y = each.stem.nodes[leaf.node].y
+        y < height
+          or (y == height and (leaf.opened < opened or (leaf.opened == opened and owner >= who)))
+      }
+    }
+  }
+}
+
+// **The rule of light:** the first leaf that the ray meets is one of this plant's. It's stated from
+// the stems alone, and calls none of the code that it judges.
+spec fn is_first_to_meet(race: Round, who: Int, ray: Ray) -> Bool {
+  each = race.plants.get(who) else return false
+  any leaf in each.stem.leaves {
+    crosses(ray, leaf, each.stem.nodes, race.sky.now)
+      and is_unshaded(race, ray, who, each.stem.nodes[leaf.node].y, leaf.opened)
+  }
+}
+
+proof fn feeds_the_first(race: Round, blades: [Blade], ray: Ray, who: Size) {
+  require are_blades_of(blades, race)
+
+  claim (ray.feeds(blades) == some(who)) == is_first_to_meet(race, who, ray)
+}
+
+// How many rays each plant is catching.
+pub fn Round.sunlight(self) -> List<Int> {
+  claim result.size == @plants.size and result.sum() <= @sky.rays().size
+  claim every who in 0..@plants.size {
+    result[who] == @sky.rays().count(ray => is_first_to_meet(self, who, ray))
+  }
+
+  (rays, blades) = (@sky.rays(), @blades())
+  prove every who in 0..@plants.size {
+    rays.count(ray => ray.feeds(blades) == some(who))
+      == rays.count(ray => is_first_to_meet(self, who, ray))
+  } by {
+    prove every ray in rays {
+      (ray.feeds(blades) == some(who)) == is_first_to_meet(self, who, ray)
+    } by {
+      feeds_the_first(self, blades, ray, who)
+    }
+  }
+
+  light.harvest(rays, blades, @plants.size)
+}
+
 // The light falls, every plant lives through a tick, and the gap closes a little.
 pub fn Round.tick(edit self) {
   require not @is_over()
@@ -117,7 +186,7 @@ pub fn Round.tick(edit self) {
   claim every i in 0..@plants.size {
     @plants[i].caught
       == (old @plants)[i].caught
-        + (old @sky).rays().count(ray => ray.feeds((old self).blades()) == some(i))
+        + (old @sky).rays().count(ray => is_first_to_meet(old self, i, ray))
   }
 
   // Every stem sags by the same rule.
@@ -125,9 +194,8 @@ pub fn Round.tick(edit self) {
     stem.follows_sag_rule((old @plants)[i].stem, @plants[i].stem.nodes)
   }
 
-  rays = @sky.rays()
-  caught = light.harvest(rays, @blades(), @plants.size)
-  @rays_fallen += rays.size
+  caught = @sunlight()
+  @rays_fallen += @sky.rays().size
   @sky.now += 1
 
   spec before = @plants
@@ -135,7 +203,6 @@ pub fn Round.tick(edit self) {
     invariant @plants.size == before.size
     invariant every j in i..before.size { @plants[j] == before[j] }
     invariant every j in 0..i { @plants[j].caught == before[j].caught + caught[j] }
-    invariant every j in 0..i { stem.follows_sag_rule(before[j].stem, @plants[j].stem.nodes) }
     invariant @plants.sum(each => each.caught)
       == before.sum(each => each.caught) + caught[..i].sum()
 
