@@ -17,6 +17,7 @@ SPEC.md is a short brief. These were decided without the owner.
 
 ## Other rules
 - A stem that touches the floor takes root there, which counts as a grip and is free.
+- A sagging segment keeps leaning the way that it did. An upright one falls to the right, or to the left at the forest's right side, which holds nothing up.
 - Growth and leaves always leave the price of one grip unspent.
 - A seedling starts with a short stem, one leaf and the rest of its seed's sugar, at a creep. The four seedbeds are dealt out at random.
 - Leaves come out on alternate sides, at least three segments apart. They take half a second to open, cost nothing to keep and never fall.

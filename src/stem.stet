@@ -1,5 +1,5 @@
 // The body of a vine: a chain of nodes with leaves on it, held up as far as its last grip.
-import ./space { Point, step }
+import ./space { Point, step, width }
 
 // A segment of stem weighs 1.
 pub const leaf_weight = 4
@@ -105,7 +105,10 @@ pub fn Stem.sag(edit self) {
 
     was = @nodes[i]
     swing = min((4 + excess) * (6 + i - @last_grip) / 10, fastest_swing)
-    @nodes[i] = drooped(@nodes[i - 1], was.x - base_was.x, was.y - base_was.y, swing)
+
+    // An upright segment falls to the right, unless the side of the forest would prop it up there.
+    way: Side = if was.x < base_was.x or base_was.x == width { :left } else { :right }
+    @nodes[i] = drooped(@nodes[i - 1], way, (was.x - base_was.x).abs(), was.y - base_was.y, swing)
     base_was = was
   }
 }
@@ -113,13 +116,14 @@ pub fn Stem.sag(edit self) {
 // In thousandths of a radian for each tick.
 const fastest_swing = 60
 
-// Returns the end of a segment that starts at `base`, and went `across` and `up` before it swung.
-fn drooped(base: Point, across: Int, up: Int, swing: Int) -> Point {
+// Returns the end of a segment that starts at `base`, and went `across` this way and `up` before
+// it swung.
+fn drooped(base: Point, way: Side, across: Size, up: Int, swing: Int) -> Point {
   claim result.y <= max(base.y + up, 0)
   claim if up > -step { result.y < base.y + up or result.y == 0 }
 
-  sunk = if up > -step { max(up - max(across.abs() * swing / 1000, 1), -step) } else { up }
+  sunk = if up > -step { max(up - max(across * swing / 1000, 1), -step) } else { up }
   rise = max(sunk, -base.y)  // It stops at the floor.
   reach = max(step * step - rise * rise, 0).isqrt()
-  Point.nearest(if across < 0 { base.x - reach } else { base.x + reach }, base.y + rise)
+  Point.nearest(if way is :left { base.x - reach } else { base.x + reach }, base.y + rise)
 }

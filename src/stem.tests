@@ -60,3 +60,15 @@ test "sagging never stretches a stem" (root: Point, bends: [Heading; 6], ticks: 
   nodes = stem.sagged(ticks).nodes
   for i in 1..nodes.size { expect nodes[i].distance(nodes[i - 1]) <= step }
 }
+
+test "the right side of the forest doesn't prop a stem up, any more than the left does" {
+  (from_side, outward) = each((0, 0), (3 * step, 1), (21 * step, 2))
+  var left = Stem.new(Point { x: from_side, y: perch.y })
+  var right = Stem.new(Point { x: space.width - from_side, y: perch.y })
+  left.grow(space.turned(0, -outward), 30)
+  right.grow(outward, 30)
+
+  expect right.sagged(100).tip().y < right.tip().y - 15 * step
+  expect right.sagged(100).nodes
+    == left.sagged(100).nodes.map(node => Point { x: space.width - node.x, y: node.y })
+}
