@@ -20,6 +20,27 @@ pub fn Point.distance(self, other: Point) -> Int {
   (across * across + up * up).isqrt()
 }
 
+// The distance between two places, squared, so that claims about it are exact.
+pub spec fn squared_distance(from: Point, to: Point) -> Int {
+  (to.x - from.x) * (to.x - from.x) + (to.y - from.y) * (to.y - from.y)
+}
+
+// Their distance, rounded down, is a step or less.
+pub spec fn is_within_step(from: Point, to: Point) -> Bool {
+  squared_distance(from, to) < (step + 1) * (step + 1)
+}
+
+pub proof fn each_way_is_within_step(from: Point, to: Point) {
+  require is_within_step(from, to)
+
+  claim (to.x - from.x).abs() <= step and (to.y - from.y).abs() <= step
+}
+
+// They're a step apart, to within a thousandth.
+pub spec fn is_one_step(from: Point, to: Point) -> Bool {
+  (step - 1) * (step - 1) <= squared_distance(from, to) and is_within_step(from, to)
+}
+
 pub const heading_count = 16
 
 // A point of the compass. 0 is straight up, and they go clockwise.
@@ -38,6 +59,8 @@ pub fn stride(heading: Heading) -> (Int, Int) { (rises[turned(heading, -4)], ris
 
 // Returns the place that's one step away, or none if that's outside the forest.
 pub fn Point.ahead(self, heading: Heading) -> Point? {
+  claim if result is some(next) { is_one_step(self, next) }
+
   (across, up) = stride(heading)
   Point { x: try X.of(@x + across), y: try Y.of(@y + up) }
 }

@@ -1,5 +1,5 @@
 // The body of a vine: a chain of nodes with leaves on it, held up as far as its last grip.
-import ./space { Point, step, width }
+import ./space { Point, is_one_step, is_within_step, step, width }
 
 // A segment of stem weighs 1.
 pub const leaf_weight = 4
@@ -18,6 +18,13 @@ pub type Stem {
   pub readonly last_grip: Size = 0,
 } where last_grip < nodes.size
   claim every leaf in @leaves { leaf.node < @nodes.size }
+  // It's all in one piece, and never stretches.
+  claim every i in 1..@nodes.size { is_within_step(@nodes[i - 1], @nodes[i]) }
+  // Nothing moves what's behind the last grip, or lets that grip go.
+  claim every method {
+    @last_grip >= old @last_grip
+      and every i in 0..old @last_grip + 1 { @nodes[i] == (old @nodes)[i] }
+  }
 
 pub fn Stem.new(root: Point) -> Stem { Stem { nodes: [root] } }
 
@@ -33,7 +40,11 @@ pub fn Stem.load(self) -> Int {
 
 pub fn Stem.is_overloaded(self) -> Bool { @load() > weight_limit }
 
-pub fn Stem.extend(edit self, to: Point) { @nodes.push(to) }
+pub fn Stem.extend(edit self, to: Point) {
+  proved require is_within_step(@tip(), to)
+
+  @nodes.push(to)
+}
 
 // Leaves come out on alternate sides.
 pub fn Stem.next_side(self) -> Side {
@@ -47,7 +58,7 @@ pub fn Stem.add_leaf(edit self, now: Size) {
 pub fn Stem.grip(edit self) { @hold_at(@nodes.size - 1) }
 
 fn Stem.hold_at(edit self, node: Size) {
-  require node < @nodes.size
+  require @last_grip <= node < @nodes.size
 
   @last_grip = node
   @grips.push(node)
@@ -72,8 +83,26 @@ pub spec fn follows_sag_rule(before: Stem, after: [Point]) -> Bool {
     and if weight <= weight_limit {
       every i in 0..tip + 1 { after[i] == before.nodes[i] }
     } else {
-      after[tip].y < before.nodes[tip].y or is_lowest(before.nodes, before.last_grip, tip)
+      (after[tip].y < before.nodes[tip].y or is_lowest(before.nodes, before.last_grip, tip))
+        and every i in before.last_grip + 1..tip + 1 {
+          has_swung(before.nodes[i - 1], before.nodes[i], after[i - 1], after[i])
+        }
     }
+}
+
+// **The shape of a sag.** A segment swings on its base like a hinge, so how far its end sinks
+// decides where that goes sideways.
+spec fn has_swung(base_was: Point, end_was: Point, base: Point, end: Point) -> Bool {
+  drop = (end_was.y - base_was.y) - (end.y - base.y)
+  is_leftward = end_was.x < base_was.x or base_was.x == width
+
+  // It swings down by no more than 6% of a step, and only the floor can bend it back up.
+  drop <= 60
+    and (drop >= 0 or end.y == 0)
+    // It keeps to the side that it leaned to.
+    and (if is_leftward { end.x <= base.x } else { end.x >= base.x })
+    // It's a step long, unless it's squeezed against a side of the forest.
+    and (is_one_step(base, end) or (is_within_step(base, end) and (end.x == 0 or end.x == width)))
 }
 
 // This node can't sink, because it's on the floor or it hangs straight down from the grip.
@@ -102,7 +131,11 @@ pub fn Stem.sag(edit self) {
     }
 
     invariant @nodes[i - 1].y < before[i - 1].y or is_lowest(before, @last_grip, i - 1)
+    invariant every j in @last_grip + 1..i {
+      has_swung(before[j - 1], before[j], @nodes[j - 1], @nodes[j])
+    }
 
+    proof space.each_way_is_within_step(before[i - 1], before[i])
     was = @nodes[i]
     swing = min((4 + excess) * (6 + i - @last_grip) / 10, fastest_swing)
 
@@ -119,7 +152,13 @@ const fastest_swing = 60
 // Returns the end of a segment that starts at `base`, and went `across` this way and `up` before
 // it swung.
 fn drooped(base: Point, way: Side, across: Size, up: Int, swing: Int) -> Point {
-  claim result.y <= max(base.y + up, 0)
+  proved require across <= step and -step <= up <= step and 0 <= swing <= fastest_swing
+  proved require base.y + up <= space.roof
+
+  claim base.y + up - 60 <= result.y <= max(base.y + up, 0)
+  claim if way is :left { result.x <= base.x } else { result.x >= base.x }
+  claim is_one_step(base, result)
+    or (is_within_step(base, result) and (result.x == 0 or result.x == width))
   claim if up > -step { result.y < base.y + up or result.y == 0 }
 
   sunk = if up > -step { max(up - max(across * swing / 1000, 1), -step) } else { up }
