@@ -1,6 +1,6 @@
 // A living vine: its sugar, what it can be told to do, and what that costs.
 import ./forest { Forest }
-import ./space { Heading, Point, step }
+import ./space { Heading, Point, is_one_step, step }
 import ./stem { Stem }
 
 // One ray gives a leaf 1 sugar in each tick.
@@ -44,6 +44,14 @@ pub type Plant {
     <= seed_sugar + @caught
   // A loose tip can always afford to grip.
   claim @stem.loose_length() == 0 or @sugar >= grip_price
+  // Its leaves are kept apart, and that includes one that it's saving up for.
+  claim every i in 1..@stem.leaves.size {
+    @stem.leaves[i].node - @stem.leaves[i - 1].node >= leaf_spacing
+  }
+
+  claim if @is_budding and @stem.leaves.last() is some(newest) {
+    @stem.nodes.size - 1 - newest.node >= leaf_spacing
+  }
 
 // A seedling has already spent some of its seed, on a short stem and one leaf.
 pub fn Plant.new(root: Point) -> Plant {
@@ -96,10 +104,56 @@ pub fn Plant.obey(edit self, command: Command, forest: Forest) -> Refusal? {
   none
 }
 
+// **The rule of growth,** for the tick `now`. A bud unfolds as soon as it can be paid for.
+// Otherwise the tip grows one segment, as soon as its pace says so and that can be paid for.
+spec fn follows_growth_rule(before: Plant, after: Plant, rays: Int, now: Int) -> Bool {
+  spare = before.sugar + rays - grip_price
+  is_lengthening = not before.is_budding and before.pace is not :rest
+  waited = before.ticks_waited + Int(is_lengthening)
+  gets_leaf = before.is_budding and spare >= leaf_price
+  gets_segment = is_lengthening
+    and waited >= before.pace.ticks_per_segment
+    and spare >= before.pace.segment_price
+  (tip, leaves) = (before.stem.nodes.size - 1, before.stem.leaves.size)
+
+  after.stem.nodes.size == tip + 1 + Int(gets_segment)
+    and after.stem.leaves.size == leaves + Int(gets_leaf)
+    and after.pace == before.pace
+    and after.is_budding == (before.is_budding and not gets_leaf)
+    and after.ticks_waited == (if gets_segment { 0 } else { waited })
+    and (if gets_leaf {
+      after.stem.leaves[leaves].node == tip and after.stem.leaves[leaves].opened == now
+    })
+    and if gets_segment {
+      is_steered_step(
+        after.stem.nodes[tip],
+        after.stem.nodes[tip + 1],
+        before.heading,
+        after.heading,
+      )
+    } else {
+      after.heading == before.heading
+    }
+}
+
+// A new segment is one step long. It goes the way that it was steered, unless there's no room.
+spec fn is_steered_step(from: Point, to: Point, wanted: Heading, taken: Heading) -> Bool {
+  is_one_step(from, to)
+    and from.ahead(taken) == some(to)
+    and (taken == wanted or from.ahead(wanted) is none)
+}
+
 // Lives through the tick `now`, in which its leaves catch this many rays.
 pub fn Plant.live(edit self, rays: Size, now: Size) {
   claim @caught == old @caught + rays
   claim stem.follows_sag_rule(old @stem, @stem.nodes)
+  claim follows_growth_rule(old self, self, rays, now)
+
+  // However rich it is, it grows one thing at most.
+  claim @stem.nodes.size + @stem.leaves.size <= old @stem.nodes.size + old @stem.leaves.size + 1
+
+  // Whatever touches the floor takes root.
+  claim every i in @stem.last_grip + 1..@stem.nodes.size { @stem.nodes[i].y > 0 }
 
   // It can't shed weight, and gets a new grip only by touching the floor.
   claim (old @stem.leaves).is_prefix_of(@stem.leaves)
@@ -121,6 +175,8 @@ pub fn Plant.live(edit self, rays: Size, now: Size) {
 }
 
 fn Plant.unfold_leaf(edit self, now: Size) {
+  proved require @is_budding
+
   if not @can_afford(leaf_price) { return }
   @sugar -= leaf_price
   @stem.add_leaf(now)
@@ -128,6 +184,8 @@ fn Plant.unfold_leaf(edit self, now: Size) {
 }
 
 fn Plant.lengthen(edit self) {
+  proved require not @is_budding
+
   if @pace is :rest { return }
   @ticks_waited += 1
   if @ticks_waited < @pace.ticks_per_segment or not @can_afford(@pace.segment_price) { return }

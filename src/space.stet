@@ -68,6 +68,8 @@ pub fn Point.ahead(self, heading: Heading) -> Point? {
 // Returns the heading nearest to this one that has room for a step, so that a tip slides along the
 // roof, the floor or a side.
 pub fn Point.open_heading(self, wanted: Heading) -> Heading {
+  claim result == wanted or @ahead(wanted) is none
+
   inward = if (@x < width / 2) == (@y > roof / 2) { 1 } else { -1 }
   for notches in 0..=heading_count / 2 {
     for heading in [turned(wanted, notches * inward), turned(wanted, -notches * inward)] {
@@ -89,4 +91,26 @@ test "from anywhere, there's a full step to take" (from: Point, wanted: Heading)
   next = from.ahead(heading) else panic("it's blocked")
   expect step - 1 <= from.distance(next) <= step
   if from.ahead(wanted) is not none { expect heading == wanted }
+}
+
+test "a step goes the way that the compass points" {
+  heading = each(0..heading_count)
+  angle = (22.5 * F64(heading)).to_radians()
+  (across, up) = stride(heading)
+  expect F64(across) == (1000.0 * angle.sin()).round() and F64(up) == (1000.0 * angle.cos()).round()
+}
+
+test "at a side or in a corner, a tip turns no more than it has to" {
+  from = Point {
+    x: each(0, 500, 5000, width - 500, width),
+    y: each(0, 500, 5000, roof - 500, roof),
+  }
+
+  for wanted in 0..heading_count {
+    turns = (from.open_heading(wanted) - wanted).abs()
+    for notches in 0..min(turns, heading_count - turns) {
+      expect from.ahead(turned(wanted, notches)) is none
+      expect from.ahead(turned(wanted, -notches)) is none
+    }
+  }
 }

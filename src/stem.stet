@@ -18,6 +18,7 @@ pub type Stem {
   pub readonly last_grip: Size = 0,
 } where last_grip < nodes.size
   claim every leaf in @leaves { leaf.node < @nodes.size }
+  claim every i, leaf in @leaves { (leaf.side is :right) == (i % 2 == 0) }
   // It's all in one piece, and never stretches.
   claim every i in 1..@nodes.size { is_within_step(@nodes[i - 1], @nodes[i]) }
   // Nothing moves what's behind the last grip, or lets that grip go.
