@@ -9,8 +9,11 @@ pub const tendril_reach = 2 * step
 // `fallen` is what's left of the giant whose fall made the gap.
 pub type Wood = trunk | bough | fallen
 
+pub type Radius = Int where 0 <= it <= width
+
 // A straight piece of wood that tapers from one end to the other.
-pub data Limb { wood: Wood, from: Point, to: Point, from_radius: Int, to_radius: Int }
+pub data Limb { wood: Wood, from: Point, to: Point, from_radius: Radius, to_radius: Radius }
+  where from != to
 
 pub fn Limb.length(self) -> Int { @from.distance(@to) }
 
@@ -36,6 +39,8 @@ pub fn Limb.clearance(self, point: Point) -> Int {
 pub data Forest { center: GapCenter, limbs: List<Limb> = [] }
 
 pub fn Forest.is_in_reach(self, point: Point) -> Bool {
+  claim never panics
+
   @limbs.any(limb => limb.clearance(point) <= tendril_reach)
 }
 

@@ -71,18 +71,47 @@ pub fn Plant.has_room_for_leaf(self) -> Bool {
   @stem.nodes.size - 1 - newest.node >= leaf_spacing
 }
 
-pub fn Plant.obey(edit self, command: Command, forest: Forest) -> Refusal? {
-  // A command moves nothing and earns nothing, and one that's refused changes nothing.
-  claim @stem.nodes == old @stem.nodes and @stem.leaves == old @stem.leaves
-  claim @caught == old @caught
-  claim if result is not none { self == old self }
+// **The rules of a command.** `has_bark` says whether there's bark in reach of the tip.
+pub spec fn follows_command_rules(
+  before: Plant,
+  after: Plant,
+  command: Command,
+  has_bark: Bool,
+  refusal: Refusal?,
+) -> Bool {
+  tip = before.stem.nodes.size - 1
+  is_loose = before.stem.last_grip < tip
+  is_crowded = before.stem.leaves.last() is some(newest) and tip - newest.node < leaf_spacing
+  turn = Int(command is :turn_right) - Int(command is :turn_left)
+  hurry = Int(command is :faster) - Int(command is :slower)
 
-  // A grip takes the weight off exactly when there's bark in reach, and nothing else does.
-  claim if command is :grip and (old @stem).loose_length() > 0 and forest.is_in_reach(@stem.tip()) {
-    @stem.loose_length() == 0 and @sugar == old @sugar - grip_price
-  } else {
-    @stem.last_grip == old @stem.last_grip and @sugar == old @sugar
-  }
+  // A command moves nothing and earns nothing.
+  after.stem.nodes == before.stem.nodes
+    and after.stem.leaves == before.stem.leaves
+    and after.caught == before.caught
+    and after.ticks_waited == before.ticks_waited
+    // A grip takes the weight off exactly when there's bark in reach, and nothing else does.
+    and (if command is :grip and is_loose and has_bark {
+      after.stem.last_grip == tip and after.sugar == before.sugar - grip_price
+    } else {
+      after.stem.last_grip == before.stem.last_grip and after.sugar == before.sugar
+    })
+    // Each of the others changes one thing, by one notch.
+    and after.heading == (before.heading + turn).floor_mod(space.heading_count)
+    and Int(after.pace) == (Int(before.pace) + hurry).clamp(0, Int(Pace.sprint))
+    and after.is_budding == (before.is_budding != (command is :leaf and not is_crowded))
+    // It's refused only for a true reason, and then nothing changes.
+    and match refusal {
+      some(:no_bark) => command is :grip and is_loose and not has_bark and after == before
+      some(:already_gripping) => command is :grip and not is_loose and after == before
+      some(:leaf_too_close) => command is :leaf and is_crowded and after == before
+      none => (command is not :grip or (is_loose and has_bark))
+        and (command is not :leaf or not is_crowded)
+    }
+}
+
+pub fn Plant.obey(edit self, command: Command, forest: Forest) -> Refusal? {
+  claim follows_command_rules(old self, self, command, forest.is_in_reach(@stem.tip()), result)
 
   match command {
     :turn_left => @heading = space.turned(@heading, -1)
@@ -143,29 +172,37 @@ spec fn is_steered_step(from: Point, to: Point, wanted: Heading, taken: Heading)
     and (taken == wanted or from.ahead(wanted) is none)
 }
 
+// It pays the exact price of what it grows, and is paid for each ray.
+spec fn follows_sugar_rule(before: Plant, after: Plant, rays: Int) -> Bool {
+  segments = after.stem.nodes.size - before.stem.nodes.size
+  leaves = after.stem.leaves.size - before.stem.leaves.size
+  after.caught == before.caught + rays
+    and after.sugar
+      == before.sugar + rays - before.pace.segment_price * segments - leaf_price * leaves
+}
+
+// It can't shed weight. It gets a new grip only by touching the floor, and always does by that.
+spec fn follows_grip_rule(before: Stem, after: Stem) -> Bool {
+  before.leaves.is_prefix_of(after.leaves)
+    and (after.last_grip == before.last_grip
+      or (after.last_grip > before.last_grip and after.nodes[after.last_grip].y == 0))
+    and every i in after.last_grip + 1..after.nodes.size { after.nodes[i].y > 0 }
+}
+
+// **The rules of a tick,** in which the plant's leaves catch this many rays.
+pub spec fn follows_tick_rules(before: Plant, after: Plant, rays: Int, now: Int) -> Bool {
+  follows_sugar_rule(before, after, rays)
+    and stem.follows_sag_rule(before.stem, after.stem.nodes)
+    and follows_growth_rule(before, after, rays, now)
+    and follows_grip_rule(before.stem, after.stem)
+}
+
 // Lives through the tick `now`, in which its leaves catch this many rays.
 pub fn Plant.live(edit self, rays: Size, now: Size) {
-  claim @caught == old @caught + rays
-  claim stem.follows_sag_rule(old @stem, @stem.nodes)
-  claim follows_growth_rule(old self, self, rays, now)
+  claim follows_tick_rules(old self, self, rays, now)
 
   // However rich it is, it grows one thing at most.
   claim @stem.nodes.size + @stem.leaves.size <= old @stem.nodes.size + old @stem.leaves.size + 1
-
-  // Whatever touches the floor takes root.
-  claim every i in @stem.last_grip + 1..@stem.nodes.size { @stem.nodes[i].y > 0 }
-
-  // It can't shed weight, and gets a new grip only by touching the floor.
-  claim (old @stem.leaves).is_prefix_of(@stem.leaves)
-  claim @stem.last_grip == old @stem.last_grip
-    or (@stem.last_grip > old @stem.last_grip and @stem.nodes[@stem.last_grip].y == 0)
-
-  // It pays the exact price of what it grows.
-  claim @sugar
-    == old @sugar
-      + rays
-      - @pace.segment_price * (@stem.nodes.size - old @stem.nodes.size)
-      - leaf_price * (@stem.leaves.size - old @stem.leaves.size)
 
   @caught += rays
   @sugar += rays

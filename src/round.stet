@@ -19,9 +19,22 @@ pub type Round {
 }
   // Between them, the plants have never caught more light than there was.
   claim @plants.sum(each => each.caught) <= @rays_fallen
+  // The trees and the gap stay where they are, and time never runs backward.
+  claim every method {
+    @forest == old @forest and @sky.center == old @sky.center and @sky.now >= old @sky.now
+  }
 
 // The seedbeds are dealt out at random.
 pub fn Round.new(edit rng: Rng) -> Round {
+  // All four start alike, on the floor, under a gap that's fully open.
+  claim result.sky.now == 0
+    and result.sky.center == result.forest.center
+    and result.rays_fallen == 0
+  claim result.plants.size == 4
+  claim every each in result.plants {
+    each.stem.nodes[0].y == 0 and each == Plant.new(each.stem.nodes[0])
+  }
+
   woods = Forest.generate(edit rng)
   var beds = woods.seedbeds()
   rng.shuffle(edit beds)
@@ -38,8 +51,17 @@ pub fn Round.command(edit self, who: Size, order: Command) -> Refusal? {
   require who < @plants.size, not @is_over()
 
   // No plant can touch another, or the sky.
-  claim @sky == old @sky and @plants.size == old @plants.size
+  claim @sky == old @sky and @rays_fallen == old @rays_fallen and @plants.size == old @plants.size
   claim every i in 0..@plants.size { i == who or @plants[i] == (old @plants)[i] }
+
+  // Whichever plant it is, the same rules apply.
+  claim plant.follows_command_rules(
+    (old @plants)[who],
+    @plants[who],
+    order,
+    @forest.is_in_reach(@plants[who].stem.tip()),
+    result,
+  )
 
   @plants[who].obey(order, @forest)
 }
@@ -189,9 +211,14 @@ pub fn Round.tick(edit self) {
         + (old @sky).rays().count(ray => is_first_to_meet(old self, i, ray))
   }
 
-  // Every stem sags by the same rule.
+  // Every plant pays, sags, grows and takes root by the same rules.
   claim every i in 0..@plants.size {
-    stem.follows_sag_rule((old @plants)[i].stem, @plants[i].stem.nodes)
+    plant.follows_tick_rules(
+      (old @plants)[i],
+      @plants[i],
+      @plants[i].caught - (old @plants)[i].caught,
+      @sky.now,
+    )
   }
 
   caught = @sunlight()
@@ -203,6 +230,10 @@ pub fn Round.tick(edit self) {
     invariant @plants.size == before.size
     invariant every j in i..before.size { @plants[j] == before[j] }
     invariant every j in 0..i { @plants[j].caught == before[j].caught + caught[j] }
+    invariant every j in 0..i {
+      plant.follows_tick_rules(before[j], @plants[j], caught[j], @sky.now)
+    }
+
     invariant @plants.sum(each => each.caught)
       == before.sum(each => each.caught) + caught[..i].sum()
 
