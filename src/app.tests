@@ -1,15 +1,4 @@
-// Plays a round with a rival's mind at the keys.
-fn piloted(number: ForestNumber) -> App {
-  var game = App.new(number), rng = random.new(number)
-  var pilot = Rival.new(player, :greedy, game.race.forest, edit rng)
-  game.resume()
-  while game.phase is :racing {
-    if pilot.decide(game.race) is some(order) { game.command(order) }
-    game.tick()
-  }
-
-  game
-}
+import ./helpers { piloted }
 
 test "a player who plays as well as a rival wins about as often" {
   places = List.filled_by(40, number => piloted(ForestNumber(number)).race.place(player))

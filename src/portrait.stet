@@ -31,11 +31,25 @@ pub fn show(game: App, support: ColorSupport) {
 }
 
 fn by_place(race: Round) -> List<Size> {
+  claim result.size == race.plants.size
+  claim every who in 0..race.plants.size { result.has(who) }
+  claim every i in 1..result.size { race.place(result[i - 1]) <= race.place(result[i]) }
+
   List.filled_by(race.plants.size, who => Size(who)).sorted_by(who => race.place(who))
 }
 
+spec fn wins_alone(race: Round, who: Int) -> Bool {
+  0 <= who < race.plants.size
+    and every i, other in race.plants { i == who or other.caught < race.plants[who].caught }
+}
+
 fn verdict(race: Round) -> Text {
-  winners = by_place(race).filter(who => race.place(who) == 1)
+  claim (result == "You won the gap!") == wins_alone(race, 0)
+  claim if wins_alone(race, 1) { result == "Ivy won the gap" }
+  claim if wins_alone(race, 2) { result == "Bindweed won the gap" }
+  claim if wins_alone(race, 3) { result == "Fig won the gap" }
+
+  winners = race.winners()
   match winners {
     [only] if only == player => "You won the gap!"
     [only] => "{Vine.all[only].title} won the gap"
@@ -44,6 +58,9 @@ fn verdict(race: Round) -> Text {
 }
 
 fn uncaught_percent(race: Round) -> Int {
+  claim 2 * ((100 - result) * race.rays_fallen - 100 * race.plants.sum(vine => vine.caught)).abs()
+    <= race.rays_fallen
+
   round.percent(race.rays_fallen - race.plants.sum(vine => vine.caught), race.rays_fallen)
 }
 
@@ -90,8 +107,4 @@ fn draw_flowers(edit picture: Canvas, lens: Camera, vine: Plant) {
     (x, y) = lens.dot_of(vine.stem.nodes[leaf.node])
     picture.mark(x, y, '✿', petal)
   }
-}
-
-test "plants that tie share the win" {
-  expect verdict(App.new(1).race) == "You and Ivy and Bindweed and Fig shared the gap"
 }

@@ -260,6 +260,27 @@ pub fn Round.place(self, who: Size) -> Int {
   require who < @plants.size
 
   claim (result == 1) == every other in @plants { other.caught <= @plants[who].caught }
+  claim result == @plants.size + 1 - @plants.count(other => other.caught <= @plants[who].caught)
 
   1 + @plants.count(other => other.caught > @plants[who].caught)
+}
+
+// No plant is ever placed behind one that caught less, or apart from one that caught the same.
+pub proof fn more_light_is_a_better_place(race: Round, one: Size, other: Size) {
+  require one < race.plants.size, other < race.plants.size
+
+  claim (race.place(one) < race.place(other))
+    == (race.plants[one].caught > race.plants[other].caught)
+}
+
+// The plants in first place.
+pub fn Round.winners(self) -> List<Size> {
+  claim every who in result { who < @plants.size }
+  claim every who in 0..@plants.size {
+    result.has(who) == every other in @plants { other.caught <= @plants[who].caught }
+  }
+
+  claim every i in 1..result.size { result[i - 1] < result[i] }
+
+  List.filled_by(@plants.size, who => Size(who)).filter(who => @place(who) == 1)
 }

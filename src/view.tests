@@ -1,4 +1,9 @@
-import ./app { player }
+import ./app { ForestNumber, player }
+import ./helpers { piloted }
+
+const names = ["You", "Ivy", "Bindweed", "Fig"]
+
+fn rounded_percent(part: Int, whole: Int) -> F64 { (100.0 * F64(part) / F64(whole)).round() }
 
 // A game on a screen, with no terminal.
 type Sitting { game: App, session: ui.Session, support: ColorSupport = :true_color }
@@ -7,11 +12,11 @@ fn Sitting.new(columns: Int = 80, rows: Int = 24) -> Sitting {
   Sitting { game: App.new(1), session: ui.Session.new((columns, rows)) }
 }
 
-fn Sitting.screen(edit self) -> Text {
-  frame =
-    @session.render((edit provider) => with ui.View = edit provider { show(edit @game, @support) })
-  frame.text()
+fn Sitting.frame(edit self) -> Frame {
+  @session.render((edit provider) => with ui.View = edit provider { show(edit @game, @support) })
 }
+
+fn Sitting.screen(edit self) -> Text { @frame().text() }
 
 fn Sitting.type_keys(edit self, keys: Str) -> Text {
   @session.send_keys(keys)
@@ -131,13 +136,42 @@ test "a round ends with the portrait, which stray taps don't dismiss" {
   rows = screen.lines().filter(line => line.contains("of the sun"))
   for i, who in [0, 1, 2, 3].sorted_by(each => -race.plants[each].caught) {
     caught = race.plants[who].caught
-    share = (100.0 * F64(caught) / F64(race.rays_fallen)).round()
+    share = rounded_percent(caught, race.rays_fallen)
     expect rows[i].contains("{i + 1}. {vines.Vine.all[who].title} ")
     expect rows[i].contains(" {share}% of the sun")
       and rows[i].contains(" {caught.with_commas()} rays")
   }
 
   expect sitting.type_keys("n").contains("Space starts forest 2.")
+}
+
+test "the portrait names the plant that caught the most, whichever that is" {
+  var winners = Set<Int>()
+  for number in 0..12 {
+    var sitting = Sitting { ..Sitting.new(), game: piloted(ForestNumber(number)) }
+    winner = sitting.game.race.plants.find_max_by(vine => vine.caught) else panic("no plants")
+    ending = if winner == 0 { "!" } else { " " }
+    expect sitting.screen().contains("Forest {number}: {names[winner]} won the gap{ending}")
+    winners.add(winner)
+  }
+
+  expect winners.size == 4
+}
+
+test "each row of the portrait is about its own plant, and the rest fell to the floor" {
+  var sitting = Sitting { ..Sitting.new(), game: piloted(each(2, 3)) }
+  screen = sitting.screen()
+  race = sitting.game.race
+  most = race.plants.map(vine => vine.caught).max() else panic("no plants")
+  for who, vine in race.plants {
+    row = screen.lines().first_where(line => line.contains(". {names[who]} ")) else panic("no row")
+    expect row.count("█") == 22 * vine.caught / most
+    expect row.contains(" {vine.caught.with_commas()} rays")
+    expect row.contains(" {vine.stem.leaves.size} lea")
+  }
+
+  lost = race.rays_fallen - race.plants.sum(vine => vine.caught)
+  expect screen.contains(" {rounded_percent(lost, race.rays_fallen)}% fell to the floor")
 }
 
 test "the portrait can be drawn at any size" {

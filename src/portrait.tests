@@ -1,0 +1,22 @@
+import ./helpers { piloted }
+
+test "plants that tie share the win" {
+  expect verdict(App.new(1).race) == "You and Ivy and Bindweed and Fig shared the gap"
+}
+
+test "the winner's leaves are in flower, and nobody else's" {
+  race = piloted(each(0, 1, 2, 3)).race
+  var frame = Frame.new((160, 42))
+  draw_tangle(edit frame, race, palette.paper(:true_color))
+
+  var flowers = Set<(Int, Int)>()
+  for row, line in frame.text().lines() {
+    for column, glyph in line.char_list() {
+      if glyph == '✿' { flowers.add((column, row)) }
+    }
+  }
+
+  winner = race.plants.max_by(vine => vine.caught) else panic("no plants")
+  dots = winner.stem.leaves.map(leaf => Camera.new(160, 42).dot_of(winner.stem.nodes[leaf.node]))
+  expect flowers == Set.of(dots.map(((x, y)) => (x / 2, y / 4)))
+}
