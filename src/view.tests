@@ -100,6 +100,62 @@ test "the gauges show sugar, pace and weight" {
   expect screen.contains("Weight ███··········· 7/28")
 }
 
+test "the standings show each plant's own share, and pick out the leader" {
+  (number, ticks, seconds) = each((2, 600, 60), (4, 1201, 30), (6, 1799, 1))
+  var sitting = Sitting { ..Sitting.new(), game: piloted(ForestNumber(number), ticks) }
+  race = sitting.game.race
+  shares = race.plants.map(vine => rounded_percent(vine.caught, race.rays_fallen))
+  expect shares.count(share => share == shares[player]) == 1  // So a mix-up would show.
+
+  top = sitting.screen().lines()[0]
+  labels =
+    List.filled_by(4, who => "{"@IBF"[who..who + 1]} {names[who]} {"{shares[who]}".pad_start(2)}%")
+  expect top.starts_with(" {labels.join("  ")} ") and top.contains("Gap shuts in {seconds}s")
+
+  leader = race.plants.find_max_by(vine => vine.caught) else panic("no plants")
+  expect sitting.frame().runs()[0].filter(run => run.style.reverse).map(run => run.text)
+    == [" {labels[leader]} "]
+}
+
+test "nobody leads before the first ray" {
+  var sitting = Sitting.new()
+  expect not sitting.frame().runs()[0].any(run => run.style.reverse)
+}
+
+test "in mid-race, the gauges are the player's, and the income is what it goes on to catch" {
+  var sitting = Sitting { ..Sitting.new(), game: piloted(each(2, 3, 6), 500) }
+  screen = sitting.screen()
+  before = copy sitting.game.race.plants
+  sitting.game.tick()
+  rays = List.filled_by(4, who => sitting.game.race.plants[who].caught - before[who].caught)
+  expect rays.count(each => each == rays[player]) == 1  // So a mix-up would show.
+
+  vine = before[player]
+  expect screen.contains(" Sugar {"{vine.sugar / 10}".pad_end(5)}+{2 * rays[player]}/s ")
+  expect screen.contains(" {vine.pace.name} ") and screen.contains(" {vine.stem.load()}/28")
+}
+
+test "Space grips just when the gauges say BARK, and says why if it can't" {
+  var sitting = Sitting.new()
+
+  // In this forest, the seedling comes up in front of the fallen log.
+  expect sitting.type_keys(" ").contains("BARK")
+  expect sitting.type_keys(" ").contains(" 0/28")
+  expect sitting.type_keys(" ").contains("already holding on")
+
+  sitting.wait(10 * 8)
+  expect not sitting.screen().contains("BARK")
+  expect sitting.type_keys(" ").contains("no bark in reach") and sitting.screen().contains(" 10/28")
+}
+
+test "the player is told that a leaf is being saved up for, until it's called off" {
+  var sitting = Sitting.new()
+  _ = sitting.type_keys(" ww")
+  sitting.wait(30)
+  expect sitting.type_keys("f").contains("Saving up for a leaf")
+  expect not sitting.type_keys("f").contains("Saving up for a leaf")
+}
+
 test "a refusal is explained for a moment" {
   var sitting = Sitting.new()
   expect sitting.type_keys(" f").contains("too close to your last leaf")
