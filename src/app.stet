@@ -18,6 +18,11 @@ pub type App {
   rivals: List<Rival>,
   last_refusal: (Refusal, Tick)? = none,
 }
+  // The round ends when the gap shuts, and not before.
+  claim (@phase is :finished) == @race.is_over()
+  // Each vine but the player's has one mind.
+  claim @race.plants.size == 4 and @rivals.size == 3
+  claim every i, mind in @rivals { mind.who == i + 1 }
 
 pub const player = Int(Vine.player)
 
@@ -46,6 +51,23 @@ pub fn App.pause(edit self) {
 }
 
 pub fn App.command(edit self, order: Command) {
+  // The keys reach the player's plant and no other, and only while the race is on.
+  claim @phase == old @phase and @race.sky == old @race.sky
+  claim every who in 1..4 { @race.plants[who] == (old @race).plants[who] }
+  claim if @phase is :racing {
+    any refusal: Refusal? {
+      plant.follows_command_rules(
+        (old @race).plants[player],
+        @race.plants[player],
+        order,
+        @race.forest.is_in_reach(@race.plants[player].stem.tip()),
+        refusal,
+      )
+    }
+  } else {
+    @race == old @race
+  }
+
   if @phase is not :racing { return }
   if @race.command(player, order) is some(reason) {
     @last_refusal = (reason, @race.sky.now)
@@ -61,6 +83,16 @@ pub fn App.refusal(self) -> Refusal? {
 }
 
 pub fn App.tick(edit self) {
+  claim if old @phase is :racing {
+    @race.sky.now == old @race.sky.now + 1
+  } else {
+    @race == old @race and @phase == old @phase
+  }
+
+  // A rival commands only its own plant, only on its turn, and only once.
+  claim before Round.command(race, who, _) { who != player and rival.is_turn(who, race.sky.now) }
+  claim before Round.command(_, commanded, _) { Round.command(who: commanded) never called }
+
   if @phase is not :racing { return }
   for edit mind in @rivals {
     if mind.decide(@race) is some(order) { _ = @race.command(mind.who, order) }

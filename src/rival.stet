@@ -55,9 +55,22 @@ fn holds_in(woods: Forest) -> List<Point> {
   holds
 }
 
+// The ticks in which a rival may give a command. Rivals take turns.
+pub fn is_turn(who: Size, now: Size) -> Bool { (now + who) % ticks_per_command == 0 }
+
+// Six commands never fit in one second.
+pub proof fn five_commands_a_second(who: Size, first: Size, next: Size) {
+  require first < next, is_turn(who, first), is_turn(who, next)
+
+  claim 5 * (next - first) >= sky.ticks_per_second
+}
+
 // Returns what the rival does in this tick, if anything.
 pub fn Rival.decide(edit self, race: Round) -> Command? {
-  if (race.sky.now + @who) % ticks_per_command != 0 { return none }
+  claim @who == old @who
+  claim result is none or is_turn(@who, race.sky.now)
+
+  if not is_turn(@who, race.sky.now) { return none }
   vine = race.plants[@who]
   tip = vine.stem.tip()
   if vine.stem.is_overloaded() { return @recover(race) }

@@ -37,6 +37,23 @@ test "rivals climb, grip and spread leaves, and beat a player who does nothing" 
   expect race.plants[1..].all(vine => vine.stem.leaves.size > 1 and vine.stem.grips.size > 1)
 }
 
+test "a rival at its busiest gives five commands in a second, and never six" {
+  var rng = random.new(each(0..3))
+  var race = Round.new(edit rng), ticks = List<Int>()
+  who = each(1..=3)
+  var mind = Rival.new(who, Temper.all[who - 1], race.forest, edit rng)
+  while not race.is_over() {
+    if mind.decide(race) is some(order) {
+      ticks.push(race.sky.now)
+      _ = race.command(who, order)
+    }
+
+    race.tick()
+  }
+
+  expect ticks.map(from => ticks.count(tick => from <= tick < from + 20)).max() == 5
+}
+
 test "staying on the floor seldom wins" {
   places = List.filled_by(20, seed => played(seed, carpet).place(0))
   expect places.count(place => place == 1) <= 3
