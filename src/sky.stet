@@ -43,9 +43,20 @@ pub fn Sky.sun_x(self) -> Int {
   @center - sun_travel / 2 + sun_travel * @sun_time() / round_ticks
 }
 
+pub proof fn the_sun_never_turns_back(earlier: Sky, later: Sky) {
+  require earlier.now < later.now, earlier.center == later.center
+
+  claim earlier.sun_x() <= later.sun_x()
+}
+
 pub fn Sky.rays(self) -> List<Ray> { @gap_rays() + @flecks() }
 
 pub fn Sky.gap_rays(self) -> List<Ray> {
+  // They come through the open gap, a spacing apart, and fill it.
+  claim every ray in result { (ray.x - @center).abs() < @gap_radius() }
+  claim every i in 1..result.size { result[i].x == result[i - 1].x + ray_spacing }
+  claim (result.size + 2) * ray_spacing > 2 * @gap_radius()
+
   each_side = @gap_radius() / ray_spacing
   List.filled_by(2 * each_side, i => {
     x = @center + (i - each_side) * ray_spacing + ray_spacing / 2
@@ -66,4 +77,23 @@ test "the light dwindles to the flecks" {
   expect Sky { center: 80 * step }.rays().size == 128 + 32
   expect Sky { center: 80 * step, now: round_ticks / 2 }.rays().size == 64 + 32
   expect Sky { center: 80 * step, now: round_ticks }.rays().size == 32
+}
+
+test "traced back, the gap's rays all meet at the sun" (sky: Sky) {
+  for ray in sky.gap_rays() {
+    source = F64(ray.x) - F64(ray.lean) * 24.0
+    expect (source - F64(sky.sun_x())).abs() < 24.0
+  }
+}
+
+test "the sun crosses from four steps left of the gap's middle to four steps right" {
+  (now, x) = each((0, 76), (round_ticks / 2, 80), (round_ticks, 84))
+  expect Sky { center: 80 * step, now }.sun_x() == x * step
+}
+
+test "flecks come straight down everywhere, five steps apart" (sky: Sky) {
+  flecks = sky.flecks()
+  expect flecks.all(ray => ray.lean == 0)
+  expect flecks[0].x < 5 * step and flecks[flecks.size - 1].x >= width - 5 * step
+  for i in 1..flecks.size { expect flecks[i].x - flecks[i - 1].x == 5 * step }
 }
