@@ -1,4 +1,5 @@
 import random
+import extra/tui { Frame, Style }
 import ./app { App, ForestNumber, player }
 import ./rival { Rival }
 import ./sky
@@ -14,4 +15,22 @@ pub fn piloted(number: ForestNumber, ticks: Int = sky.round_ticks) -> App {
   }
 
   game
+}
+
+pub data Glimpse { glyph: Char, style: Style }
+
+// What's on a screen, cell by cell.
+pub type Cells { rows: List<List<Glimpse>> }
+
+pub fn Cells.new(frame: Frame) -> Cells {
+  rows = frame.runs().map(row => row.flat_map(run => {
+    run.text.char_list().map(glyph => Glimpse { glyph, style: run.style })
+  }))
+
+  Cells { rows }
+}
+
+// The cell that holds this dot of a picture.
+pub fn Cells.at(self, dot: (Int, Int)) -> Glimpse {
+  @rows[dot.1 / 4].get(dot.0 / 2) else Glimpse { glyph: ' ', style: Style {} }
 }

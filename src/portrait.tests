@@ -1,4 +1,4 @@
-import ./helpers { piloted }
+import ./helpers { Cells, piloted }
 
 test "plants that tie share the win" {
   expect verdict(App.new(1).race) == "You and Ivy and Bindweed and Fig shared the gap"
@@ -19,4 +19,24 @@ test "the winner's leaves are in flower, and nobody else's" {
   winner = race.plants.max_by(vine => vine.caught) else panic("no plants")
   dots = winner.stem.leaves.map(leaf => Camera.new(160, 42).dot_of(winner.stem.nodes[leaf.node]))
   expect flowers == Set.of(dots.map(((x, y)) => (x / 2, y / 4)))
+}
+
+test "each vine and its leaves are drawn where they grew, in that plant's own ink" {
+  race = piloted(each(0, 1)).race
+  var frame = Frame.new((320, 84))
+  draw_tangle(edit frame, race, palette.paper(:true_color))
+  (cells, lens) = (Cells.new(frame), Camera.new(320, 84))
+
+  // In a tangle, some of each vine is hidden behind the others.
+  for who, vine in race.plants {
+    ink = Vine.all[who].ink.color()
+    nodes = vine.stem.nodes.map(node => lens.dot_of(node))
+    leaves = race.blades()
+      .filter(blade => blade.plant == who)
+      .map(blade => { lens.dot((blade.left + blade.right) / 2, blade.y) })
+
+    for dots in [nodes, leaves] {
+      expect 2 * dots.count(dot => cells.at(dot).style.color == ink) > dots.size
+    }
+  }
 }

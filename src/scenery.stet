@@ -134,15 +134,3 @@ fn speckle(x: Int, y: Int) -> F64 {
   var rng = random.new(x * 7919 + y)
   rng.float()
 }
-
-test "a leaf casts a shadow" {
-  var rng = random.new(1)
-  var race = Round.new(edit rng)
-  for _ in 0..150 { race.tick() }
-  race_lens = Camera.new(160, 42)
-  glow = sunbeams(race, race_lens, 160, 42)
-  for blade in race.blades() {
-    (x, y) = race_lens.dot((blade.left + blade.right) / 2, blade.y)
-    expect glow[(y / 4 - 1) * 160 + x / 2] > 0.2 and glow[(y / 4 + 1) * 160 + x / 2] < 0.1
-  }
-}

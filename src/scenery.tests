@@ -1,0 +1,52 @@
+import extra/tui { Frame }
+import ./helpers { Cells, piloted }
+import ./space { Point }
+
+const wide_lens = Camera.new(320, 84)
+
+fn painted(race: Round) -> Cells {
+  var frame = Frame.new((320, 84))
+  paint(race, wide_lens, 320, 84, palette.daylight(:true_color)).show(edit frame)
+  Cells.new(frame)
+}
+
+test "a leaf casts a shadow" {
+  var rng = random.new(1)
+  var race = Round.new(edit rng)
+  for _ in 0..150 { race.tick() }
+  race_lens = Camera.new(160, 42)
+  glow = sunbeams(race, race_lens, 160, 42)
+  for blade in race.blades() {
+    (x, y) = race_lens.dot((blade.left + blade.right) / 2, blade.y)
+    expect glow[(y / 4 - 1) * 160 + x / 2] > 0.2 and glow[(y / 4 + 1) * 160 + x / 2] < 0.1
+  }
+}
+
+test "wood is painted where it can be gripped, and nowhere else" {
+  race = piloted(each(1, 2), 0).race
+  cells = painted(race)
+  for x in 1..160 {
+    for y in 1..66 {
+      point = Point { x: x * step, y: y * step }
+      glyph = cells.at(wide_lens.dot_of(point)).glyph
+
+      // The very edge of the bark is finer than a quarter of a cell can show.
+      if race.forest.limbs.any(limb => limb.clearance(point) <= -step / 20) { expect glyph != ' ' }
+      if not race.forest.is_in_reach(point) { expect glyph == ' ' }
+    }
+  }
+}
+
+test "the hole in the roof is as wide as the gap" {
+  race = piloted(1, each(0, 900, 1800)).race
+  cells = painted(race)
+  for x in 0..160 {
+    past_edge = (x * step - race.sky.center).abs() - race.sky.gap_radius()
+    glyph = cells.at(wide_lens.dot(x * step, roof + step)).glyph
+    if past_edge > step { expect glyph == '░' }
+
+    // A trunk may lean into the gap.
+    top = Point { x: x * step, y: roof }
+    if past_edge < -step and not race.forest.is_in_reach(top) { expect glyph == ' ' }
+  }
+}

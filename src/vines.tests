@@ -1,0 +1,68 @@
+import extra/tui { Frame }
+import ./app { App }
+import ./helpers { Cells, piloted }
+import ./space { step }
+
+// This is large enough that things seldom share a cell.
+const columns = 320
+const rows = 84
+const lens = Camera.new(columns, rows)
+
+fn drawn(draw: fn(edit Canvas)) -> Cells {
+  var picture = Canvas.new(columns, rows, (_, _) => rgb(0)), frame = Frame.new((columns, rows))
+  draw(edit picture)
+  picture.show(edit frame)
+  Cells.new(frame)
+}
+
+fn live(race: Round) -> Cells { drawn((edit picture) => draw_live(edit picture, lens, race)) }
+
+test "each tip is marked with its own plant's letter" {
+  race = piloted(each(1, 2), 400).race
+  cells = live(race)
+  expect race.plants.map(vine => cells.at(lens.dot_of(vine.stem.tip())).glyph)
+    == ['@', 'I', 'B', 'F']
+}
+
+test "a leaf is drawn just as wide as the strip that catches the light" {
+  blade = Blade { plant: 0, left: 40 * step, right: each(41, 47) * step, y: 30 * step, opened: 0 }
+  cells = drawn((edit picture) => draw_leaf(edit picture, lens, blade, white))
+  ((left, y), (right, _)) = (lens.dot(blade.left, blade.y), lens.dot(blade.right, blade.y))
+  for column in 0..columns {
+    expect (cells.at((2 * column, y)).glyph != ' ') == (left / 2 <= column <= right / 2)
+  }
+}
+
+test "a leaf has its plant's color, which is dull unless light from the gap reaches it" {
+  race = piloted(each(1, 2), 900).race
+  (blades, cells) = (race.blades(), live(race))
+  var lit = 0, dull = 0
+  for i, blade in blades {
+    // A leaf may be hidden by another that's close to it, or by a tip or the player's arrow.
+    middle = (blade.left + blade.right) / 2
+    neighbors = blades.count(other => {
+      (other.y - blade.y).abs() < 3 * step and other.left - step < middle < other.right + step
+    })
+
+    cell = cells.at(lens.dot(middle, blade.y))
+    if neighbors > 1 or cell.style.bold { continue }
+
+    color = Vine.all[blade.plant].color
+    is_lit = race.sky.gap_rays().any(ray => ray.first_blade(blades) == some(i))
+    expect cell.style.color == (if is_lit { color } else { color.mix(gloom, 0.55) }).color()
+    if is_lit { lit += 1 } else { dull += 1 }
+  }
+
+  expect lit >= 2 and dull >= 2
+}
+
+test "the player's stem turns yellow near its limit, and red as it sags" {
+  (load, color) = each((20, Vine.player.color), (21, strain), (28, strain), (29, alarm))
+  var game = App.new(1)
+  game.resume()
+  while game.race.plants[0].stem.load() < load { game.tick() }
+
+  (nodes, cells) = (game.race.plants[0].stem.nodes, live(game.race))
+  expect nodes[1..].all(node => cells.at(lens.dot_of(node)).glyph != ' ')
+  expect cells.at(lens.dot_of(nodes[nodes.size - 3])).style.color == color.color()
+}
