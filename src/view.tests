@@ -1,4 +1,4 @@
-import ./app { ForestNumber, player }
+import ./app { ForestNumber, Phase, player }
 import ./helpers { piloted }
 
 const names = ["You", "Ivy", "Bindweed", "Fig"]
@@ -17,6 +17,10 @@ fn Sitting.frame(edit self) -> Frame {
 }
 
 fn Sitting.screen(edit self) -> Text { @frame().text() }
+
+fn Sitting.color_of(edit self, text: Str) -> tui.Color? {
+  @frame().runs().flat_map(row => row).first_where(run => run.text.contains(text))?.style.color
+}
 
 fn Sitting.type_keys(edit self, keys: Str) -> Text {
   @session.send_keys(keys)
@@ -75,6 +79,55 @@ test "a slip of the finger doesn't throw a race away" {
   expect sitting.game.number == 2
 }
 
+type Outcome = nothing | starts | pauses | quits | restarts | next_forest
+
+// What each key that doesn't play the game does in each phase.
+table outcome(phase: Phase, key: Str) -> Outcome {
+  :racing                        | "p" or "q" or "\x1b" => :pauses
+  _                              | "q"                  => :quits
+  :ready or :paused              | " " or "p" or "\r"   => :starts
+  :paused or :finished           | "r"                  => :restarts
+  :ready or :paused or :finished | "n"                  => :next_forest
+  _                              | _                    => :nothing
+}
+
+test "every key does what it should in every phase, and nothing else" {
+  phase = each(Phase.all)
+  var game = if phase is :ready {
+    App.new(1)
+  } else {
+    piloted(1, if phase is :finished { 1800 } else { 3 })
+  }
+
+  if phase is :paused { game.pause() }
+
+  now = game.race.sky.now
+  for key in ["p", "q", "\x1b", " ", "\r", "r", "n", "a", "f", "x"] {
+    var sitting = Sitting { ..Sitting.new(), game }
+    _ = sitting.type_keys(key)
+    expect sitting.session.has_quit() == (outcome(phase, key) is :quits)
+    expect (sitting.game.phase, sitting.game.number, sitting.game.race.sky.now)
+      == match outcome(phase, key) {
+        :nothing | :quits => (phase, 1, now)
+        :starts => (:racing, 1, now)
+        :pauses => (:paused, 1, now)
+        :restarts => (:ready, 1, 0)
+        :next_forest => (:ready, 2, 0)
+      }
+  }
+}
+
+test "the race goes at twenty ticks a second" {
+  var sitting = Sitting.new(20, 6)
+  _ = sitting.type_keys(" ")
+  for _ in 0..1000 {
+    sitting.session.advance(1ms)
+    _ = sitting.screen()
+  }
+
+  expect sitting.game.race.sky.now == 20
+}
+
 test "a screen of any size can be drawn" {
   var sitting = Sitting.new(each(0, 1, 7, 80, 300), each(0, 1, 4, 24, 90))
   sitting.support = each(:true_color, :no_color)
@@ -88,6 +141,7 @@ test "the welcome says how to play, and goes away" {
   var sitting = Sitting.new()
   welcome = sitting.screen()
   expect welcome.contains("Space starts forest 1.") and not welcome.contains("…")
+  expect welcome.contains("leaf, for 25 sugar") and welcome.contains("bark, for 6 sugar")
   racing = sitting.type_keys(" ")
   expect not racing.contains("Race for the Gap") and racing.contains("Gap shuts in 90s")
   expect sitting.type_keys("p").contains("Paused")
@@ -115,6 +169,7 @@ test "the standings show each plant's own share, and pick out the leader" {
   leader = race.plants.find_max_by(vine => vine.caught) else panic("no plants")
   expect sitting.frame().runs()[0].filter(run => run.style.reverse).map(run => run.text)
     == [" {labels[leader]} "]
+  for who, look in vines.Vine.all { expect sitting.color_of(labels[who]) == look.color.color() }
 }
 
 test "nobody leads before the first ray" {
@@ -159,8 +214,16 @@ test "the player is told that a leaf is being saved up for, until it's called of
 test "a refusal is explained for a moment" {
   var sitting = Sitting.new()
   expect sitting.type_keys(" f").contains("too close to your last leaf")
-  sitting.wait(30)
+  sitting.wait(29)
+  expect sitting.screen().contains("too close")
+  sitting.wait(1)
   expect not sitting.screen().contains("too close")
+}
+
+test "a refusal outlasts a turn, but not a grip that works" {
+  var sitting = Sitting.new()
+  expect sitting.type_keys(" fd").contains("too close")
+  expect not sitting.type_keys(" ").contains("too close")
 }
 
 test "the player is warned as the stem starts to sag" {
@@ -170,6 +233,14 @@ test "the player is warned as the stem starts to sag" {
   expect sitting.screen().contains("28/28") and not sitting.screen().contains("Too heavy")
   sitting.wait(4)
   expect sitting.screen().contains("29/28") and sitting.screen().contains("Too heavy")
+}
+
+test "the weight gauge goes from green to yellow to red" {
+  (load, color) = each((20, tui.Color.green), (21, :yellow), (28, :yellow), (29, :red))
+  var sitting = Sitting.new()
+  _ = sitting.type_keys(" ")
+  while sitting.game.race.plants[player].stem.load() < load { sitting.game.tick() }
+  expect sitting.color_of("{load}/28") == color
 }
 
 test "with few colors or none, sunlight is shown as motes" {
