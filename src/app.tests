@@ -5,6 +5,20 @@ test "a player who plays as well as a rival wins about as often" {
   expect 6 <= places.count(place => place == 1) <= 20
 }
 
+test "Bindweed takes on more than it can bear, far more often than Ivy does" {
+  var sagged_ticks = List.filled(4, 0)
+  for number in 0..10 {
+    var game = App.new(ForestNumber(number))
+    game.resume()
+    while game.phase is :racing {
+      game.tick()
+      for who, vine in game.race.plants { sagged_ticks[who] += Int(vine.stem.is_overloaded()) }
+    }
+  }
+
+  expect sagged_ticks[Int(Vine.bindweed)] > 3 * sagged_ticks[Int(Vine.ivy)]
+}
+
 test "the same forest and the same keys give the same race" {
   expect piloted(5).race.plants == piloted(5).race.plants
   expect piloted(5).again().race.plants == App.new(5).race.plants

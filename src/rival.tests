@@ -1,3 +1,6 @@
+import ./helpers { piloted }
+import ./light
+
 // Plays a round between three rivals and plant 0, which does what `policy` says.
 fn played(seed: Int, policy: fn(Round) -> Command?) -> Round {
   var rng = random.new(seed)
@@ -69,6 +72,35 @@ test "a hasty rival overreaches and sags, as a player would" {
   }
 
   expect sagged_ticks > 0
+}
+
+expect Temper.steady.daring < weight_limit < Temper.hasty.daring and Temper.greedy.least_gain == 1
+
+test "a sagging rival calls off its leaf, so that it can make for bark" {
+  var rng = random.new(1)
+  var race = Round.new(edit rng)
+  var mind = Rival.new(1, :hasty, race.forest, edit rng)
+  while not race.plants[1].stem.is_overloaded()
+      or race.forest.is_in_reach(race.plants[1].stem.tip())
+      or not is_turn(1, race.sky.now) {
+    race.tick()
+  }
+
+  expect race.command(1, :leaf) is none and mind.decide(race) == :leaf
+}
+
+test "a rival knows just how much light a new leaf would win" {
+  race = piloted(each(1, 2), 900).race
+  blades = race.blades()
+  for who, vine in race.plants {
+    // A spot just over a leaf would take light from it, and one just under would be shaded.
+    for blade in blades {
+      spot = Point.nearest(blade.left + 2 * step, blade.y + (blade.opened % 3 - 1) * step)
+      leaf = round.blade_at(who, spot, vine.stem.next_side(), round.leaf_length, race.sky.now + 1)
+      caught = light.harvest(race.sky.rays(), blades + [leaf], 4)
+      expect light_gained(race, who, blades, spot) == caught[who] - race.sunlight()[who]
+    }
+  }
 }
 
 test "by the end, a rival has a leaf high up and close to the last of the light" {

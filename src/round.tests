@@ -58,6 +58,18 @@ test "every seedling starts in about the same light" (seed: u32) {
   expect round.plants.size == 4 and traced(round).all(rays => 4 <= rays <= 6)
 }
 
+test "each plant gets a seedbed of its own, and any plant may get any of them" {
+  var deals = Set<(Int, Int)>()
+  for seed in 0..40 {
+    round = started(u32(seed))
+    roots = round.plants.map(vine => vine.stem.nodes[0])
+    expect roots.sorted_by(root => root.x) == round.forest.seedbeds()
+    for who, root in roots { deals.add((who, root.x - round.sky.center)) }
+  }
+
+  expect deals.size == 16
+}
+
 test "a leaf unfolds from its node, to its full length" {
   var round = started(1)
   x = round.plants[2].stem.tip().x
