@@ -45,7 +45,11 @@ pub fn Round.new(edit rng: Rng) -> Round {
   }
 }
 
-pub fn Round.is_over(self) -> Bool { @sky.is_shut() }
+pub fn Round.is_over(self) -> Bool {
+  claim result == (@sky.gap_radius() == 0) and result == (@sky.now == sky.round_ticks)
+
+  @sky.is_shut()
+}
 
 pub fn Round.command(edit self, who: Size, order: Command) -> Refusal? {
   require who < @plants.size, not @is_over()
