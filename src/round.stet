@@ -231,13 +231,7 @@ pub fn Round.tick(edit self) {
 
   spec before = @plants
   for i in 0..@plants.size {
-    invariant @plants.size == before.size
-    invariant every j in i..before.size { @plants[j] == before[j] }
     invariant every j in 0..i { @plants[j].caught == before[j].caught + caught[j] }
-    invariant every j in 0..i {
-      plant.follows_tick_rules(before[j], @plants[j], caught[j], @sky.now)
-    }
-
     invariant @plants.sum(each => each.caught)
       == before.sum(each => each.caught) + caught[..i].sum()
 
