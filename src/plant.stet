@@ -204,6 +204,9 @@ pub fn Plant.live(edit self, rays: Size, now: Size) {
   // However rich it is, it grows one thing at most.
   claim @stem.nodes.size + @stem.leaves.size <= old @stem.nodes.size + old @stem.leaves.size + 1
 
+  // A tip that was heading down, and has been turned to slide along the floor, bears no weight.
+  claim if 4 < old @heading < 12 and @heading is 4 | 12 { @stem.loose_length() == 0 }
+
   @caught += rays
   @sugar += rays
   @stem.sag()

@@ -65,10 +65,19 @@ pub fn Point.ahead(self, heading: Heading) -> Point? {
   Point { x: try X.of(@x + across), y: try Y.of(@y + up) }
 }
 
+// How many notches apart two headings are, the shorter way around.
+spec fn notches_apart(one: Heading, other: Heading) -> Int {
+  min((one - other).abs(), heading_count - (one - other).abs())
+}
+
 // Returns the heading nearest to this one that has room for a step, so that a tip slides along the
 // roof, the floor or a side.
 pub fn Point.open_heading(self, wanted: Heading) -> Heading {
   claim result == wanted or @ahead(wanted) is none
+  claim @ahead(result) is not none
+  claim every other: Heading {
+    @ahead(other) is none or notches_apart(wanted, result) <= notches_apart(wanted, other)
+  }
 
   inward = if (@x < width / 2) == (@y > roof / 2) { 1 } else { -1 }
   for notches in 0..=heading_count / 2 {
