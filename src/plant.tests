@@ -100,7 +100,7 @@ test "a vine that never grips falls back to the floor, and one that grips gets t
 test "a vine that's steered down to the floor takes root, and isn't too heavy as it crawls" {
   // It comes down at a slant, so no step ends at a height of exactly 0.
   var plant = told([:turn_right; 6])
-  plant.wait(5 * 8, rays: 20)
+  plant.wait(6 * 8, rays: 20)
   expect plant.heading == 4
   for _ in 0..30 {
     expect plant.stem.load() == 0

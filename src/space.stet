@@ -57,11 +57,18 @@ pub fn turned(heading: Heading, notches: Int) -> Heading {
 // Returns how far one step on this heading goes to the right, and how far up.
 pub fn stride(heading: Heading) -> (Int, Int) { (rises[turned(heading, -4)], rises[heading]) }
 
-// Returns the place that's one step away, or none if that's outside the forest.
+// Returns the place that's one step away, or none if that's outside the forest. A step that would
+// go through the floor from above lands on it, and goes farther sideways to keep its length.
 pub fn Point.ahead(self, heading: Heading) -> Point? {
   claim if result is some(next) { is_one_step(self, next) }
 
   (across, up) = stride(heading)
+  if 0 < @y < -up {
+    reach = (step * step - @y * @y).isqrt()
+    is_leftward = if across == 0 { @x >= width / 2 } else { across < 0 }
+    return Point { x: try X.of(if is_leftward { @x - reach } else { @x + reach }), y: 0 }
+  }
+
   Point { x: try X.of(@x + across), y: try Y.of(@y + up) }
 }
 
@@ -94,6 +101,8 @@ expect turned(0, -1) == 15 and turned(15, 1) == 0
 expect Point { x: 5000, y: roof }.open_heading(0) == 4
 expect Point { x: width - 5000, y: roof }.open_heading(0) == 12
 expect Point { x: 5000, y: 0 }.open_heading(9) == 12
+expect Point { x: 5000, y: 600 }.ahead(each(6, 7, 8)) == Point { x: 5800, y: 0 }
+expect Point { x: width - 5000, y: 600 }.ahead(each(8, 9, 10)) == Point { x: width - 5800, y: 0 }
 
 test "from anywhere, there's a full step to take" (from: Point, wanted: Heading) {
   heading = from.open_heading(wanted)
