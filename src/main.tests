@@ -50,3 +50,11 @@ test "a whole round is played out on the clock" {
   Stdin.after(93s, "q")
   expect main() == 0 and Stdout.out.contains("Forest 7:") and Stdout.out.contains("of the sun")
 }
+
+test "Alt and N doesn't throw a race away" {
+  run_as_written()
+  Stdin.after(1s, " ")
+  Stdin.after(2s, "\x1bn")  // A terminal sends Alt as an Esc before the key.
+  Stdin.after(3s, "\x03")
+  expect main() == 130 and Stdout.out.utf8_lossy().count("Space starts forest") == 1
+}
