@@ -58,3 +58,12 @@ test "Alt and N doesn't throw a race away" {
   Stdin.after(3s, "\x03")
   expect main() == 130 and Stdout.out.utf8_lossy().count("Space starts forest") == 1
 }
+
+test "no one key ends a race or starts another, with Alt or without" {
+  run_as_written()
+  set_time_limit(120s)
+  Stdin.after(100ms, " ")
+  Stdin.after(200ms, "{each("", "\x1b")}{Char(u8(each(32..127)))}")
+  Stdin.after(400ms, "\x03")
+  expect main() == 130 and Stdout.out.utf8_lossy().count("Space starts forest") == 1
+}
