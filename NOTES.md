@@ -29,5 +29,5 @@ SPEC.md is a short brief. These were decided without the owner.
 - A rival gives at most five commands a second. Ivy is steady, Bindweed takes on more weight than it can bear, and Fig unfolds a leaf for any gain.
 - Places go by the exact count of rays, and plants that tie share a place. Shares are rounded separately, so they may not add up to 100.
 - The screen shows sugar in tens: a ray earns 2 of those a second.
-- N goes to the forest with the next number. R and N do nothing in mid-race, and no key that plays the game dismisses the portrait.
+- N goes to the forest with the next number. R and N do nothing in mid-race, Alt with a key counts as Esc alone, and no key that plays the game dismisses the portrait.
 - The forest is the same at any terminal size, and is scaled to fit. Nothing is saved.

@@ -27,7 +27,7 @@ const short_numbers = 100_000
 fn run_on_screen(edit app: App) -> ui.Ending {
   (ending, received) = terminal.full_screen(time_to_stop, screen => with ScreenIo = screen.io() {
     support = ScreenIo.palette()
-    options = ui.Options { uses_mouse: false, uses_alt: false }
+    options = ui.Options { uses_mouse: false }
     ui.run(edit app, options, (edit draft, edit provider) => with ui.View = edit provider {
       view.show(edit draft, support)
     })

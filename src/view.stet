@@ -14,7 +14,13 @@ import ./vines
 
 // This runs again after every key or timer, so the state only changes inside a handler.
 pub fn show(edit game: App, support: ColorSupport) {
-  ui.intercept_keys(event => if event is :key(key, :plain) { press(edit game, key) } else { false })
+  ui.intercept_keys(event => match event {
+    :key(key, :plain) => press(edit game, key)
+    // Esc with another key just behind it arrives as Alt and that key, and still has to pause.
+    :key(_, :alt) => press(edit game, :escape)
+    else => false
+  })
+
   if game.phase is :racing and ui.every("tick", 1s / sky.ticks_per_second) { game.tick() }
   if game.phase is :finished { return portrait.show(game, support) }
 

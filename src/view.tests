@@ -79,6 +79,12 @@ test "a slip of the finger doesn't throw a race away" {
   expect sitting.game.number == 2
 }
 
+test "Esc pauses, however quickly another key follows it" {
+  var sitting = Sitting.new()
+  _ = sitting.type_keys(" \x1b" + each("d", " ", "q", "\x1b", "\x1b[D"))
+  expect sitting.game.phase is :paused and not sitting.session.has_quit()
+}
+
 type Outcome = nothing | starts | pauses | quits | restarts | next_forest
 
 // What each key that doesn't play the game does in each phase.
