@@ -1,5 +1,5 @@
 #!/usr/bin/env python3
-"""Holds a key down on a large terminal, and checks that the race keeps time.
+"""Holds each key down on a large terminal, and checks that the race keeps time.
 
 It depends on the machine's speed, so the gate doesn't run it. Run it on an idle machine:
 
@@ -47,6 +47,12 @@ def seconds_left_after_holding(key, seconds):
         game.wait()
 
 
-left = seconds_left_after_holding(b"d", 10)
-print(f"{left}s left")
-sys.exit(0 if left in (80, 81) else "ten seconds should have gone by")
+# Every command, and a key that means nothing.
+slow_keys = []
+for key in "adws fx":
+    left = seconds_left_after_holding(key.encode(), 10)
+    print(f"{key!r}: {left}s left")
+    if left not in (80, 81):
+        slow_keys.append(key)
+
+sys.exit(f"ten seconds didn't go by while holding {slow_keys}" if slow_keys else 0)
