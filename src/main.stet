@@ -7,6 +7,7 @@ import screen_io { ScreenIo }
 import terminal
 import extra/term_ui as ui
 import ./app { App, ForestNumber }
+import ./scenery { Backdrop }
 import ./view
 
 // Steer a vine toward a hole in the forest roof, paying for speed with leaves that your rivals can
@@ -24,12 +25,13 @@ const time_to_stop = 5s
 const short_numbers = 100_000
 
 // Takes over the terminal, runs the view until it ends, and then puts the terminal back.
-fn run_on_screen(edit app: App) -> ui.Ending {
+fn run_on_screen(take app: App) -> ui.Ending {
+  var state = (app, Backdrop.new())
   (ending, received) = terminal.full_screen(time_to_stop, screen => with ScreenIo = screen.io() {
     support = ScreenIo.palette()
     options = ui.Options { uses_mouse: false }
-    ui.run(edit app, options, (edit draft, edit provider) => with ui.View = edit provider {
-      view.show(edit draft, support)
+    ui.run(edit state, options, (edit draft, edit provider) => with ui.View = edit provider {
+      view.show(edit draft.0, edit draft.1, support)
     })
   })
 
@@ -40,8 +42,8 @@ fn run_on_screen(edit app: App) -> ui.Ending {
 
 fn main() -> u8 {
   options = cli.read<Options>("race-for-the-gap") catch e { return cli.report(e) }
-  var app = App.new(options.forest else ForestNumber(Random.below(short_numbers)))
-  ending = run_on_screen(edit app) catch e {
+  app = App.new(options.forest else ForestNumber(Random.below(short_numbers)))
+  ending = run_on_screen(app) catch e {
     return io.report(1, "race-for-the-gap: can't use the terminal: {e}")
   }
 

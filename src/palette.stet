@@ -10,10 +10,14 @@ pub data Palette {
   dead_wood: Rgb,
   foliage: Rgb,
   soil: Rgb,
-  // How much the colors of solid things vary, from 0 to 1. With few colors, they turn to noise.
-  texture: F64 = 1.0,
+  // Whether the colors of solid things vary. With few colors, they turn to noise.
+  has_texture: Bool = true,
   // Without backgrounds, sunlight is shown as motes of dust.
   has_backgrounds: Bool = true,
+}
+
+pub fn Palette.texture(self) -> F64 {
+  if @has_texture { 1.0 } else { 0.0 }
 }
 
 const rich = Palette {
@@ -35,7 +39,7 @@ const flat = Palette {
   dead_wood: rgb(0x5f0000),
   foliage: rgb(0x005f00),
   soil: rgb(0x262626),
-  texture: 0.0,
+  has_texture: false,
 }
 
 const gray = rgb(0x808080)
@@ -76,7 +80,7 @@ const sketch = Palette {
   dead_wood: pencil,
   foliage: rgb(0xafd7af),
   soil: pencil,
-  texture: 0.0,
+  has_texture: false,
 }
 
 // For the portrait.

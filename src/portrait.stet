@@ -8,15 +8,15 @@ import ./canvas { Canvas, rgb }
 import ./palette { Palette }
 import ./plant { Plant }
 import ./round { Round }
-import ./scenery
+import ./scenery { Backdrop, Scene }
 import ./vines { Vine }
 
 const petal = rgb(0xe02848)
 
-pub fn show(game: App, support: ColorSupport) {
+pub fn show(game: App, edit backdrop: Backdrop, support: ColorSupport) {
   race = game.race
   ui.panel("Forest {game.number}: {verdict(race)}", height: :fill, () => {
-    ui.canvas((edit frame) => draw_tangle(edit frame, race, palette.paper(support)))
+    ui.canvas((edit frame) => draw_tangle(edit frame, race, edit backdrop, palette.paper(support)))
   })
 
   for who in by_place(race) {
@@ -84,9 +84,9 @@ fn share_row(race: Round, who: Size) -> List<Run> {
 }
 
 // The vines are drawn in ink on paper, like a botanical plate, and the winner is in flower.
-fn draw_tangle(edit frame: Frame, race: Round, tints: Palette) {
+fn draw_tangle(edit frame: Frame, race: Round, edit backdrop: Backdrop, tints: Palette) {
   lens = Camera.new(frame.columns, frame.rows)
-  var picture = scenery.paint(race, lens, frame.columns, frame.rows, tints)
+  var picture = backdrop.picture_of(Scene.new(race, frame.columns, frame.rows, tints))
   for who in by_place(race).reversed() {
     ink = if tints.has_backgrounds { Vine.all[who].ink } else { Vine.all[who].color }
     vines.draw_stem(edit picture, lens, race.plants[who], ink, ink)

@@ -6,8 +6,8 @@ test "plants that tie share the win" {
 
 test "the winner's leaves are in flower, and nobody else's" {
   race = piloted(each(0, 1, 2, 3)).race
-  var frame = Frame.new((160, 42))
-  draw_tangle(edit frame, race, palette.paper(:true_color))
+  var frame = Frame.new((160, 42)), backdrop = Backdrop.new()
+  draw_tangle(edit frame, race, edit backdrop, palette.paper(:true_color))
 
   var flowers = Set<(Int, Int)>()
   for row, line in frame.text().lines() {
@@ -23,8 +23,8 @@ test "the winner's leaves are in flower, and nobody else's" {
 
 test "each vine and its leaves are drawn where they grew, in that plant's own ink" {
   race = piloted(each(0, 1)).race
-  var frame = Frame.new((320, 84))
-  draw_tangle(edit frame, race, palette.paper(:true_color))
+  var frame = Frame.new((320, 84)), backdrop = Backdrop.new()
+  draw_tangle(edit frame, race, edit backdrop, palette.paper(:true_color))
   (cells, lens) = (Cells.new(frame), Camera.new(320, 84))
 
   // In a tangle, some of each vine is hidden behind the others.

@@ -2,20 +2,57 @@
 import random
 import ./camera { Camera }
 import ./canvas { Canvas, Rgb }
-import ./forest { Limb }
+import ./forest { Forest, Limb }
 import ./light { Blade, Ray }
 import ./palette { Palette }
 import ./round { Round }
 import ./space { roof, step, width }
-import ./sky
+import ./sky { Sky }
 
 const light_levels = 16.0
 
-pub fn paint(race: Round, lens: Camera, columns: Size, rows: Size, colors: Palette) -> Canvas {
-  glow = sunbeams(race, lens, columns, rows)
+// All that the scenery depends on. No command changes any of it.
+pub data Scene {
+  forest: Forest,
+  sky: Sky,
+  blades: List<Blade>,
+  columns: Size,
+  rows: Size,
+  colors: Palette,
+}
+
+pub fn Scene.new(race: Round, columns: Size, rows: Size, colors: Palette) -> Scene {
+  Scene { forest: race.forest, sky: race.sky, blades: race.blades(), columns, rows, colors }
+}
+
+// The scenery that was painted last. Painting is most of the work of a frame, and the view runs
+// several times for each key, so without this a key that's held down would stall a large screen.
+pub type Backdrop { painted: (Scene, Frozen<Canvas>)? = none }
+  // It's never out of date.
+  claim if @painted is some((scene, picture)) { picture.value == paint(scene) }
+
+pub fn Backdrop.new() -> Backdrop { Backdrop {} }
+
+spec fn Backdrop.holds(self, scene: Scene) -> Bool { @painted is some((last, _)) and last == scene }
+
+pub fn Backdrop.picture_of(edit self, scene: Scene) -> Canvas {
+  claim result == paint(scene)
+  claim if (old self).holds(scene) { paint never called }
+  claim @holds(scene)
+
+  if @painted is some((last, picture)) and last == scene { return picture.value }
+  picture = paint(scene)
+  @painted = (scene, Frozen.of(picture))
+  picture
+}
+
+fn paint(scene: Scene) -> Canvas {
+  (columns, rows, colors) = (scene.columns, scene.rows, scene.colors)
+  lens = Camera.new(columns, rows)
+  glow = sunbeams(scene, lens)
   var picture = Canvas.new(columns, rows, (column, row) => {
     (x, y) = lens.place(F64(2 * column + 1), F64(4 * row + 2))
-    if y > roof and (x - race.sky.center).abs() < race.sky.gap_radius() + 6 * step {
+    if y > roof and (x - scene.sky.center).abs() < scene.sky.gap_radius() + 6 * step {
       colors.sunlight.mix(colors.sky, 0.2 + F64(y - roof) / F64(8 * step))
     } else {
       colors.shade.mix(colors.sunlight, glow[row * columns + column])
@@ -23,19 +60,19 @@ pub fn paint(race: Round, lens: Camera, columns: Size, rows: Size, colors: Palet
   })
 
   if not colors.has_backgrounds { paint_motes(edit picture, glow, colors.sunlight) }
-  for limb in race.forest.limbs { paint_limb(edit picture, lens, limb, glow, colors) }
-  paint_surroundings(edit picture, lens, race, colors)
+  for limb in scene.forest.limbs { paint_limb(edit picture, lens, limb, glow, colors) }
+  paint_surroundings(edit picture, lens, scene.sky, colors)
   picture
 }
 
 // Returns how brightly each cell is lit, from 0 to about 1. It follows the same rays that feed the
 // leaves, so the shadows on the screen are the real ones.
-fn sunbeams(race: Round, lens: Camera, columns: Size, rows: Size) -> List<F64> {
-  blades = race.blades()
+fn sunbeams(scene: Scene, lens: Camera) -> List<F64> {
+  (columns, rows) = (scene.columns, scene.rows)
   var glow = List.filled(columns * rows, 0.0)
-  for (rays, fans_out) in [(race.sky.gap_rays(), true), (race.sky.flecks(), false)] {
+  for (rays, fans_out) in [(scene.sky.gap_rays(), true), (scene.sky.flecks(), false)] {
     for ray in rays {
-      end = ray_end(ray, blades)
+      end = ray_end(ray, scene.blades)
       for half_row in 0..2 * rows {
         y = min(lens.place(0.0, F64(2 * half_row + 1)).1, roof)
         if y < end { break }
@@ -94,25 +131,24 @@ fn paint_limb(edit picture: Canvas, lens: Camera, limb: Limb, glow: [F64], color
       if limb.clearance(space.Point.nearest(x, y)) > step / 4 { continue }
 
       lit = glow[half_row / 2 * picture.columns + dot_x / 2]
-      grain = wood.mix(colors.shade, 0.3 * colors.texture * speckle(dot_x / 2, half_row / 5))
-      picture.fill(dot_x, 2 * half_row, grain.mix(colors.sunlight, 0.15 * colors.texture * lit))
+      grain = wood.mix(colors.shade, 0.3 * colors.texture() * speckle(dot_x / 2, half_row / 5))
+      picture.fill(dot_x, 2 * half_row, grain.mix(colors.sunlight, 0.15 * colors.texture() * lit))
     }
   }
 }
 
 // Paints the soil, the roof, and thickets at the sides if the picture is wider than the forest.
-fn paint_surroundings(edit picture: Canvas, lens: Camera, race: Round, colors: Palette) {
+fn paint_surroundings(edit picture: Canvas, lens: Camera, gap: Sky, colors: Palette) {
   for half_row in 0..2 * picture.rows {
     for dot_x in 0..2 * picture.columns {
       (x, y) = lens.place(F64(dot_x) + 0.5, F64(2 * half_row + 1))
-      rough = colors.texture * speckle(dot_x / 3, half_row / 2)
+      rough = colors.texture() * speckle(dot_x / 3, half_row / 2)
 
       // This is measured from the gap's edge, so that the clumps creep in along with it.
-      past_edge = F64((x - race.sky.center).abs() - race.sky.gap_radius()) / F64(step)
+      past_edge = F64((x - gap.center).abs() - gap.gap_radius()) / F64(step)
       above = F64(y - roof) / F64(step)
       droop = min(past_edge / 8.0, 1.0) * (1.0 + 1.6 * (past_edge / 4.0).sin().abs())
-      notch =
-        (above / 2.5).sin().abs() * min(above / 3.0, F64(race.sky.gap_radius()) / F64(4 * step))
+      notch = (above / 2.5).sin().abs() * min(above / 3.0, F64(gap.gap_radius()) / F64(4 * step))
       if y < 0 {
         picture.fill(dot_x, 2 * half_row, colors.soil.mix(colors.shade, 0.4 * rough))
       } else if not 0 <= x <= width {
@@ -122,7 +158,7 @@ fn paint_surroundings(edit picture: Canvas, lens: Camera, race: Round, colors: P
         picture.fill(
           dot_x,
           2 * half_row,
-          leaves.mix(colors.sunlight, colors.texture * (0.5 - (past_edge / 2.0).floor() / 10.0)),
+          leaves.mix(colors.sunlight, colors.texture() * (0.5 - (past_edge / 2.0).floor() / 10.0)),
         )
       }
     }

@@ -1,12 +1,13 @@
 import extra/tui { Frame }
 import ./helpers { Cells, piloted }
+import ./plant { Command }
 import ./space { Point }
 
 const wide_lens = Camera.new(320, 84)
 
 fn painted(race: Round) -> Cells {
   var frame = Frame.new((320, 84))
-  paint(race, wide_lens, 320, 84, palette.daylight(:true_color)).show(edit frame)
+  paint(Scene.new(race, 320, 84, palette.daylight(:true_color))).show(edit frame)
   Cells.new(frame)
 }
 
@@ -15,7 +16,7 @@ test "a leaf casts a shadow" {
   var race = Round.new(edit rng)
   for _ in 0..150 { race.tick() }
   race_lens = Camera.new(160, 42)
-  glow = sunbeams(race, race_lens, 160, 42)
+  glow = sunbeams(Scene.new(race, 160, 42, palette.daylight(:true_color)), race_lens)
   for blade in race.blades() {
     (x, y) = race_lens.dot((blade.left + blade.right) / 2, blade.y)
     expect glow[(y / 4 - 1) * 160 + x / 2] > 0.2 and glow[(y / 4 + 1) * 160 + x / 2] < 0.1
@@ -49,4 +50,11 @@ test "the hole in the roof is as wide as the gap" {
     top = Point { x: x * step, y: roof }
     if past_edge < -step and not race.forest.is_in_reach(top) { expect glyph == ' ' }
   }
+}
+
+test "no command makes the scenery need painting again" {
+  var game = piloted(1, 200)
+  before = Scene.new(game.race, 80, 21, palette.daylight(:true_color))
+  game.command(each(Command.all))
+  expect Scene.new(game.race, 80, 21, palette.daylight(:true_color)) == before
 }

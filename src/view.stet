@@ -8,12 +8,12 @@ import ./dashboard
 import ./palette { Palette }
 import ./plant { Command }
 import ./portrait
-import ./scenery
+import ./scenery { Backdrop, Scene }
 import ./sky
 import ./vines
 
 // This runs again after every key or timer, so the state only changes inside a handler.
-pub fn show(edit game: App, support: ColorSupport) {
+pub fn show(edit game: App, edit backdrop: Backdrop, support: ColorSupport) {
   ui.intercept_keys(event => match event {
     :key(key, :plain) => press(edit game, key)
     // Esc with another key just behind it arrives as Alt and that key, and still has to pause.
@@ -22,10 +22,10 @@ pub fn show(edit game: App, support: ColorSupport) {
   })
 
   if game.phase is :racing and ui.every("tick", 1s / sky.ticks_per_second) { game.tick() }
-  if game.phase is :finished { return portrait.show(game, support) }
+  if game.phase is :finished { return portrait.show(game, edit backdrop, support) }
 
   dashboard.standings(game.race)
-  ui.canvas((edit frame) => draw_race(edit frame, game, palette.daylight(support)))
+  ui.canvas((edit frame) => draw_race(edit frame, game, edit backdrop, palette.daylight(support)))
   dashboard.gauges(game.race)
   dashboard.keys()
   if game.phase is :ready { dashboard.welcome(game) }
@@ -64,9 +64,9 @@ fn press(edit game: App, typed: Key) -> Bool {
   true
 }
 
-fn draw_race(edit frame: Frame, game: App, tints: Palette) {
+fn draw_race(edit frame: Frame, game: App, edit backdrop: Backdrop, tints: Palette) {
   lens = Camera.new(frame.columns, frame.rows)
-  var picture = scenery.paint(game.race, lens, frame.columns, frame.rows, tints)
+  var picture = backdrop.picture_of(Scene.new(game.race, frame.columns, frame.rows, tints))
   vines.draw_live(edit picture, lens, game.race)
   picture.show(edit frame, tints.has_backgrounds)
   dashboard.draw_warning(edit frame, game)

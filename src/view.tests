@@ -6,14 +6,21 @@ const names = ["You", "Ivy", "Bindweed", "Fig"]
 fn rounded_percent(part: Int, whole: Int) -> F64 { (100.0 * F64(part) / F64(whole)).round() }
 
 // A game on a screen, with no terminal.
-type Sitting { game: App, session: ui.Session, support: ColorSupport = :true_color }
+type Sitting {
+  game: App,
+  session: ui.Session,
+  backdrop: Backdrop = Backdrop.new(),
+  support: ColorSupport = :true_color,
+}
 
 fn Sitting.new(columns: Int = 80, rows: Int = 24) -> Sitting {
   Sitting { game: App.new(1), session: ui.Session.new((columns, rows)) }
 }
 
 fn Sitting.frame(edit self) -> Frame {
-  @session.render((edit provider) => with ui.View = edit provider { show(edit @game, @support) })
+  @session.render((edit provider) => with ui.View = edit provider {
+    show(edit @game, edit @backdrop, @support)
+  })
 }
 
 fn Sitting.screen(edit self) -> Text { @frame().text() }
