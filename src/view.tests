@@ -330,3 +330,11 @@ test "the player is told why the tip has stalled" {
   expect sitting.screen().contains("Short of sugar")
   expect not sitting.type_keys("sss").contains("Short of sugar")
 }
+
+test "the arrow is still shown when the tip is on the floor and points down" {
+  var sitting = Sitting.new()
+  _ = sitting.type_keys(" dddddddd")
+  sitting.wait(3 * 8)
+  expect sitting.game.race.plants[player].stem.tip().y == 0
+  expect sitting.screen().lines()[1..22].any(row => row.contains("↓"))
+}
