@@ -1,5 +1,6 @@
 import extra/tui { Frame }
 import ./app { App }
+import ./forest { Forest }
 import ./helpers { Cells, piloted }
 import ./space { step }
 
@@ -65,4 +66,26 @@ test "the player's stem turns yellow near its limit, and red as it sags" {
   (nodes, cells) = (game.race.plants[0].stem.nodes, live(game.race))
   expect nodes[1..].all(node => cells.at(lens.dot_of(node)).glyph != ' ')
   expect cells.at(lens.dot_of(nodes[nodes.size - 3])).style.color == color.color()
+}
+
+test "wherever the tip is and whichever way it points, nothing hides the arrow" {
+  var vine = Plant.new(space.Point { x: each(0, 2, 80, 158, 160) * step, y: each(0, 69) * step })
+
+  // It may first go down to the floor.
+  for _ in 0..8 { _ = vine.obey(:turn_right, Forest { center: 80 * step }) }
+  for _ in 0..8 * each(0, 2, 3) { vine.live(0, 1) }
+
+  size = each((40, 10), (80, 21), (200, 52))
+  view = Camera.new(size.0, size.1)
+  (x, y) = view.dot_of(vine.stem.tip())
+  for _ in 0..space.heading_count {
+    _ = vine.obey(:turn_right, Forest { center: 80 * step })
+    var picture = Canvas.new(size.0, size.1, (_, _) => rgb(0)), frame = Frame.new(size)
+    draw_aim(edit picture, view, vine)
+    picture.show(edit frame)
+
+    // The tip's own cell is covered by its letter, and the soil by a warning.
+    expect Cells.new(frame).at((x, y)).glyph == ' '
+    expect frame.text().lines().first_items(view.dot(0, 0).1 / 4 + 1).any(row => not row.is_blank())
+  }
 }
