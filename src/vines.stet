@@ -82,7 +82,12 @@ const arrows = ['↑', '↗', '→', '↘', '↓', '↙', '←', '↖']
 // An arrow ahead of the tip shows where it's going. Its place is finer than its shape.
 fn draw_aim(edit picture: Canvas, lens: Camera, vine: Plant) {
   (tip, (across, up)) = (vine.stem.tip(), space.stride(vine.heading))
-  (x, y) = lens.dot(tip.x + 6 * across, tip.y + 6 * up)
+  (tip_x, tip_y) = lens.dot_of(tip)
+
+  // It stops at the floor and the sides. If that's in the tip's own cell, it goes in the next one.
+  (x, y) = lens.dot((tip.x + 6 * across).clamp(0, space.width), max(tip.y + 6 * up, 0))
+  is_covered = (x / 2, y / 4) == (tip_x / 2, tip_y / 4)
+  aside = if not is_covered { 0 } else if tip.x < space.width / 2 { 2 } else { -2 }
   arrow = if vine.heading % 2 == 0 { vine.heading / 2 } else { vine.heading / 4 * 2 + 1 }
-  picture.mark(x, y, arrows[arrow], white)
+  picture.mark(x + aside, y, arrows[arrow], white)
 }
