@@ -338,3 +338,20 @@ test "the arrow is still shown when the tip is on the floor and points down" {
   expect sitting.game.race.plants[player].stem.tip().y == 0
   expect sitting.screen().lines()[1..22].any(row => row.contains("↓"))
 }
+
+test "a sagging player whose tip is waiting for a leaf is told how to call it off" {
+  var sitting = Sitting.new()
+  _ = sitting.type_keys(" ww")
+  while not sitting.game.race.plants[player].stem.is_overloaded() { sitting.game.tick() }
+  screen = sitting.type_keys("f")
+  expect screen.contains("Too heavy") and screen.contains("F calls")
+}
+
+test "at a creep, the player isn't told that a slower pace goes farther" {
+  var sitting = Sitting.new()
+  _ = sitting.type_keys(" ww")
+  sitting.wait(30)
+  while sitting.game.race.plants[player].sugar >= 140 { sitting.game.tick() }
+  screen = sitting.type_keys("ss")
+  expect screen.contains("Short of sugar") and not screen.contains("slower pace")
+}
