@@ -1,0 +1,24 @@
+import random
+import ./app { ForestNumber }
+import ./plant { Command }
+
+test "whatever is pressed, a warning's advice can be followed, and helps" {
+  number = ForestNumber(each(1..=8))
+  var game = App.new(number), rng = random.new(number)
+  game.resume()
+  while game.phase is :racing {
+    if rng.chance(0.1) { game.command(Command.all[rng.below(Command.all.size)]) }
+    game.tick()
+    if game.refusal() is not none { continue }
+
+    (vine, advice) = (game.race.plants[player], warning(game)?.text else "")
+    expect advice.char_count() <= 78
+    expect advice.contains("Too heavy") == vine.stem.is_overloaded()
+
+    // The tip can't go anywhere while it waits for a leaf.
+    expect advice.contains("F calls") == (vine.is_budding and not vine.can_afford(plant.leaf_price))
+    if advice.contains("slower pace") {
+      expect vine.pace.slower.segment_price < vine.pace.segment_price
+    }
+  }
+}
