@@ -90,17 +90,26 @@ table explain(refusal: Refusal) -> Str {
 fn warning(game: App) -> Run? {
   vine = game.race.plants[player]
   if game.refusal() is some(refusal) { return Run { text: explain(refusal), style: caution } }
+
+  is_saving = vine.is_budding and not vine.can_afford(plant.leaf_price)
   if vine.stem.is_overloaded() {
-    return Run { text: "Too heavy! Get to bark, and grip it with Space.", style: danger }
+    first = if is_saving { "F calls off the leaf. " } else { "" }
+    return Run { text: "Too heavy! {first}Get to bark, and grip it with Space.", style: danger }
   }
 
-  if vine.is_budding and not vine.can_afford(plant.leaf_price) {
+  if is_saving {
     return Run { text: "Saving up for a leaf. F calls it off.", style: caution }
   }
 
   // This leaves a margin, or it would flicker as each segment is paid for.
   if vine.pace is not :rest and not vine.can_afford(2 * vine.pace.segment_price) {
-    return Run { text: "Short of sugar. A slower pace goes farther on less.", style: caution }
+    advice = if vine.pace is :creep {
+      "Your leaves need more light."
+    } else {
+      "A slower pace goes farther on less."
+    }
+
+    return Run { text: "Short of sugar. {advice}", style: caution }
   }
 
   none
