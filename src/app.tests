@@ -45,3 +45,12 @@ test "whatever is pressed, a round runs to its end" (number: ForestNumber, keys:
 }
 
 expect App.new(4_294_967_295).next_forest().number == 0
+
+test "a rival that lands at its weight limit, far from bark, carries on" {
+  var game = App.new(1753)
+  game.resume()
+  for _ in 0..300 { game.tick() }
+  length = game.race.plants[Int(Vine.bindweed)].stem.nodes.size
+  for _ in 0..600 { game.tick() }
+  expect game.race.plants[Int(Vine.bindweed)].stem.nodes.size > length
+}
