@@ -111,3 +111,20 @@ test "by the end, a rival has a leaf high up and close to the last of the light"
 
   expect reached >= 15
 }
+
+test "before the last push, a rival with sugar never gives up, whatever its stem bears" {
+  var rng = random.new(each(0..4))
+  var race = Round.new(edit rng)
+  var mind = Rival.new(1, each(Temper.all), race.forest, edit rng)
+  load = each(7, 18, 22, 24, 26, 28)
+  while race.plants[1].stem.load() < load { race.tick() }
+  _ = race.command(1, :slower)
+
+  before = copy race.plants[1].stem
+  for _ in 0..5 * sky.ticks_per_second {
+    if mind.decide(race) is some(order) { _ = race.command(1, order) }
+    race.tick()
+  }
+
+  expect race.plants[1].stem != before
+}
