@@ -96,7 +96,11 @@ fn Rival.recover(edit self, race: Round) -> Command? {
   @trip = Trip {}
   if race.forest.is_in_reach(tip) { return :grip }
   if vine.is_budding { return :leaf }  // This calls the leaf off.
-  @steer(vine, @holds.min_by(hold => hold.distance(tip)) else panic("a forest has trees"))
+  @steer(vine, @nearest_hold(tip))
+}
+
+fn Rival.nearest_hold(self, tip: Point) -> Point {
+  @holds.min_by(hold => hold.distance(tip)) else panic("a forest has trees")
 }
 
 // It slows down for a sharp turn, so as not to circle its goal.
@@ -137,8 +141,8 @@ fn notches_to(from: Heading, to: Heading) -> Int {
   space.turned(to, half - from) - half
 }
 
-// Thinks of some trips at random, and picks the best that the stem could bear. It's empty if none
-// of them will do.
+// Thinks of some trips at random, and picks the best that the stem could bear. If none of them
+// will do, it makes for the nearest bark, or in the last push it stays where it is.
 fn Rival.plan(edit self, race: Round) -> Trip {
   vine = race.plants[@who]
   tip = vine.stem.tip()
@@ -150,7 +154,8 @@ fn Rival.plan(edit self, race: Round) -> Trip {
   income = race.sky.rays().count(ray => ray.feeds(blades) == some(@who))
   ray_worth = if income < hungry_below { 6 * step } else { 2 * step }
 
-  var best = Trip {}, best_score = Int.min_value()
+  fallback = if race.sky.now < last_push { Trip { grip_at: @nearest_hold(tip) } } else { Trip {} }
+  var best = fallback, best_score = Int.min_value()
   for attempt in 0..trips_considered {
     hold = @rng.choice(holds) else break
     trip = match attempt % 4 {
