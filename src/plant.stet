@@ -20,6 +20,13 @@ pub table Pace | ticks_per_segment: Int | segment_price: Int   | slower: Pace | 
   sprint       | 2                      | 115                  | :climb       | :sprint
 }
 
+// Speed has to be paid for.
+pub proof fn a_faster_pace_costs_more(slow: Pace, fast: Pace) {
+  require slow is not :rest, Int(slow) < Int(fast)
+
+  claim fast.ticks_per_segment < slow.ticks_per_segment and fast.segment_price > slow.segment_price
+}
+
 // All that a player or a rival can do.
 pub type Command = turn_left | turn_right | faster | slower | grip | leaf
 
@@ -203,6 +210,10 @@ pub fn Plant.live(edit self, rays: Size, now: Size) {
 
   // However rich it is, it grows one thing at most.
   claim @stem.nodes.size + @stem.leaves.size <= old @stem.nodes.size + old @stem.leaves.size + 1
+
+  // Nothing grows for free, whatever the prices are.
+  claim @sugar < old @sugar + rays
+    or (@stem.nodes.size == old @stem.nodes.size and @stem.leaves.size == old @stem.leaves.size)
 
   // A tip that was heading down, and has been turned to slide along the floor, bears no weight.
   claim if 4 < old @heading < 12 and @heading is 4 | 12 { @stem.loose_length() == 0 }

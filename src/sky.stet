@@ -57,6 +57,11 @@ pub fn Sky.gap_rays(self) -> List<Ray> {
   claim every i in 1..result.size { result[i].x == result[i - 1].x + ray_spacing }
   claim (result.size + 2) * ray_spacing > 2 * @gap_radius()
 
+  // Traced back, each one passes the sun, to within a fortieth of a step.
+  claim every ray in result {
+    (ray.x - ray.lean * sun_height / 1000 - @sun_x()).abs() < step / 40
+  }
+
   each_side = @gap_radius() / ray_spacing
   List.filled_by(2 * each_side, i => {
     x = @center + (i - each_side) * ray_spacing + ray_spacing / 2
@@ -65,6 +70,10 @@ pub fn Sky.gap_rays(self) -> List<Ray> {
 }
 
 pub fn Sky.flecks(self) -> List<Ray> {
+  // They come straight down, five steps apart, from one side of the forest to the other.
+  claim result.size * 5 * step == width and every ray in result { ray.lean == 0 }
+  claim every i in 1..result.size { result[i].x == result[i - 1].x + 5 * step }
+
   shift = @sun_time() * fleck_drift % fleck_spacing
   List.filled_by(width / fleck_spacing, i => Ray { x: i * fleck_spacing + shift, lean: 0 })
 }

@@ -53,6 +53,9 @@ pub fn Stem.next_side(self) -> Side {
 }
 
 pub fn Stem.add_leaf(edit self, now: Size) {
+  // A leaf adds weight, unless it's at the grip.
+  claim if @loose_length() > 0 { @load() > old @load() } else { @load() == old @load() }
+
   @leaves.push(Leaf { node: @nodes.size - 1, side: @next_side(), opened: now })
 }
 
