@@ -60,6 +60,13 @@ pub type Plant {
     @stem.nodes.size - 1 - newest.node >= leaf_spacing
   }
 
+// It has done no more than a seedling could in this many ticks.
+pub spec fn fits_age(vine: Plant, ticks: Int) -> Bool {
+  vine.stem.nodes.size + vine.stem.leaves.size <= 5 + ticks
+    and vine.ticks_waited <= ticks
+    and every leaf in vine.stem.leaves { leaf.opened <= ticks }
+}
+
 // A seedling has already spent some of its seed, on a short stem and one leaf.
 pub fn Plant.new(root: Point) -> Plant {
   var sprout = Stem.new(root)
@@ -210,6 +217,8 @@ pub fn Plant.live(edit self, rays: Size, now: Size) {
 
   // However rich it is, it grows one thing at most.
   claim @stem.nodes.size + @stem.leaves.size <= old @stem.nodes.size + old @stem.leaves.size + 1
+
+  claim if fits_age(old self, now - 1) { fits_age(self, now) }
 
   // Nothing grows for free, whatever the prices are.
   claim @sugar < old @sugar + rays

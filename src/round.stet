@@ -19,6 +19,9 @@ pub type Round {
 }
   // Between them, the plants have never caught more light than there was.
   claim @plants.sum(each => each.caught) <= @rays_fallen
+  // Nothing is counted faster than the clock allows, so no count can overflow.
+  claim @rays_fallen <= 160 * @sky.now
+  claim every each in @plants { plant.fits_age(each, @sky.now) }
   // The trees and the gap stay where they are, and time never runs backward.
   claim every method {
     @forest == old @forest and @sky.center == old @sky.center and @sky.now >= old @sky.now
@@ -53,6 +56,8 @@ pub fn Round.is_over(self) -> Bool {
 
 pub fn Round.command(edit self, who: Size, order: Command) -> Refusal? {
   require who < @plants.size, not @is_over()
+
+  claim never panics
 
   // No plant can touch another, or the sky.
   claim @sky == old @sky and @rays_fallen == old @rays_fallen and @plants.size == old @plants.size
@@ -205,6 +210,7 @@ pub fn Round.sunlight(self) -> List<Int> {
 pub fn Round.tick(edit self) {
   require not @is_over()
 
+  claim never panics
   claim @sky.now == old @sky.now + 1 and @plants.size == old @plants.size
   claim @rays_fallen == old @rays_fallen + (old @sky).rays().size
 
@@ -235,6 +241,8 @@ pub fn Round.tick(edit self) {
     invariant @plants.sum(each => each.caught)
       == before.sum(each => each.caught) + caught[..i].sum()
 
+    prove @plants[i] == before[i] and plant.fits_age(before[i], @sky.now - 1)
+    prove before[i].caught <= @rays_fallen and caught[i] <= 160
     @plants[i].live(caught[i], @sky.now)
   }
 }

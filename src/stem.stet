@@ -36,6 +36,8 @@ pub fn Stem.loose_length(self) -> Int { @nodes.size - 1 - @last_grip }
 
 // The weight of the stem and the leaves beyond the last grip.
 pub fn Stem.load(self) -> Int {
+  claim result < @nodes.size + leaf_weight * @leaves.size
+
   @loose_length() + leaf_weight * @leaves.count(leaf => leaf.node > @last_grip)
 }
 
