@@ -21,16 +21,18 @@ Put out a leaf or two early, and then climb a trunk beside the gap. The rays fan
 
 ## What's proved
 These hold for every plant of a round, whether it's the player's or a rival's.
-- **Light.** In each tick, a plant is fed by exactly the rays that meet one of its leaves first, and no ray is counted twice. That's proved from the stems: where each leaf lies as it opens, whether a ray crosses it, and which of two at the same height is on top. The gap's rays come through the open gap, evenly spaced. Their slant, the weak rays that fall everywhere, and that a round is lit by just those two kinds, are only tested.
-- **Sugar.** A plant is never in debt, and can always afford a grip when its tip is loose. It earns one sugar for each ray, and pays the exact price of each segment, leaf and grip. The prices themselves are only tested.
-- **Growth.** A tick grows one thing at most: a leaf at the tip if one was asked for, or else a segment one step long when the pace says so. Either comes as soon as it can be paid for, with a grip to spare. Leaves are on alternate sides, and kept apart. A tip turns only when it's steered, or has no room. Which way each heading points, which way a blocked tip turns, and the speeds of the paces are only tested.
-- **Sagging.** In each tick that the weight beyond the last grip is over the limit, the tip sinks, unless it's on the floor or hanging straight down. Each loose segment swings on its base, to the side that it leans to, and its end drops by at most 6% of a step more than its base does. It stays a step long, unless a side of the forest squeezes it. At or under the limit, the stem stays put, and what's behind the last grip always does. The weights, the limit, and that a sag is fast enough to matter are only tested.
-- **Grips.** A plant gets a new grip just when it touches the floor, or asks for one with bark in reach. Measuring that reach is only tested, against a slow model.
+- **Light.** In each tick, a plant is fed by exactly the rays that meet one of its leaves first, and no ray is counted twice. That's proved from the stems: where each leaf lies as it opens, whether a ray crosses it, and which of two at the same height is on top. The gap's rays come through the open gap, evenly spaced, and fan out from the sun. The weak rays come straight down, evenly spaced across the forest. Where the sun is, and that a round is lit by just those two kinds of ray, are only tested.
+- **Sugar.** A plant is never in debt, and can always afford a grip when its tip is loose. It earns one sugar for each ray, and pays the exact price of each segment, leaf and grip. No segment or leaf is free, and a faster pace costs more for each segment. The exact prices are only tested.
+- **Growth.** A tick grows one thing at most: a leaf at the tip if one was asked for, or else a segment one step long when the pace says so. Either comes as soon as it can be paid for, with a grip to spare. Leaves are on alternate sides, and kept apart. A tip turns only when it's steered, or has no room. Which way each heading points, where a step lands on the floor, which way a blocked tip turns, and the speeds of the paces are only tested.
+- **Sagging.** In each tick that the weight beyond the last grip is over the limit, the tip sinks, unless it's on the floor or hanging straight down. Each loose segment swings on its base, to the side that it leans to, and its end drops by at most 6% of a step more than its base does. It stays a step long, unless a side of the forest squeezes it. At or under the limit, the stem stays put, and what's behind the last grip always does. A leaf beyond the last grip adds weight. The exact weights, the limit, and that a sag is fast enough to matter are only tested.
+- **Grips.** A plant gets a new grip just when it touches the floor, or asks for one with bark in reach. A tip that the floor turns to slide along it has taken root. Measuring that reach is only tested, against a slow model.
 - **Fair play.** All four start as the same seedling. A command changes no other plant, and is refused only for the reason that's given. The player's commands go to the player's plant, and no others do. No rival's plant gets more than five in twenty ticks, which is a second.
 - **The gap** narrows on every tick, and is shut just when the time is up. The round ends then and not before, and neither a tick nor a command changes it after that or during a pause.
 - **Shares.** A plant's share is the rays that it caught out of all that fell, to the nearest percent. Its place is one more than the number of plants that caught more. If one plant caught the most, the portrait's verdict names it, and it says "You won the gap!" at no other time. The wording of a tie, and putting any of these on the screen, are only tested.
+- **No crash in the rules.** Neither a tick of a round nor a plant's command can panic while the gap is open.
+- **The scenery** that's kept between frames is just what painting it afresh would give, and the same scene is never painted twice running.
 
 ## What's only tested
-Besides the parts named above: the keys, the clock's rate, the standings and gauges, the picture of the race and the portrait, the forests and seedbeds, the rivals' choices and the balance of the game.
+Besides the parts named above: the keys, the clock's rate, the standings, gauges and warnings, the picture of the race and the portrait, the forests and seedbeds, the rivals' choices and the balance of the game. That the race keeps time on a large terminal while a key is held is tested by slow/held_keys.py, which is run by hand.
 
-Indexes, arithmetic and each `require` and `where` are checked at run time where the compiler couldn't prove them safe. The proofs are about calls that return, so they don't rule out a panic.
+Indexes, arithmetic and each `require` and `where` are checked at run time where the compiler couldn't prove them safe. The proofs don't rule out a panic in making a forest, in a rival's choices or in the drawing.
