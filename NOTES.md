@@ -1,31 +1,45 @@
 # Notes
 
 ## Open questions
-SPEC.md is a short brief. These were decided without the owner.
-- **Do trunks block vines or light?** No. The forest is seen from the side, where a solid trunk would wall the plants off from each other. Trunks stand behind the vines, and are there to be gripped.
-- **What is a plant's share of the sun?** Its part of all the rays that fell during the whole round, and not just at the end. The largest share wins, so touching the gap first isn't enough. Counting only the last ten seconds would change the winner in two rounds of five.
-- **How far does a stem sag?** It keeps sinking for as long as it's over the limit, until it grips, lands or hangs straight down. It never snaps.
-- **Should the seedbeds be equally good?** They aren't, and are dealt at random. In 2,000 rounds between computer players, the four beds won 21%, 34%, 16% and 28%, from left to right. The alternative is to rebalance them, or always to give the player the same one.
-- **Should the race keep to the wall clock on a terminal that can't keep up?** It doesn't. It slows down for every plant alike, so that nothing happens unseen. At 80 by 24 in true color, that's on a link of less than about 150 KB a second. The alternative is to skip frames.
+None.
 
 ## Rules that must always hold
 1. Each ray of sunlight feeds only the first leaf it meets.
-2. Growth never spends more sugar than the plant has, and nothing grows for free.
-3. A stem sags when the weight beyond its last grip passes the limit, and only then. What's behind the grip never moves.
+2. However many shoots grow at once, the plant never spends sugar that it hasn't got, and nothing grows for free.
+3. A shoot sags when its own weight beyond its last grip passes the limit, and only then. What's behind the grip never moves, so a shoot never comes away from where it branched.
 4. Rivals live by the same rules as the player.
-5. A plant is never too poor to grab bark that it has reached.
+5. A plant is never too poor to grab bark that it has reached: every loose tip can afford to grip.
 6. The gap only ever narrows, and the round ends when it shuts.
 7. The shares at the end are the light that each plant really caught.
+8. A shoot that's left alone never lengthens to a weight over 24.
+
+## Shoots
+- A plant has up to five shoots, numbered in the order they began, and one is steered. Turning, the pace, a grip and a leaf are for that one alone.
+- B starts a shoot at the steered shoot's last grip on bark, or at its base if it has none. Taking root on the floor doesn't count. The new shoot has no length, points straight up at a creep, and becomes the steered one.
+- Shoots 2 to 5 cost 30, 60, 120 and 240, paid at once. If the plant already has five, or else can't pay, B changes nothing and says why.
+- Tab steers the next shoot, going round, and 1 to 5 pick one if it exists. Like B, they work only while the race is on.
+- Each shoot has its own heading, pace, grips and weight, and its base holds it like a grip. Its leaves alternate, starting on the right, at least three segments from each other and from its base. All leaves feed the one plant.
+- A shoot that's left alone keeps its heading and pace, but doesn't lengthen while its weight is 24 or more. Until it's steered again it's as if at rest, and holds up no other. It never asks for a grip or a leaf, but a leaf that it was saving for still comes, even if that makes it sag.
+- Each shoot grows one thing at most in a tick. The steered one is served first, and then the others by number. One that's due to grow and can't pay holds up those after it, which grow as soon as there's sugar for them.
+- Growth, leaves and branching leave a grip's price unspent for every shoot, counting a new one.
+- Rivals branch by the same rules, when it helps them. Branching and changing shoots count among their five commands a second.
+- The steered tip is the @, and the player's other tips show their numbers. The screen marks where B would branch, and shows its price and the side of the next leaf.
+- The pace, weight and BARK are the steered shoot's, and the sugar spent each second is the whole plant's. If another of the player's shoots sags, a warning gives its number.
+- The portrait draws every shoot and counts every leaf.
 
 ## Other rules
+- Wood blocks nothing, neither vines nor light. Trunks stand behind the vines, and are there to be gripped.
+- A plant's share is its part of all the rays that fell during the whole round. The largest share wins.
+- A stem never snaps. It keeps sinking for as long as it's over the limit, until it grips, lands or hangs straight down.
+- The four seedbeds aren't equally good, and are dealt at random.
+- A terminal that can't keep up slows the race, for every plant alike, so that nothing happens unseen.
 - A stem that touches the floor takes root there, which counts as a grip and is free.
 - A sagging segment keeps leaning the way that it did. An upright one falls to the right, or to the left at the forest's right side, which holds nothing up.
-- Growth and leaves always leave the price of one grip unspent.
-- A seedling starts with a short stem, one leaf and the rest of its seed's sugar, at a creep. The four seedbeds are dealt out at random.
-- Leaves come out on alternate sides, at least three segments apart. They take half a second to open, cost nothing to keep and never fall.
+- A seedling starts with a short stem, one leaf and the rest of its seed's sugar, at a creep.
+- Leaves take half a second to open, cost nothing to keep and never fall.
 - Asking for a leaf again while saving up for it calls it off.
 - Of two leaves at the same height, the newer is on top. If they're the same age too, the plant that's listed first gets the ray.
-- A plant's leaves shade each other. Stems and wood cast no shade, and vines can't block or grip each other.
+- A plant's leaves shade each other. Stems cast no shade, and vines can't block or grip each other.
 - The sun drifts from left to right. A few weak rays come straight down everywhere, and count toward the shares. A leaf is drawn dull unless light from the gap reaches it.
 - A tip that meets the roof, the floor or a side turns to slide along it. It comes right down onto the floor first, so it takes root there.
 - A rival gives at most five commands a second. Ivy is steady, Bindweed takes on more weight than it can bear, and Fig unfolds a leaf for any gain. One with no good trip makes for the nearest bark, but in the last 30 seconds it may stay put.
@@ -33,4 +47,6 @@ SPEC.md is a short brief. These were decided without the owner.
 - The arrow stops at the floor and the sides, and goes beside the tip if there's no room ahead.
 - The screen shows sugar in tens: a ray earns 2 of those a second.
 - N goes to the forest with the next number. R and N do nothing in mid-race, Alt with a key counts as Esc alone, and no key that plays the game dismisses the portrait.
+- Everything fits 80 by 24, and the shares, the clock and the gauges fit 50 columns. The pause box covers none of those.
+- In 256 colors, wood is brown, so that only a sagging stem is red.
 - The forest is the same at any terminal size, and is scaled to fit. Nothing is saved.
