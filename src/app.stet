@@ -60,7 +60,7 @@ pub fn App.command(edit self, order: Command) {
         (old @race).plants[player],
         @race.plants[player],
         order,
-        @race.forest.is_in_reach(@race.plants[player].stem.tip()),
+        @race.forest.is_in_reach((old @race).plants[player].steered_shoot().stem.tip()),
         refusal,
       )
     }

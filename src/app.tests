@@ -12,7 +12,9 @@ test "Bindweed takes on more than it can bear, far more often than Ivy does" {
     game.resume()
     while game.phase is :racing {
       game.tick()
-      for who, vine in game.race.plants { sagged_ticks[who] += Int(vine.stem.is_overloaded()) }
+      for who, vine in game.race.plants {
+        sagged_ticks[who] += Int(vine.steered_shoot().stem.is_overloaded())
+      }
     }
   }
 
@@ -50,7 +52,7 @@ test "a rival that lands at its weight limit, far from bark, carries on" {
   var game = App.new(1753)
   game.resume()
   for _ in 0..300 { game.tick() }
-  length = game.race.plants[Int(Vine.bindweed)].stem.nodes.size
+  length = game.race.plants[Int(Vine.bindweed)].steered_shoot().stem.nodes.size
   for _ in 0..600 { game.tick() }
-  expect game.race.plants[Int(Vine.bindweed)].stem.nodes.size > length
+  expect game.race.plants[Int(Vine.bindweed)].steered_shoot().stem.nodes.size > length
 }

@@ -2,8 +2,9 @@
 import extra/term_ui as ui
 import extra/tui { Run, Style }
 import ./app { App, player }
-import ./plant { Plant, Refusal }
+import ./plant { Refusal }
 import ./round { Round }
+import ./shoot { Shoot, leaf_price }
 import ./sky
 import ./stem { leaf_weight, weight_limit }
 import ./vines { Vine }
@@ -33,17 +34,18 @@ pub fn standings(race: Round) {
 
 pub fn gauges(race: Round) {
   vine = race.plants[player]
+  shoot = vine.steered_shoot()
   income = race.sunlight()[player] * sky.ticks_per_second
-  load = vine.stem.load()
-  load_style = if vine.stem.is_overloaded() {
+  load = shoot.stem.load()
+  load_style = if shoot.stem.is_overloaded() {
     danger
-  } else if vines.is_straining(vine) {
+  } else if vines.is_straining(shoot) {
     caution
   } else {
     Style { color: :green }
   }
 
-  pace_marks = "▸".repeat(Int(vine.pace)).pad_end(3)
+  pace_marks = "▸".repeat(Int(shoot.pace)).pad_end(3)
   ui.styled_text(
     runs: [
       Run { text: " Sugar ", style: muted },
@@ -53,15 +55,15 @@ pub fn gauges(race: Round) {
         style: if income == 0 { danger } else { Style {} },
       },
       Run { text: "Pace ", style: muted },
-      Run { text: "{pace_marks} {vine.pace.name.pad_end(6)} ", style: strong },
-      Run { text: "-{upkeep(vine) / sugar_unit}/s".pad_end(8) },
+      Run { text: "{pace_marks} {shoot.pace.name.pad_end(6)} ", style: strong },
+      Run { text: "-{upkeep(shoot) / sugar_unit}/s".pad_end(8) },
       Run { text: "Weight ", style: muted },
       Run {
         text: "{bar(load, weight_limit, 14)} {load}/{weight_limit}".pad_end(21),
         style: load_style,
       },
       Run {
-        text: if race.forest.is_in_reach(vine.stem.tip()) { " BARK" } else { "" },
+        text: if race.forest.is_in_reach(shoot.stem.tip()) { " BARK" } else { "" },
         style: strong,
       },
     ],
@@ -69,10 +71,10 @@ pub fn gauges(race: Round) {
   )
 }
 
-// The sugar that it takes to keep up the plant's pace for a second.
-fn upkeep(vine: Plant) -> Int {
-  if vine.pace is :rest { return 0 }
-  vine.pace.segment_price * sky.ticks_per_second / vine.pace.ticks_per_segment
+// The sugar that it takes to keep up a shoot's pace for a second.
+fn upkeep(shoot: Shoot) -> Int {
+  if shoot.pace is :rest { return 0 }
+  shoot.pace.segment_price * sky.ticks_per_second / shoot.pace.ticks_per_segment
 }
 
 fn bar(amount: Int, full: Int, cells: Size) -> Text {
@@ -89,10 +91,11 @@ table explain(refusal: Refusal) -> Str {
 // What the player most needs to know now, if anything.
 fn warning(game: App) -> Run? {
   vine = game.race.plants[player]
+  shoot = vine.steered_shoot()
   if game.refusal() is some(refusal) { return Run { text: explain(refusal), style: caution } }
 
-  is_saving = vine.is_budding and not vine.can_afford(plant.leaf_price)
-  if vine.stem.is_overloaded() {
+  is_saving = shoot.is_budding and not vine.can_afford(leaf_price)
+  if shoot.stem.is_overloaded() {
     first = if is_saving { "F calls off the leaf. " } else { "" }
     return Run { text: "Too heavy! {first}Get to bark, and grip it with Space.", style: danger }
   }
@@ -102,8 +105,8 @@ fn warning(game: App) -> Run? {
   }
 
   // This leaves a margin, or it would flicker as each segment is paid for.
-  if vine.pace is not :rest and not vine.can_afford(2 * vine.pace.segment_price) {
-    advice = if vine.pace is :creep {
+  if shoot.pace is not :rest and not vine.can_afford(2 * shoot.pace.segment_price) {
+    advice = if shoot.pace is :creep {
       "Your leaves need more light."
     } else {
       "A slower pace goes farther on less."
@@ -139,7 +142,7 @@ pub fn welcome(game: App) {
     instruction("↑ ↓", "Set the pace. Speed burns sugar.")
     instruction(
       "F",
-      "Unfold a leaf, for {plant.leaf_price / sugar_unit} sugar. It earns until it's shaded.",
+      "Unfold a leaf, for {leaf_price / sugar_unit} sugar. It earns until it's shaded.",
     )
     instruction(
       "Space",

@@ -13,12 +13,14 @@ test "whatever is pressed, a warning's advice can be followed, and helps" {
 
     (vine, advice) = (game.race.plants[player], warning(game)?.text else "")
     expect advice.char_count() <= 78
-    expect advice.contains("Too heavy") == vine.stem.is_overloaded()
+    expect advice.contains("Too heavy") == vine.steered_shoot().stem.is_overloaded()
 
     // The tip can't go anywhere while it waits for a leaf.
-    expect advice.contains("F calls") == (vine.is_budding and not vine.can_afford(plant.leaf_price))
+    expect advice.contains("F calls")
+      == (vine.steered_shoot().is_budding and not vine.can_afford(leaf_price))
     if advice.contains("slower pace") {
-      expect vine.pace.slower.segment_price < vine.pace.segment_price
+      expect vine.steered_shoot().pace.slower.segment_price
+        < vine.steered_shoot().pace.segment_price
     }
   }
 }

@@ -77,7 +77,7 @@ fn share_row(race: Round, who: Size) -> List<Run> {
       style: Style { color: look.color.color(), bold: who == player },
     },
     Run {
-      text: "{vine.caught.with_commas().pad_start(9)} rays  {vine.stem.leaves.size.with_noun("leaf", "leaves").pad_start(10)}",
+      text: "{vine.caught.with_commas().pad_start(9)} rays  {vine.leaf_count().with_noun("leaf", "leaves").pad_start(10)}",
       style: Style { dim: true },
     },
   ]
@@ -89,7 +89,7 @@ fn draw_tangle(edit frame: Frame, race: Round, edit backdrop: Backdrop, tints: P
   var picture = backdrop.picture_of(Scene.new(race, frame.columns, frame.rows, tints))
   for who in by_place(race).reversed() {
     ink = if tints.has_backgrounds { Vine.all[who].ink } else { Vine.all[who].color }
-    vines.draw_stem(edit picture, lens, race.plants[who], ink, ink)
+    for shoot in race.plants[who].shoots { vines.draw_stem(edit picture, lens, shoot, ink, ink) }
     for blade in race.blades() {
       if blade.plant == who { vines.draw_leaf(edit picture, lens, blade, ink) }
     }
@@ -103,8 +103,10 @@ fn draw_tangle(edit frame: Frame, race: Round, edit backdrop: Backdrop, tints: P
 }
 
 fn draw_flowers(edit picture: Canvas, lens: Camera, vine: Plant) {
-  for leaf in vine.stem.leaves {
-    (x, y) = lens.dot_of(vine.stem.nodes[leaf.node])
-    picture.mark(x, y, '✿', petal)
+  for shoot in vine.shoots {
+    for leaf in shoot.stem.leaves {
+      (x, y) = lens.dot_of(shoot.stem.nodes[leaf.node])
+      picture.mark(x, y, '✿', petal)
+    }
   }
 }

@@ -17,7 +17,8 @@ test "the winner's leaves are in flower, and nobody else's" {
   }
 
   winner = race.plants.max_by(vine => vine.caught) else panic("no plants")
-  dots = winner.stem.leaves.map(leaf => Camera.new(160, 42).dot_of(winner.stem.nodes[leaf.node]))
+  dots = winner.steered_shoot().stem.leaves
+    .map(leaf => Camera.new(160, 42).dot_of(winner.steered_shoot().stem.nodes[leaf.node]))
   expect flowers == Set.of(dots.map(((x, y)) => (x / 2, y / 4)))
 }
 
@@ -30,7 +31,7 @@ test "each vine and its leaves are drawn where they grew, in that plant's own in
   // In a tangle, some of each vine is hidden behind the others.
   for who, vine in race.plants {
     ink = Vine.all[who].ink.color()
-    nodes = vine.stem.nodes.map(node => lens.dot_of(node))
+    nodes = vine.steered_shoot().stem.nodes.map(node => lens.dot_of(node))
     leaves = race.blades()
       .filter(blade => blade.plant == who)
       .map(blade => { lens.dot((blade.left + blade.right) / 2, blade.y) })

@@ -7,8 +7,9 @@ import math
 import random { Rng }
 import ./forest { Forest }
 import ./light { Blade }
-import ./plant { Command, Pace, Plant }
+import ./plant { Command, Plant }
 import ./round { Round }
+import ./shoot { Pace, Shoot }
 import ./sky
 import ./space { Heading, Point, step }
 import ./stem { leaf_weight, weight_limit }
@@ -72,9 +73,10 @@ pub fn Rival.decide(edit self, race: Round) -> Command? {
 
   if not is_turn(@who, race.sky.now) { return none }
   vine = race.plants[@who]
-  tip = vine.stem.tip()
-  if vine.stem.is_overloaded() { return @recover(race) }
-  if vine.is_budding { return none }
+  shoot = vine.steered_shoot()
+  tip = shoot.stem.tip()
+  if shoot.stem.is_overloaded() { return @recover(race) }
+  if shoot.is_budding { return none }
   if @trip == Trip {} { @trip = @plan(race) }
 
   if @trip.leaf_at is some(spot) {
@@ -83,7 +85,7 @@ pub fn Rival.decide(edit self, race: Round) -> Command? {
     return :leaf
   }
 
-  hold = @trip.grip_at else return change_pace(vine, :rest)
+  hold = @trip.grip_at else return change_pace(shoot, :rest)
   if tip.distance(hold) > near { return @steer(vine, hold) }
   @trip.grip_at = none
   :grip
@@ -92,10 +94,11 @@ pub fn Rival.decide(edit self, race: Round) -> Command? {
 // A sagging rival forgets its plans, and makes for the nearest bark.
 fn Rival.recover(edit self, race: Round) -> Command? {
   vine = race.plants[@who]
-  tip = vine.stem.tip()
+  shoot = vine.steered_shoot()
+  tip = shoot.stem.tip()
   @trip = Trip {}
   if race.forest.is_in_reach(tip) { return :grip }
-  if vine.is_budding { return :leaf }  // This calls the leaf off.
+  if shoot.is_budding { return :leaf }  // This calls the leaf off.
   @steer(vine, @nearest_hold(tip))
 }
 
@@ -105,22 +108,23 @@ fn Rival.nearest_hold(self, tip: Point) -> Point {
 
 // It slows down for a sharp turn, so as not to circle its goal.
 fn Rival.steer(self, vine: Plant, goal: Point) -> Command? {
-  tip = vine.stem.tip()
-  notches = notches_to(vine.heading, bearing(tip, goal))
-  if notches.abs() >= 3 and vine.pace is :climb | :sprint { return :slower }
-  if notches.abs() >= 5 and vine.pace is :creep { return :slower }
+  shoot = vine.steered_shoot()
+  tip = shoot.stem.tip()
+  notches = notches_to(shoot.heading, bearing(tip, goal))
+  if notches.abs() >= 3 and shoot.pace is :climb | :sprint { return :slower }
+  if notches.abs() >= 5 and shoot.pace is :creep { return :slower }
   if notches != 0 {
     return if notches < 0 { :turn_left } else { :turn_right }
   }
 
   is_flush = vine.sugar > @temper.sprint_sugar and tip.distance(goal) > 4 * near
-  change_pace(vine, if is_flush { :sprint } else { :climb })
+  change_pace(shoot, if is_flush { :sprint } else { :climb })
 }
 
-fn change_pace(vine: Plant, wanted: Pace) -> Command? {
-  if Int(vine.pace) < Int(wanted) {
+fn change_pace(shoot: Shoot, wanted: Pace) -> Command? {
+  if Int(shoot.pace) < Int(wanted) {
     :faster
-  } else if Int(vine.pace) > Int(wanted) {
+  } else if Int(shoot.pace) > Int(wanted) {
     :slower
   } else {
     none
@@ -144,10 +148,10 @@ fn notches_to(from: Heading, to: Heading) -> Int {
 // Thinks of some trips at random, and picks the best that the stem could bear. If none of them
 // will do, it makes for the nearest bark, or in the last push it stays where it is.
 fn Rival.plan(edit self, race: Round) -> Trip {
-  vine = race.plants[@who]
-  tip = vine.stem.tip()
+  shoot = race.plants[@who].steered_shoot()
+  tip = shoot.stem.tip()
   blades = race.blades()
-  range = (@temper.daring - vine.stem.load()) * step
+  range = (@temper.daring - shoot.stem.load()) * step
   holds = @holds.filter(hold => hold.distance(tip) <= range)
 
   // A plant that's short of light would give up more height for a ray.
@@ -166,9 +170,9 @@ fn Rival.plan(edit self, race: Round) -> Trip {
 
     // With no grip to come, there's no sense in going past the limit.
     most = if trip.grip_at is none { min(@temper.daring, weight_limit) } else { @temper.daring }
-    if not trip.is_within(tip, most - vine.stem.load()) { continue }
+    if not trip.is_within(tip, most - shoot.stem.load()) { continue }
 
-    var score = promise(race, vine, trip.grip_at else tip)
+    var score = promise(race, shoot, trip.grip_at else tip)
     if trip.leaf_at is some(spot) {
       gain = light_gained(race, @who, blades, spot)
       if gain < @temper.least_gain { continue }
@@ -198,16 +202,16 @@ fn Rival.spot_near(edit self, from: Point, to: Point, spread: Int) -> Point {
 
 // A hold is better the higher it is, and the nearer to where the light will last. It's worse for
 // each time that the vine has been there, or the vine would scribble on one bough.
-fn promise(race: Round, vine: Plant, hold: Point) -> Int {
+fn promise(race: Round, shoot: Shoot, hold: Point) -> Int {
   off_center = (hold.x - race.sky.center).abs()
   under_roof = max(off_center - race.sky.gap_radius(), 0)
-  visits = vine.stem.grips.count(node => vine.stem.nodes[node].distance(hold) < 3 * near)
+  visits = shoot.stem.grips.count(node => shoot.stem.nodes[node].distance(hold) < 3 * near)
   3 * hold.y / 2 - 3 * under_roof - off_center / 2 - visits * 8 * step
 }
 
 // How many rays a new leaf at this spot would add to what the plant catches now.
 fn light_gained(race: Round, who: Size, blades: [Blade], spot: Point) -> Int {
-  side = race.plants[who].stem.next_side()
+  side = race.plants[who].steered_shoot().stem.next_side()
   leaf = round.blade_at(who, spot, side, round.leaf_length, race.sky.now + 1)
   race.sky.rays().count(ray => {
     if not ray.meets(leaf) { return false }

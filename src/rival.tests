@@ -21,13 +21,18 @@ fn played(seed: Int, policy: fn(Round) -> Command?) -> Round {
 // Crawls across the floor under the gap, spreading leaves.
 fn carpet(race: Round) -> Command? {
   vine = race.plants[0]
-  wanted: Heading = if vine.stem.nodes[0].x < race.sky.center { 5 } else { 11 }
-  if vine.stem.tip().y > 0 and vine.heading != wanted {
+  wanted: Heading = if vine.steered_shoot().stem.nodes[0].x < race.sky.center { 5 } else { 11 }
+  if vine.steered_shoot().stem.tip().y > 0 and vine.steered_shoot().heading != wanted {
     return if wanted == 5 { :turn_right } else { :turn_left }
   }
 
-  newest = vine.stem.leaves.last() else panic("a seedling has a leaf")
-  if vine.stem.nodes.size - newest.node > 6 and not vine.is_budding { :leaf } else { none }
+  newest = vine.steered_shoot().stem.leaves.last() else panic("a seedling has a leaf")
+  if vine.steered_shoot().stem.nodes.size - newest.node > 6
+      and not vine.steered_shoot().is_budding {
+    :leaf
+  } else {
+    none
+  }
 }
 
 expect notches_to(15, 1) == 2 and notches_to(1, 15) == -2 and notches_to(3, 3) == 0
@@ -36,8 +41,10 @@ expect bearing(Point { x: 9000, y: 9000 }, Point { x: 0, y: 9000 }) == 12
 test "rivals climb, grip and spread leaves, and beat a player who does nothing" {
   race = played(each(0..12), _ => none)
   expect race.place(0) > 2
-  expect race.plants.any(vine => vine.stem.nodes.any(node => node.y > 50 * step))
-  expect race.plants[1..].all(vine => vine.stem.leaves.size > 1 and vine.stem.grips.size > 1)
+  expect race.plants.any(vine => vine.steered_shoot().stem.nodes.any(node => node.y > 50 * step))
+  expect race.plants[1..].all(
+    vine => vine.steered_shoot().stem.leaves.size > 1 and vine.steered_shoot().stem.grips.size > 1
+  )
 }
 
 test "a rival at its busiest gives five commands in a second, and never six" {
@@ -66,7 +73,10 @@ test "a hasty rival overreaches and sags, as a player would" {
   var sagged_ticks = 0
   for seed in 0..5 {
     _ = played(seed, race => {
-      if race.plants[1 + Int(Temper.hasty)].stem.is_overloaded() { sagged_ticks += 1 }
+      if race.plants[1 + Int(Temper.hasty)].steered_shoot().stem.is_overloaded() {
+        sagged_ticks += 1
+      }
+
       none
     })
   }
@@ -80,8 +90,8 @@ test "a sagging rival calls off its leaf, so that it can make for bark" {
   var rng = random.new(1)
   var race = Round.new(edit rng)
   var mind = Rival.new(1, :hasty, race.forest, edit rng)
-  while not race.plants[1].stem.is_overloaded()
-      or race.forest.is_in_reach(race.plants[1].stem.tip())
+  while not race.plants[1].steered_shoot().stem.is_overloaded()
+      or race.forest.is_in_reach(race.plants[1].steered_shoot().stem.tip())
       or not is_turn(1, race.sky.now) {
     race.tick()
   }
@@ -96,7 +106,13 @@ test "a rival knows just how much light a new leaf would win" {
     // A spot just over a leaf would take light from it, and one just under would be shaded.
     for blade in blades {
       spot = Point.nearest(blade.left + 2 * step, blade.y + (blade.opened % 3 - 1) * step)
-      leaf = round.blade_at(who, spot, vine.stem.next_side(), round.leaf_length, race.sky.now + 1)
+      leaf = round.blade_at(
+        who,
+        spot,
+        vine.steered_shoot().stem.next_side(),
+        round.leaf_length,
+        race.sky.now + 1,
+      )
       caught = light.harvest(race.sky.rays(), blades + [leaf], 4)
       expect light_gained(race, who, blades, spot) == caught[who] - race.sunlight()[who]
     }
@@ -117,14 +133,14 @@ test "before the last push, a rival with sugar never gives up, whatever its stem
   var race = Round.new(edit rng)
   var mind = Rival.new(1, each(Temper.all), race.forest, edit rng)
   load = each(7, 18, 22, 24, 26, 28)
-  while race.plants[1].stem.load() < load { race.tick() }
+  while race.plants[1].steered_shoot().stem.load() < load { race.tick() }
   _ = race.command(1, :slower)
 
-  before = copy race.plants[1].stem
+  before = copy race.plants[1].steered_shoot().stem
   for _ in 0..5 * sky.ticks_per_second {
     if mind.decide(race) is some(order) { _ = race.command(1, order) }
     race.tick()
   }
 
-  expect race.plants[1].stem != before
+  expect race.plants[1].steered_shoot().stem != before
 }

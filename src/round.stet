@@ -5,7 +5,7 @@ import ./light { Blade, Ray }
 import ./plant { Command, Plant, Refusal }
 import ./sky { Sky }
 import ./space { Point, roof, step }
-import ./stem { Leaf, Side }
+import ./stem { Leaf, Side, Stem }
 
 pub const leaf_length = 7 * step
 const ticks_to_unfold = 10
@@ -35,7 +35,7 @@ pub fn Round.new(edit rng: Rng) -> Round {
     and result.rays_fallen == 0
   claim result.plants.size == 4
   claim every each in result.plants {
-    each.stem.nodes[0].y == 0 and each == Plant.new(each.stem.nodes[0])
+    each.shoots[0].stem.nodes[0].y == 0 and each == Plant.new(each.shoots[0].stem.nodes[0])
   }
 
   woods = Forest.generate(edit rng)
@@ -68,7 +68,7 @@ pub fn Round.command(edit self, who: Size, order: Command) -> Refusal? {
     (old @plants)[who],
     @plants[who],
     order,
-    @forest.is_in_reach(@plants[who].stem.tip()),
+    @forest.is_in_reach((old @plants)[who].steered_shoot().stem.tip()),
     result,
   )
 
@@ -99,11 +99,17 @@ spec fn is_blade_of(blade: Blade, leaf: Leaf, nodes: [Point], now: Int) -> Bool 
 
 spec fn has_leaf_at(race: Round, blade: Blade) -> Bool {
   owner = race.plants.get(blade.plant) else return false
-  any leaf in owner.stem.leaves { is_blade_of(blade, leaf, owner.stem.nodes, race.sky.now) }
+  any shoot in owner.shoots {
+    any leaf in shoot.stem.leaves { is_blade_of(blade, leaf, shoot.stem.nodes, race.sky.now) }
+  }
 }
 
 spec fn shows_leaf(blades: [Blade], who: Int, leaf: Leaf, nodes: [Point], now: Int) -> Bool {
   any blade in blades { blade.plant == who and is_blade_of(blade, leaf, nodes, now) }
+}
+
+spec fn shows_stem(blades: [Blade], who: Int, stem: Stem, now: Int) -> Bool {
+  every leaf in stem.leaves { shows_leaf(blades, who, leaf, stem.nodes, now) }
 }
 
 // No leaf is made up, and none is left out. They're in the order of the plants, which settles a
@@ -111,9 +117,7 @@ spec fn shows_leaf(blades: [Blade], who: Int, leaf: Leaf, nodes: [Point], now: I
 spec fn are_blades_of(blades: [Blade], race: Round) -> Bool {
   (every blade in blades { has_leaf_at(race, blade) })
     and (every who, each in race.plants {
-      every leaf in each.stem.leaves {
-        shows_leaf(blades, who, leaf, each.stem.nodes, race.sky.now)
-      }
+      every shoot in each.shoots { shows_stem(blades, who, shoot.stem, race.sky.now) }
     })
     and every i in 0..blades.size {
       every j in i..blades.size { blades[i].plant <= blades[j].plant }
@@ -126,21 +130,25 @@ pub fn Round.blades(self) -> List<Blade> {
 
   var blades = List<Blade>()
   for who, each in @plants {
-    for at, leaf in each.stem.leaves {
-      invariant every blade in blades { has_leaf_at(self, blade) and blade.plant <= who }
+    for number, shoot in each.shoots {
+      for at, leaf in shoot.stem.leaves {
+        invariant every blade in blades { has_leaf_at(self, blade) and blade.plant <= who }
 
-      invariant every done in 0..who {
-        every other in @plants[done].stem.leaves {
-          shows_leaf(blades, done, other, @plants[done].stem.nodes, @sky.now)
+        invariant every done in 0..who {
+          every other in @plants[done].shoots { shows_stem(blades, done, other.stem, @sky.now) }
         }
-      }
 
-      invariant every k in 0..at {
-        shows_leaf(blades, who, each.stem.leaves[k], each.stem.nodes, @sky.now)
-      }
+        invariant every done in 0..number {
+          shows_stem(blades, who, each.shoots[done].stem, @sky.now)
+        }
 
-      length = leaf_length * min(@sky.now - leaf.opened + 1, ticks_to_unfold) / ticks_to_unfold
-      blades.push(blade_at(who, each.stem.nodes[leaf.node], leaf.side, length, leaf.opened))
+        invariant every k in 0..at {
+          shows_leaf(blades, who, shoot.stem.leaves[k], shoot.stem.nodes, @sky.now)
+        }
+
+        length = leaf_length * min(@sky.now - leaf.opened + 1, ticks_to_unfold) / ticks_to_unfold
+        blades.push(blade_at(who, shoot.stem.nodes[leaf.node], leaf.side, length, leaf.opened))
+      }
     }
   }
 
@@ -158,11 +166,13 @@ spec fn crosses(ray: Ray, leaf: Leaf, nodes: [Point], now: Int) -> Bool {
 // high and newer, and none that's as high and as new on a plant that's listed earlier.
 spec fn is_unshaded(race: Round, ray: Ray, who: Int, height: Int, opened: Int) -> Bool {
   every owner, each in race.plants {
-    every leaf in each.stem.leaves {
-      if crosses(ray, leaf, each.stem.nodes, race.sky.now) {
-        y = each.stem.nodes[leaf.node].y
-        y < height
-          or (y == height and (leaf.opened < opened or (leaf.opened == opened and owner >= who)))
+    every shoot in each.shoots {
+      every leaf in shoot.stem.leaves {
+        if crosses(ray, leaf, shoot.stem.nodes, race.sky.now) {
+          y = shoot.stem.nodes[leaf.node].y
+          y < height
+            or (y == height and (leaf.opened < opened or (leaf.opened == opened and owner >= who)))
+        }
       }
     }
   }
@@ -172,9 +182,11 @@ spec fn is_unshaded(race: Round, ray: Ray, who: Int, height: Int, opened: Int) -
 // the stems alone, and calls none of the code that it judges.
 spec fn is_first_to_meet(race: Round, who: Int, ray: Ray) -> Bool {
   each = race.plants.get(who) else return false
-  any leaf in each.stem.leaves {
-    crosses(ray, leaf, each.stem.nodes, race.sky.now)
-      and is_unshaded(race, ray, who, each.stem.nodes[leaf.node].y, leaf.opened)
+  any shoot in each.shoots {
+    any leaf in shoot.stem.leaves {
+      crosses(ray, leaf, shoot.stem.nodes, race.sky.now)
+        and is_unshaded(race, ray, who, shoot.stem.nodes[leaf.node].y, leaf.opened)
+    }
   }
 }
 

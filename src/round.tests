@@ -9,8 +9,8 @@ data Strip { who: Size, from: F64, to: F64, height: Int, age: Int }
 fn strips(round: Round) -> List<Strip> {
   var found = List<Strip>()
   for who, vine in round.plants {
-    for leaf in vine.stem.leaves {
-      (node, age) = (vine.stem.nodes[leaf.node], round.sky.now - leaf.opened)
+    for leaf in vine.steered_shoot().stem.leaves {
+      (node, age) = (vine.steered_shoot().stem.nodes[leaf.node], round.sky.now - leaf.opened)
       length = if age < 10 { 700 * (age + 1) } else { 7000 }
       point = if leaf.side is :right { node.x + length } else { node.x - length }
       (from, to) = (F64(min(node.x, point)), F64(max(node.x, point)))
@@ -62,7 +62,7 @@ test "each plant gets a seedbed of its own, and any plant may get any of them" {
   var deals = Set<(Int, Int)>()
   for seed in 0..40 {
     round = started(u32(seed))
-    roots = round.plants.map(vine => vine.stem.nodes[0])
+    roots = round.plants.map(vine => vine.steered_shoot().stem.nodes[0])
     expect roots.sorted_by(root => root.x) == round.forest.seedbeds()
     for who, root in roots { deals.add((who, root.x - round.sky.center)) }
   }
@@ -72,7 +72,7 @@ test "each plant gets a seedbed of its own, and any plant may get any of them" {
 
 test "a leaf unfolds from its node, to its full length" {
   var round = started(1)
-  x = round.plants[2].stem.tip().x
+  x = round.plants[2].steered_shoot().stem.tip().x
   expect round.blades()[2] == Blade { plant: 2, left: x, right: x + 700, y: 3 * step, opened: 0 }
   round.wait(15)
   expect round.blades()[2] == Blade { plant: 2, left: x, right: x + 7000, y: 3 * step, opened: 0 }

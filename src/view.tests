@@ -49,7 +49,8 @@ test "nothing grows before the start or during a pause" {
   sitting.wait(3)
   _ = sitting.type_keys("pdd")
   sitting.wait(5)
-  expect sitting.game.race.sky.now == 3 and sitting.game.race.plants[player].heading == 0
+  expect sitting.game.race.sky.now == 3
+    and sitting.game.race.plants[player].steered_shoot().heading == 0
   _ = sitting.type_keys("p")
   sitting.wait(2)
   expect sitting.game.race.sky.now == 5
@@ -59,8 +60,8 @@ test "arrows and letters steer and set the pace, even with Caps Lock on" {
   var sitting = Sitting.new()
   keys = each("\x1b[D\x1b[D\x1b[C\x1b[A\x1b[A\x1b[B", "aadwws", "AADWWS")
   expect sitting.type_keys(" " + keys).contains("↖")
-  expect sitting.game.race.plants[player].heading == 15
-    and sitting.game.race.plants[player].pace is :climb
+  expect sitting.game.race.plants[player].steered_shoot().heading == 15
+    and sitting.game.race.plants[player].steered_shoot().pace is :climb
 }
 
 test "f unfolds a leaf" {
@@ -69,7 +70,7 @@ test "f unfolds a leaf" {
   sitting.wait(12)
   _ = sitting.type_keys(each("f", "l"))
   sitting.wait(1)
-  expect sitting.game.race.plants[player].stem.leaves.size == 2
+  expect sitting.game.race.plants[player].steered_shoot().stem.leaves.size == 2
 }
 
 test "a slip of the finger doesn't throw a race away" {
@@ -200,7 +201,8 @@ test "in mid-race, the gauges are the player's, and the income is what it goes o
 
   vine = before[player]
   expect screen.contains(" Sugar {"{vine.sugar / 10}".pad_end(5)}+{2 * rays[player]}/s ")
-  expect screen.contains(" {vine.pace.name} ") and screen.contains(" {vine.stem.load()}/28")
+  expect screen.contains(" {vine.steered_shoot().pace.name} ")
+    and screen.contains(" {vine.steered_shoot().stem.load()}/28")
 }
 
 test "Space grips just when the gauges say BARK, and says why if it can't" {
@@ -252,7 +254,7 @@ test "the weight gauge goes from green to yellow to red" {
   (load, color) = each((20, tui.Color.green), (21, :yellow), (28, :yellow), (29, :red))
   var sitting = Sitting.new()
   _ = sitting.type_keys(" ")
-  while sitting.game.race.plants[player].stem.load() < load { sitting.game.tick() }
+  while sitting.game.race.plants[player].steered_shoot().stem.load() < load { sitting.game.tick() }
   expect sitting.color_of("{load}/28") == color
 }
 
@@ -307,7 +309,7 @@ test "each row of the portrait is about its own plant, and the rest fell to the 
     row = screen.lines().first_where(line => line.contains(". {names[who]} ")) else panic("no row")
     expect row.count("█") == 22 * vine.caught / most
     expect row.contains(" {vine.caught.with_commas()} rays")
-    expect row.contains(" {vine.stem.leaves.size} lea")
+    expect row.contains(" {vine.leaf_count()} lea")
   }
 
   lost = race.rays_fallen - race.plants.sum(vine => vine.caught)
@@ -335,14 +337,17 @@ test "the arrow is still shown when the tip is on the floor and points down" {
   var sitting = Sitting.new()
   _ = sitting.type_keys(" dddddddd")
   sitting.wait(3 * 8)
-  expect sitting.game.race.plants[player].stem.tip().y == 0
+  expect sitting.game.race.plants[player].steered_shoot().stem.tip().y == 0
   expect sitting.screen().lines()[1..22].any(row => row.contains("↓"))
 }
 
 test "a sagging player whose tip is waiting for a leaf is told how to call it off" {
   var sitting = Sitting.new()
   _ = sitting.type_keys(" ww")
-  while not sitting.game.race.plants[player].stem.is_overloaded() { sitting.game.tick() }
+  while not sitting.game.race.plants[player].steered_shoot().stem.is_overloaded() {
+    sitting.game.tick()
+  }
+
   screen = sitting.type_keys("f")
   expect screen.contains("Too heavy") and screen.contains("F calls")
 }

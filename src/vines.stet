@@ -2,8 +2,8 @@
 import ./camera { Camera }
 import ./canvas { Canvas, Rgb, rgb }
 import ./light { Blade }
-import ./plant { Plant }
 import ./round { Round }
+import ./shoot { Shoot }
 import ./space
 import ./stem
 
@@ -21,7 +21,7 @@ const gloom = rgb(0x18201c)
 const white = rgb(0xffffff)
 
 // The stem is close enough to the limit that the player should be looking for bark.
-pub fn is_straining(vine: Plant) -> Bool { 4 * vine.stem.load() >= 3 * stem.weight_limit }
+pub fn is_straining(shoot: Shoot) -> Bool { 4 * shoot.stem.load() >= 3 * stem.weight_limit }
 
 // Draws the race as it's being run. Leaves that the gap doesn't light are dull, and a sagging stem
 // is red.
@@ -30,9 +30,11 @@ pub fn draw_live(edit picture: Canvas, lens: Camera, race: Round) {
   for who, each in reverse race.plants {
     color = Vine.all[who].color
     held = color.mix(gloom, 0.35)
-    is_warned = who == Int(Vine.player) and is_straining(each)
-    loose = if each.stem.is_overloaded() { alarm } else if is_warned { strain } else { color }
-    draw_stem(edit picture, lens, each, held, loose)
+    for shoot in each.shoots {
+      is_warned = who == Int(Vine.player) and is_straining(shoot)
+      loose = if shoot.stem.is_overloaded() { alarm } else if is_warned { strain } else { color }
+      draw_stem(edit picture, lens, shoot, held, loose)
+    }
   }
 
   blades = race.blades()
@@ -42,22 +44,22 @@ pub fn draw_live(edit picture: Canvas, lens: Camera, race: Round) {
     draw_leaf(edit picture, lens, blade, if lit.has(i) { color } else { color.mix(gloom, 0.55) })
   }
 
-  draw_aim(edit picture, lens, race.plants[Int(Vine.player)])
+  draw_aim(edit picture, lens, race.plants[Int(Vine.player)].steered_shoot())
   for who, each in reverse race.plants {
-    (x, y) = lens.dot_of(each.stem.tip())
+    (x, y) = lens.dot_of(each.steered_shoot().stem.tip())
     picture.mark(x, y, Vine.all[who].tip, Vine.all[who].color.mix(white, 0.6))
   }
 }
 
-pub fn draw_stem(edit picture: Canvas, lens: Camera, vine: Plant, held: Rgb, loose: Rgb) {
-  nodes = vine.stem.nodes
+pub fn draw_stem(edit picture: Canvas, lens: Camera, shoot: Shoot, held: Rgb, loose: Rgb) {
+  nodes = shoot.stem.nodes
   for i in 1..nodes.size {
-    color = if i <= vine.stem.last_grip { held } else { loose }
+    color = if i <= shoot.stem.last_grip { held } else { loose }
     picture.line(lens.dot_of(nodes[i - 1]), lens.dot_of(nodes[i]), color)
   }
 
   // A grip is a knot in the stem.
-  for node in vine.stem.grips {
+  for node in shoot.stem.grips {
     (x, y) = lens.dot_of(nodes[node])
     picture.line((x - 1, y), (x + 1, y), held)
     picture.line((x, y - 1), (x, y + 1), held)
@@ -80,14 +82,14 @@ pub fn draw_leaf(edit picture: Canvas, lens: Camera, blade: Blade, color: Rgb) {
 const arrows = ['↑', '↗', '→', '↘', '↓', '↙', '←', '↖']
 
 // An arrow ahead of the tip shows where it's going. Its place is finer than its shape.
-fn draw_aim(edit picture: Canvas, lens: Camera, vine: Plant) {
-  (tip, (across, up)) = (vine.stem.tip(), space.stride(vine.heading))
+fn draw_aim(edit picture: Canvas, lens: Camera, shoot: Shoot) {
+  (tip, (across, up)) = (shoot.stem.tip(), space.stride(shoot.heading))
   (tip_x, tip_y) = lens.dot_of(tip)
 
   // It stops at the floor and the sides. If that's in the tip's own cell, it goes in the next one.
   (x, y) = lens.dot((tip.x + 6 * across).clamp(0, space.width), max(tip.y + 6 * up, 0))
   is_covered = (x / 2, y / 4) == (tip_x / 2, tip_y / 4)
   aside = if not is_covered { 0 } else if tip.x < space.width / 2 { 2 } else { -2 }
-  arrow = if vine.heading % 2 == 0 { vine.heading / 2 } else { vine.heading / 4 * 2 + 1 }
+  arrow = if shoot.heading % 2 == 0 { shoot.heading / 2 } else { shoot.heading / 4 * 2 + 1 }
   picture.mark(x + aside, y, arrows[arrow], white)
 }

@@ -2,6 +2,7 @@ import extra/tui { Frame }
 import ./app { App }
 import ./forest { Forest }
 import ./helpers { Cells, piloted }
+import ./plant { Plant }
 import ./space { step }
 
 // This is large enough that things seldom share a cell.
@@ -21,7 +22,7 @@ fn live(race: Round) -> Cells { drawn((edit picture) => draw_live(edit picture, 
 test "each tip is marked with its own plant's letter" {
   race = piloted(each(1, 2), 400).race
   cells = live(race)
-  expect race.plants.map(vine => cells.at(lens.dot_of(vine.stem.tip())).glyph)
+  expect race.plants.map(vine => cells.at(lens.dot_of(vine.steered_shoot().stem.tip())).glyph)
     == ['@', 'I', 'B', 'F']
 }
 
@@ -61,9 +62,9 @@ test "the player's stem turns yellow near its limit, and red as it sags" {
   (load, color) = each((20, Vine.player.color), (21, strain), (28, strain), (29, alarm))
   var game = App.new(1)
   game.resume()
-  while game.race.plants[0].stem.load() < load { game.tick() }
+  while game.race.plants[0].steered_shoot().stem.load() < load { game.tick() }
 
-  (nodes, cells) = (game.race.plants[0].stem.nodes, live(game.race))
+  (nodes, cells) = (game.race.plants[0].steered_shoot().stem.nodes, live(game.race))
   expect nodes[1..].all(node => cells.at(lens.dot_of(node)).glyph != ' ')
   expect cells.at(lens.dot_of(nodes[nodes.size - 3])).style.color == color.color()
 }
@@ -77,11 +78,11 @@ test "wherever the tip is and whichever way it points, nothing hides the arrow" 
 
   size = each((40, 10), (80, 21), (200, 52))
   view = Camera.new(size.0, size.1)
-  (x, y) = view.dot_of(vine.stem.tip())
+  (x, y) = view.dot_of(vine.steered_shoot().stem.tip())
   for _ in 0..space.heading_count {
     _ = vine.obey(:turn_right, Forest { center: 80 * step })
     var picture = Canvas.new(size.0, size.1, (_, _) => rgb(0)), frame = Frame.new(size)
-    draw_aim(edit picture, view, vine)
+    draw_aim(edit picture, view, vine.steered_shoot())
     picture.show(edit frame)
 
     // The tip's own cell is covered by its letter, and the soil by a warning.

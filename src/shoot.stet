@@ -1,0 +1,196 @@
+// One shoot of a vine: a stem with a growing tip. The plant that it belongs to pays for its growth.
+import ./space { Heading, Point, is_one_step, step }
+import ./stem { Stem }
+
+pub const leaf_price = 250
+pub const lowest_segment_price = 40
+
+// The segments of bare stem that there must be between two leaves.
+pub const leaf_spacing = 3
+
+// A faster pace costs more for each segment, as well as growing more of them.
+pub table Pace | ticks_per_segment: Int | segment_price: Int   | slower: Pace | faster: Pace {
+  rest         | 0                      | lowest_segment_price | :rest        | :creep
+  creep        | 8                      | lowest_segment_price | :rest        | :climb
+  climb        | 4                      | 65                   | :creep       | :sprint
+  sprint       | 2                      | 115                  | :climb       | :sprint
+}
+
+// Speed has to be paid for.
+pub proof fn a_faster_pace_costs_more(slow: Pace, fast: Pace) {
+  require slow is not :rest, Int(slow) < Int(fast)
+
+  claim fast.ticks_per_segment < slow.ticks_per_segment and fast.segment_price > slow.segment_price
+}
+
+pub type Shoot {
+  pub readonly stem: Stem,
+  pub readonly heading: Heading = 0,
+  pub readonly pace: Pace = :creep,
+  // A leaf has been asked for. The tip waits until there's sugar for it.
+  pub readonly is_budding: Bool = false,
+  pub readonly ticks_waited: Size = 0,
+}
+  // Its leaves are kept apart, and that includes one that it's saving up for.
+  claim every i in 1..@stem.leaves.size {
+    @stem.leaves[i].node - @stem.leaves[i - 1].node >= leaf_spacing
+  }
+
+  claim if @is_budding and @stem.leaves.last() is some(newest) {
+    @stem.nodes.size - 1 - newest.node >= leaf_spacing
+  }
+
+// It has done no more than a seedling could in this many ticks.
+pub spec fn Shoot.fits_age(self, ticks: Int) -> Bool {
+  @stem.nodes.size + @stem.leaves.size <= 5 + ticks
+    and @ticks_waited <= ticks
+    and every leaf in @stem.leaves { leaf.opened <= ticks }
+}
+
+// The least sugar that could have grown it.
+pub spec fn Shoot.least_cost(self) -> Int {
+  lowest_segment_price * (@stem.nodes.size - 1) + leaf_price * @stem.leaves.size
+}
+
+// A short stem with one leaf.
+pub fn Shoot.seedling(root: Point) -> Shoot {
+  var sprout = Stem.new(root)
+  sprout.extend(Point.nearest(root.x, root.y + step))
+  sprout.extend(Point.nearest(root.x, root.y + 2 * step))
+  sprout.extend(Point.nearest(root.x, root.y + 3 * step))
+  sprout.add_leaf(0)
+  Shoot { stem: sprout }
+}
+
+pub fn Shoot.has_room_for_leaf(self) -> Bool {
+  newest = @stem.leaves.last() else return true
+  @stem.nodes.size - 1 - newest.node >= leaf_spacing
+}
+
+pub fn Shoot.turn(edit self, notches: Int) { @heading = space.turned(@heading, notches) }
+
+pub fn Shoot.speed_up(edit self) { @pace = @pace.faster }
+
+pub fn Shoot.slow_down(edit self) { @pace = @pace.slower }
+
+pub fn Shoot.grip(edit self) { @stem.grip() }
+
+// Asks for a leaf, or calls off the one that it's saving up for.
+pub fn Shoot.toggle_bud(edit self) {
+  proved require @has_room_for_leaf()
+
+  @is_budding = not @is_budding
+}
+
+// Its tip is on the move, as far as there's sugar for it.
+fn Shoot.is_lengthening(self) -> Bool { not @is_budding and @pace is not :rest }
+
+// The price of what it's due to grow in this tick, or 0 if nothing is due.
+pub fn Shoot.price_due(self) -> Int {
+  claim result == bill(self)
+
+  if @is_budding { return leaf_price }
+  is_due = @is_lengthening() and @ticks_waited >= @pace.ticks_per_segment - 1
+  if is_due { @pace.segment_price } else { 0 }
+}
+
+spec fn counts_tick(shoot: Shoot) -> Bool { not shoot.is_budding and shoot.pace is not :rest }
+
+spec fn is_due_segment(shoot: Shoot) -> Bool {
+  counts_tick(shoot) and shoot.ticks_waited + 1 >= shoot.pace.ticks_per_segment
+}
+
+// What a shoot asks of its plant in a tick.
+pub spec fn bill(shoot: Shoot) -> Int {
+  leaf_price * Int(shoot.is_budding)
+    + if is_due_segment(shoot) { shoot.pace.segment_price } else { 0 }
+}
+
+// **The rule of growth,** for the tick `now`. A bud unfolds as soon as it's paid for. Otherwise the
+// tip grows one segment, as soon as its pace says so and that's paid for.
+spec fn follows_growth_rule(before: Shoot, after: Shoot, is_paid: Bool, now: Int) -> Bool {
+  waited = before.ticks_waited + Int(counts_tick(before))
+  gets_leaf = before.is_budding and is_paid
+  gets_segment = is_due_segment(before) and is_paid
+  (tip, leaves) = (before.stem.nodes.size - 1, before.stem.leaves.size)
+
+  after.stem.nodes.size == tip + 1 + Int(gets_segment)
+    and after.stem.leaves.size == leaves + Int(gets_leaf)
+    and after.pace == before.pace
+    and after.is_budding == (before.is_budding and not gets_leaf)
+    and after.ticks_waited == (if gets_segment { 0 } else { waited })
+    and (if gets_leaf {
+      after.stem.leaves[leaves].node == tip and after.stem.leaves[leaves].opened == now
+    })
+    and if gets_segment {
+      is_steered_step(
+        after.stem.nodes[tip],
+        after.stem.nodes[tip + 1],
+        before.heading,
+        after.heading,
+      )
+    } else {
+      after.heading == before.heading
+    }
+}
+
+// A new segment is one step long. It goes the way that it was steered, unless there's no room.
+spec fn is_steered_step(from: Point, to: Point, wanted: Heading, taken: Heading) -> Bool {
+  is_one_step(from, to)
+    and from.ahead(taken) == some(to)
+    and (taken == wanted or from.ahead(wanted) is none)
+}
+
+// It can't shed weight. It gets a new grip only by touching the floor, and always does by that.
+spec fn follows_grip_rule(before: Stem, after: Stem) -> Bool {
+  before.leaves.is_prefix_of(after.leaves)
+    and (after.last_grip == before.last_grip
+      or (after.last_grip > before.last_grip and after.nodes[after.last_grip].y == 0))
+    and every i in after.last_grip + 1..after.nodes.size { after.nodes[i].y > 0 }
+}
+
+// **The rules of a shoot's tick.** `is_paid` says whether the plant pays for what's due.
+pub spec fn follows_tick_rules(before: Shoot, after: Shoot, is_paid: Bool, now: Int) -> Bool {
+  stem.follows_sag_rule(before.stem, after.stem.nodes)
+    and follows_growth_rule(before, after, is_paid, now)
+    and follows_grip_rule(before.stem, after.stem)
+}
+
+// Lives through the tick `now`. `is_paid` says whether the plant pays for what's due.
+pub fn Shoot.live(edit self, is_paid: Bool, now: Size) {
+  claim follows_tick_rules(old self, self, is_paid, now)
+
+  // However rich the plant is, a shoot grows one thing at most.
+  claim @stem.nodes.size + @stem.leaves.size <= old @stem.nodes.size + old @stem.leaves.size + 1
+
+  claim if (old self).fits_age(now - 1) { @fits_age(now) }
+
+  // A tip that was heading down, and has been turned to slide along the floor, bears no weight.
+  claim if 4 < old @heading < 12 and @heading is 4 | 12 { @stem.loose_length() == 0 }
+
+  @stem.sag()
+  if @is_lengthening() {
+    @ticks_waited += 1
+    if is_paid and @ticks_waited >= @pace.ticks_per_segment { @lengthen() }
+  } else if is_paid and @is_budding {
+    @unfold_leaf(now)
+  }
+
+  @stem.take_root()
+}
+
+fn Shoot.unfold_leaf(edit self, now: Size) {
+  proved require @is_budding
+
+  @stem.add_leaf(now)
+  @is_budding = false
+}
+
+fn Shoot.lengthen(edit self) {
+  proved require not @is_budding
+
+  @heading = @stem.tip().open_heading(@heading)
+  next = @stem.tip().ahead(@heading) else panic("an open heading has room for a step")
+  @stem.extend(next)
+  @ticks_waited = 0
+}
