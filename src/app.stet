@@ -71,12 +71,12 @@ pub fn App.command(edit self, order: Command) {
   if @phase is not :racing { return }
   if @race.command(player, order) is some(reason) {
     @last_refusal = (reason, @race.sky.now)
-  } else if order is :grip | :leaf {
+  } else if order is :grip | :leaf | :branch {
     @last_refusal = none
   }
 }
 
-// Why the player's grip or leaf was refused, for a moment afterward.
+// Why the player's grip, leaf or branch was refused, for a moment afterward.
 pub fn App.refusal(self) -> Refusal? {
   (reason, tick) = try @last_refusal
   if @race.sky.now - tick < refusal_ticks { reason } else { none }

@@ -82,10 +82,16 @@ fn bar(amount: Int, full: Int, cells: Size) -> Text {
   "█".repeat(filled) + "·".repeat(cells - filled)
 }
 
-table explain(refusal: Refusal) -> Str {
-  :no_bark          => "There's no bark in reach. Steer onto a trunk or a bough."
-  :already_gripping => "You're already holding on here."
-  :leaf_too_close   => "That's too close to your last leaf. Grow a little first."
+fn explain(refusal: Refusal) -> Text {
+  match refusal {
+    :no_bark => "There's no bark in reach. Steer onto a trunk or a bough."
+    :already_gripping => "You're already holding on here."
+    :leaf_too_close => "That's too close to your last leaf. Grow a little first."
+    :leaf_too_near_base => "That's too close to this shoot's base. Grow a little first."
+    :too_many_shoots => "You already have five shoots."
+    :too_poor_to_branch(needed) =>
+      "You need {needed / sugar_unit} sugar to branch and still afford a grip for each shoot."
+  }
 }
 
 // What the player most needs to know now, if anything.

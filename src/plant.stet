@@ -1,4 +1,5 @@
-// A living vine: its sugar, what it can be told to do, and what that costs.
+// A living vine: its shoots, the sugar that they share, what it can be told to do, and what that
+// costs.
 import ./forest { Forest }
 import ./shoot { Shoot, leaf_price, leaf_spacing, lowest_segment_price }
 import ./space { Point }
@@ -7,27 +8,47 @@ import ./space { Point }
 pub const seed_sugar = 1800
 pub const grip_price = 60
 
+// The prices of the second shoot to the fifth.
+const branch_prices = [300, 600, 1200, 2400]
+pub const most_shoots = 5
+
 // All that a player or a rival can do.
-pub type Command = turn_left | turn_right | faster | slower | grip | leaf
+pub type Command = turn_left | turn_right | faster | slower | grip | leaf | branch
 
 // Why a command did nothing.
-pub type Refusal = no_bark | already_gripping | leaf_too_close
+pub type Refusal =
+  | no_bark
+  | already_gripping
+  | leaf_too_close
+  | leaf_too_near_base
+  | too_many_shoots
+  | too_poor_to_branch(needed: Int)
 
 pub type Plant {
+  // In the order that they began.
   pub readonly shoots: List<Shoot>,
   // The position of the shoot that commands act on.
   pub readonly steered: Size = 0,
   pub readonly sugar: Int,
   // All the rays that its leaves have caught.
   pub readonly caught: Size = 0,
-} where steered < shoots.size
-  claim @shoots.size == 1
+} where steered < shoots.size <= most_shoots
   // It's never in debt.
   claim @sugar >= 0
-  // Every segment and every leaf was paid for, from the seed or from light that it caught.
-  claim @sugar + @shoots.sum(each => each.least_cost()) <= seed_sugar + @caught
+  // Every segment, leaf and branch was paid for, from the seed or from light that it caught.
+  claim @sugar + @shoots.sum(each => each.least_cost()) + branch_prices[0] * (@shoots.size - 1)
+    <= seed_sugar + @caught
   // Every loose tip can afford to grip.
   claim @sugar >= grip_price * @shoots.count(each => each.stem.loose_length() > 0)
+  // No shoot ever comes away from where it branched.
+  claim every i in 1..@shoots.size {
+    any parent in 0..i { is_held_at(@shoots[parent], @shoots[i].stem.nodes[0]) }
+  }
+
+// The place is on the part of this shoot that can't move.
+spec fn is_held_at(parent: Shoot, place: Point) -> Bool {
+  any node in 0..parent.stem.last_grip + 1 { parent.stem.nodes[node] == place }
+}
 
 // It has done no more than a seedling could in this many ticks.
 pub spec fn fits_age(vine: Plant, ticks: Int) -> Bool {
@@ -46,8 +67,20 @@ pub fn Plant.steered_shoot(self) -> read Shoot { @shoots[@steered] }
 
 pub fn Plant.leaf_count(self) -> Int { @shoots.sum(each => each.stem.leaves.size) }
 
-// Spending always leaves enough for one grip, so that growth can't strand a tip.
-pub fn Plant.can_afford(self, price: Int) -> Bool { @sugar - grip_price >= price }
+// Spending always leaves a grip's price for every shoot, so that growth can't strand a tip.
+pub fn Plant.spare_sugar(self) -> Int { @sugar - grip_price * @shoots.size }
+
+pub fn Plant.can_afford(self, price: Int) -> Bool { @spare_sugar() >= price }
+
+// The price of the next shoot, or none if it has all that it can.
+pub fn Plant.branch_price(self) -> Int? { branch_prices.get(@shoots.size - 1) }
+
+// Why it can't branch now, if it can't.
+pub fn Plant.branch_refusal(self) -> Refusal? {
+  price = @branch_price() else return :too_many_shoots
+  needed = price + grip_price * (@shoots.size + 1)
+  if @sugar < needed { :too_poor_to_branch(needed) } else { none }
+}
 
 // **The rules of a command.** `has_bark` says whether there's bark in reach of the steered tip.
 pub spec fn follows_command_rules(
@@ -57,33 +90,93 @@ pub spec fn follows_command_rules(
   has_bark: Bool,
   refusal: Refusal?,
 ) -> Bool {
+  // A command earns nothing, and one that's refused changes nothing.
+  after.caught == before.caught and (refusal is none or after == before) and match command {
+    :branch => follows_branch_rule(before, after, refusal)
+    :turn_left | :turn_right | :faster | :slower | :grip | :leaf =>
+      follows_tip_rules(before, after, command, has_bark, refusal)
+  }
+}
+
+// **The rule of branching.** It's refused just when there are five shoots, or it wouldn't leave a
+// grip's price for each.
+spec fn follows_branch_rule(before: Plant, after: Plant, refusal: Refusal?) -> Bool {
+  count = before.shoots.size
+  price = match count {
+    1 => 300
+    2 => 600
+    3 => 1200
+    else => 2400
+  }
+
+  needed = price + grip_price * (count + 1)
+  parent = before.shoots[before.steered].stem
+
+  if count == 5 { return refusal is some(:too_many_shoots) }
+  if before.sugar < needed {
+    return refusal is some(:too_poor_to_branch(told)) and told == needed
+  }
+
+  refusal is none
+    and after.sugar == before.sugar - price
+    and after.shoots.size == count + 1
+    and after.steered == count
+    and (every i in 0..count { after.shoots[i] == before.shoots[i] })
+    and is_new_at(after.shoots[count], parent.nodes[parent.last_bark_grip])
+}
+
+spec fn is_new_at(sprout: Shoot, base: Point) -> Bool {
+  sprout.stem.nodes.size == 1
+    and sprout.stem.nodes[0] == base
+    and sprout.stem.leaves.size == 0
+    and sprout.heading == 0
+    and sprout.pace is :creep
+    and sprout.ticks_waited == 0
+}
+
+// The rules of the commands that act on the steered shoot, and on no other.
+spec fn follows_tip_rules(
+  before: Plant,
+  after: Plant,
+  command: Command,
+  has_bark: Bool,
+  refusal: Refusal?,
+) -> Bool {
   (was, is_now) = (before.shoots[before.steered], after.shoots[after.steered])
   tip = was.stem.nodes.size - 1
   is_loose = was.stem.last_grip < tip
-  is_crowded = was.stem.leaves.last() is some(newest) and tip - newest.node < leaf_spacing
+  is_crowded = was.bare_length() < leaf_spacing
   turn = Int(command is :turn_right) - Int(command is :turn_left)
   hurry = Int(command is :faster) - Int(command is :slower)
 
-  // A command moves nothing and earns nothing.
-  is_now.stem.nodes == was.stem.nodes
+  after.steered == before.steered
+    and after.shoots.size == before.shoots.size
+    and (every i in 0..before.shoots.size {
+      i == before.steered or after.shoots[i] == before.shoots[i]
+    })
+    // A command moves nothing.
+    and is_now.stem.nodes == was.stem.nodes
     and is_now.stem.leaves == was.stem.leaves
-    and after.caught == before.caught
     and is_now.ticks_waited == was.ticks_waited
     // A grip takes the weight off exactly when there's bark in reach, and nothing else does.
     and (if command is :grip and is_loose and has_bark {
-      is_now.stem.last_grip == tip and after.sugar == before.sugar - grip_price
+      is_now.stem.last_grip == tip
+        and is_now.stem.last_bark_grip == tip
+        and after.sugar == before.sugar - grip_price
     } else {
-      is_now.stem.last_grip == was.stem.last_grip and after.sugar == before.sugar
+      is_now.stem == was.stem and after.sugar == before.sugar
     })
     // Each of the others changes one thing, by one notch.
     and is_now.heading == (was.heading + turn).floor_mod(space.heading_count)
     and Int(is_now.pace) == (Int(was.pace) + hurry).clamp(0, Int(shoot.Pace.sprint))
     and is_now.is_budding == (was.is_budding != (command is :leaf and not is_crowded))
-    // It's refused only for a true reason, and then nothing changes.
+    // It's refused only for a true reason.
     and match refusal {
-      some(:no_bark) => command is :grip and is_loose and not has_bark and after == before
-      some(:already_gripping) => command is :grip and not is_loose and after == before
-      some(:leaf_too_close) => command is :leaf and is_crowded and after == before
+      some(:no_bark) => command is :grip and is_loose and not has_bark
+      some(:already_gripping) => command is :grip and not is_loose
+      some(:leaf_too_close) => command is :leaf and is_crowded and was.stem.leaves.size > 0
+      some(:leaf_too_near_base) => command is :leaf and is_crowded and was.stem.leaves.size == 0
+      some(:too_many_shoots | :too_poor_to_branch(_)) => false
       none => (command is not :grip or (is_loose and has_bark))
         and (command is not :leaf or not is_crowded)
     }
@@ -98,24 +191,44 @@ pub fn Plant.obey(edit self, command: Command, forest: Forest) -> Refusal? {
     result,
   )
 
-  edit steered = @shoots[@steered]
   match command {
-    :turn_left => steered.turn(-1)
-    :turn_right => steered.turn(1)
-    :faster => steered.speed_up()
-    :slower => steered.slow_down()
-    :grip => {
-      if steered.stem.loose_length() == 0 { return :already_gripping }
-      if not forest.is_in_reach(steered.stem.tip()) { return :no_bark }
-      steered.grip()
-      @sugar -= grip_price
-    }
-    :leaf => {
-      if not steered.has_room_for_leaf() { return :leaf_too_close }
-      steered.toggle_bud()
-    }
+    :turn_left => @shoots[@steered].turn(-1)
+    :turn_right => @shoots[@steered].turn(1)
+    :faster => @shoots[@steered].speed_up()
+    :slower => @shoots[@steered].slow_down()
+    :grip => return @grip(forest)
+    :leaf => return @toggle_bud()
+    :branch => return @branch()
   }
 
+  none
+}
+
+fn Plant.grip(edit self, forest: Forest) -> Refusal? {
+  edit steered = @shoots[@steered]
+  if steered.stem.loose_length() == 0 { return :already_gripping }
+  if not forest.is_in_reach(steered.stem.tip()) { return :no_bark }
+  steered.grip()
+  @sugar -= grip_price
+  none
+}
+
+fn Plant.toggle_bud(edit self) -> Refusal? {
+  edit steered = @shoots[@steered]
+  if not steered.has_room_for_leaf() {
+    return if steered.stem.leaves.is_empty() { :leaf_too_near_base } else { :leaf_too_close }
+  }
+
+  steered.toggle_bud()
+  none
+}
+
+fn Plant.branch(edit self) -> Refusal? {
+  if @branch_refusal() is some(reason) { return reason }
+  sprout = Shoot.new(@steered_shoot().stem.fork())
+  @sugar -= branch_prices[@shoots.size - 1]
+  @shoots.push(sprout)
+  @steered = @shoots.size - 1
   none
 }
 
@@ -125,14 +238,35 @@ spec fn cost(before: Shoot, after: Shoot) -> Int {
     + leaf_price * (after.stem.leaves.size - before.stem.leaves.size)
 }
 
+// **The rule of sharing.** The steered shoot is served first, and then the others by number. A
+// shoot is paid for if there's enough for it and all that are due before it, and a grip for each.
+spec fn is_served(vine: Plant, number: Int, rays: Int) -> Bool {
+  others = range_list(0, number + 1).sum(i => if i == vine.steered { 0 } else { bill_of(vine, i) })
+  bill_of(vine, vine.steered) + (if number == vine.steered { 0 } else { others })
+    <= vine.sugar + rays - grip_price * vine.shoots.size
+}
+
+spec fn bill_of(vine: Plant, number: Int) -> Int {
+  if vine.shoots.get(number) is some(each) { shoot.bill(each) } else { 0 }
+}
+
+// The exact price of what the first `count` shoots have grown.
+spec fn spent(before: [Shoot], after: [Shoot], count: Int) -> Int {
+  range_list(0, count).sum(i => {
+    if before.get(i) is some(was) and after.get(i) is some(grown) { cost(was, grown) } else { 0 }
+  })
+}
+
 // **The rules of a tick,** in which the plant's leaves catch this many rays.
 pub spec fn follows_tick_rules(before: Plant, after: Plant, rays: Int, now: Int) -> Bool {
-  is_paid = shoot.bill(before.shoots[0]) <= before.sugar + rays - grip_price
-
-  // It pays the exact price of what it grows, and is paid for each ray.
-  after.caught == before.caught + rays
-    and after.sugar == before.sugar + rays - cost(before.shoots[0], after.shoots[0])
-    and shoot.follows_tick_rules(before.shoots[0], after.shoots[0], is_paid, now)
+  after.shoots.size == before.shoots.size
+    and after.steered == before.steered
+    // It pays the exact price of what it grows, and is paid for each ray.
+    and after.caught == before.caught + rays
+    and after.sugar == before.sugar + rays - spent(before.shoots, after.shoots, after.shoots.size)
+    and every i in 0..before.shoots.size {
+      shoot.follows_tick_rules(before.shoots[i], after.shoots[i], is_served(before, i, rays), now)
+    }
 }
 
 // Lives through the tick `now`, in which its leaves catch this many rays.
@@ -148,8 +282,17 @@ pub fn Plant.live(edit self, rays: Size, now: Size) {
 
   @caught += rays
   @sugar += rays
-  price = @shoots[0].price_due()
-  is_paid = @can_afford(price)
-  if is_paid { @sugar -= price }
-  @shoots[0].live(is_paid, now)
+
+  // A price joins the queue whether or not it's paid, so it holds up the shoots behind it.
+  spare = @spare_sugar()
+  steered_price = @steered_shoot().price_due()
+  var queued = steered_price
+  for i in 0..@shoots.size {
+    is_steered = i == @steered
+    price = @shoots[i].price_due()
+    if not is_steered { queued += price }
+    is_paid = (if is_steered { steered_price } else { queued }) <= spare
+    if is_paid { @sugar -= price }
+    @shoots[i].live(is_paid, now)
+  }
 }

@@ -22,9 +22,18 @@ fn Plant.wait(edit self, ticks: Int, rays: Size = 0) {
   for _ in 0..ticks { @live(rays, 1) }
 }
 
+fn Plant.tell(edit self, commands: [Command]) {
+  for command in commands { expect @obey(command, grove) is none }
+}
+
+// The same plant, as if it had caught plenty of light and had just this much sugar left.
+fn Plant.with_sugar(self, sugar: Int) -> Plant { Plant { ..self, sugar, caught: 1_000_000 } }
+
+fn Plant.lengths(self) -> List<Int> { @shoots.map(each => each.stem.nodes.size - 1) }
+
 fn told(commands: [Command]) -> Plant {
   var plant = Plant.new(root)
-  for command in commands { expect plant.obey(command, grove) is none }
+  plant.tell(commands)
   plant
 }
 
@@ -109,4 +118,101 @@ test "a vine that's steered down to the floor takes root, and isn't too heavy as
     expect plant.steered_shoot().stem.load() == 0
     plant.wait(8, rays: 20)
   }
+}
+
+test "a seedling can pay for two new shoots, which start at its root" {
+  var plant = told([:turn_left, :faster])
+  for (steered, sugar) in [(1, 1130), (2, 530)] {
+    plant.tell([:branch])
+    sprout = plant.steered_shoot()
+    expect plant.sugar == sugar and plant.steered == steered and plant.shoots.size == steered + 1
+    expect sprout.stem.nodes == [root] and sprout.stem.load() == 0
+    expect sprout.heading == 0 and sprout.pace is :creep
+  }
+
+  before = plant
+  expect plant.obey(:branch, grove) == :too_poor_to_branch(1440) and plant == before
+}
+
+test "a branch leaves a grip's price for every shoot, counting the new one" {
+  var poor = Plant.new(root).with_sugar(419), enough = Plant.new(root).with_sugar(420)
+  expect poor.obey(:branch, grove) == :too_poor_to_branch(420) and poor.sugar == 419
+  expect enough.obey(:branch, grove) is none and enough.sugar == 120
+}
+
+test "480 sugar is just enough for five shoots, and nothing buys a sixth" {
+  var plant = Plant.new(root).with_sugar(4800), poor = Plant.new(root).with_sugar(4799)
+  plant.tell([:branch; 4])
+  expect plant.sugar == 300 and plant.shoots.size == 5
+  poor.tell([:branch; 3])
+  expect poor.obey(:branch, grove) == :too_poor_to_branch(2700) and poor.shoots.size == 4
+
+  plant = plant.with_sugar(each(300, 10_000))
+  before = plant
+  expect plant.obey(:branch, grove) == :too_many_shoots and plant == before
+}
+
+test "of two shoots that are due, the steered one is paid for first" {
+  (sugar, lengths) = each((200, [4, 1]), (199, [3, 1]), (160, [3, 1]), (159, [3, 0]))
+  var plant = told([:branch])
+  plant.wait(7)
+  plant = plant.with_sugar(sugar)
+  plant.wait(1)
+  expect plant.lengths() == lengths
+}
+
+test "a steered shoot that's saving for a leaf holds up the others" {
+  (sugar, leaves, left) = each((369, 0, 369), (370, 1, 120))
+  var plant = told([:branch])
+  plant.wait(4 * 8 - 1)
+  plant.tell([:leaf, :slower])
+  plant = plant.with_sugar(sugar)
+  plant.wait(1)
+  expect plant.shoots[1].stem.leaves.size == leaves and plant.sugar == left
+  expect plant.lengths() == [6, 3]
+
+  // The one that was held up grows as soon as there's sugar for it.
+  plant.wait(1, rays: if leaves == 0 { 41 } else { 40 })
+  expect plant.lengths() == [7, 3]
+}
+
+test "the other shoots are served by number, and a dear one holds up a cheap one" {
+  (spare, lengths) = each((114, [6, 0, 0]), (115, [7, 0, 0]), (154, [7, 0, 0]), (155, [7, 1, 0]))
+  var plant = told([:faster, :faster, :branch, :branch, :slower]).with_sugar(1000)
+  plant.wait(7)
+  plant = plant.with_sugar(3 * grip_price + spare)
+  plant.wait(1)
+  expect plant.lengths() == lengths
+}
+
+test "after a fall, a branch starts at the last grip on bark" {
+  var plant = Plant.new(root)
+  plant.wait(7 * 8)
+  plant.tell([:grip, :turn_right, :turn_right, :turn_right, :turn_right])
+  while plant.shoots[0].stem.tip().y > 0 { plant.wait(1, rays: 20) }
+  expect plant.shoots[0].stem.load() == 0
+
+  // The second has no grip of its own to branch from, so the third starts at its base.
+  plant.tell([:branch])
+  plant.wait(16, rays: 20)
+  plant.tell([:branch])
+  expect plant.shoots[each(1, 2)].stem.nodes[0] == Point { x: root.x, y: 10 * step }
+}
+
+test "a new shoot's first leaf is three segments out, on the right, whatever its parent's was" {
+  var plant = Plant.new(root)
+  plant.wait(3 * 8)
+  if each(false, true) { plant.tell([:leaf]) }
+  plant.wait(1)
+  plant.tell([:branch])
+  plant.wait(2 * 8, rays: 20)
+  expect plant.obey(:leaf, grove) == :leaf_too_near_base
+  for ticks in [8, 1 + 3 * 8] {
+    plant.wait(ticks, rays: 20)
+    plant.tell([:leaf])
+  }
+
+  plant.wait(1)
+  expect plant.shoots[1].stem.leaves.map(leaf => (leaf.node, leaf.side))
+    == [(3, :right), (6, :left)]
 }

@@ -9,12 +9,14 @@ data Strip { who: Size, from: F64, to: F64, height: Int, age: Int }
 fn strips(round: Round) -> List<Strip> {
   var found = List<Strip>()
   for who, vine in round.plants {
-    for leaf in vine.steered_shoot().stem.leaves {
-      (node, age) = (vine.steered_shoot().stem.nodes[leaf.node], round.sky.now - leaf.opened)
-      length = if age < 10 { 700 * (age + 1) } else { 7000 }
-      point = if leaf.side is :right { node.x + length } else { node.x - length }
-      (from, to) = (F64(min(node.x, point)), F64(max(node.x, point)))
-      found.push(Strip { who, from, to, height: node.y, age })
+    for shoot in vine.shoots {
+      for leaf in shoot.stem.leaves {
+        (node, age) = (shoot.stem.nodes[leaf.node], round.sky.now - leaf.opened)
+        length = if age < 10 { 700 * (age + 1) } else { 7000 }
+        point = if leaf.side is :right { node.x + length } else { node.x - length }
+        (from, to) = (F64(min(node.x, point)), F64(max(node.x, point)))
+        found.push(Strip { who, from, to, height: node.y, age })
+      }
     }
   }
 
@@ -134,4 +136,18 @@ test "with four plants mashing keys at once, each gets just the rays that it's f
       expect round.plants[who].caught - before[who] == expected[who]
     }
   }
+}
+
+test "a ray that crosses the leaves of two shoots feeds their plant once" {
+  var round = clearing([0]), unbranched = clearing([0])
+  expect round.command(0, :branch) is none
+  round.wait(4 * 8)
+  expect round.command(0, :leaf) is none
+  round.wait(10)
+  unbranched.wait(4 * 8 + 10)
+
+  [lower, upper] = round.blades() else panic("there should be two leaves")
+  rays = round.sky.rays()
+  expect rays.count(ray => ray.meets(lower) and ray.meets(upper)) >= unbranched.sunlight()[0] - 1
+  expect round.sunlight() == [rays.count(ray => ray.meets(lower) or ray.meets(upper))]
 }

@@ -5,7 +5,7 @@ import ./stem { Stem }
 pub const leaf_price = 250
 pub const lowest_segment_price = 40
 
-// The segments of bare stem that there must be between two leaves.
+// The segments of bare stem that there must be between two leaves, and before the first.
 pub const leaf_spacing = 3
 
 // A faster pace costs more for each segment, as well as growing more of them.
@@ -31,14 +31,18 @@ pub type Shoot {
   pub readonly is_budding: Bool = false,
   pub readonly ticks_waited: Size = 0,
 }
-  // Its leaves are kept apart, and that includes one that it's saving up for.
+  // Its leaves are kept apart, and away from its base. That includes one that it's saving up for.
   claim every i in 1..@stem.leaves.size {
     @stem.leaves[i].node - @stem.leaves[i - 1].node >= leaf_spacing
   }
 
-  claim if @is_budding and @stem.leaves.last() is some(newest) {
-    @stem.nodes.size - 1 - newest.node >= leaf_spacing
-  }
+  claim every leaf in @stem.leaves { leaf.node >= leaf_spacing }
+  claim if @is_budding { @bare_length() >= leaf_spacing }
+
+// The segments beyond its newest leaf, or beyond its base if it has none.
+pub spec fn Shoot.bare_length(self) -> Int {
+  @stem.nodes.size - 1 - if @stem.leaves.last() is some(newest) { newest.node } else { 0 }
+}
 
 // It has done no more than a seedling could in this many ticks.
 pub spec fn Shoot.fits_age(self, ticks: Int) -> Bool {
@@ -52,6 +56,9 @@ pub spec fn Shoot.least_cost(self) -> Int {
   lowest_segment_price * (@stem.nodes.size - 1) + leaf_price * @stem.leaves.size
 }
 
+// It has no length yet, and points straight up at a creep.
+pub fn Shoot.new(base: Point) -> Shoot { Shoot { stem: Stem.new(base) } }
+
 // A short stem with one leaf.
 pub fn Shoot.seedling(root: Point) -> Shoot {
   var sprout = Stem.new(root)
@@ -63,8 +70,7 @@ pub fn Shoot.seedling(root: Point) -> Shoot {
 }
 
 pub fn Shoot.has_room_for_leaf(self) -> Bool {
-  newest = @stem.leaves.last() else return true
-  @stem.nodes.size - 1 - newest.node >= leaf_spacing
+  @stem.nodes.size - 1 - (@stem.leaves.last()?.node else 0) >= leaf_spacing
 }
 
 pub fn Shoot.turn(edit self, notches: Int) { @heading = space.turned(@heading, notches) }
@@ -144,6 +150,7 @@ spec fn is_steered_step(from: Point, to: Point, wanted: Heading, taken: Heading)
 // It can't shed weight. It gets a new grip only by touching the floor, and always does by that.
 spec fn follows_grip_rule(before: Stem, after: Stem) -> Bool {
   before.leaves.is_prefix_of(after.leaves)
+    and after.last_bark_grip == before.last_bark_grip
     and (after.last_grip == before.last_grip
       or (after.last_grip > before.last_grip and after.nodes[after.last_grip].y == 0))
     and every i in after.last_grip + 1..after.nodes.size { after.nodes[i].y > 0 }

@@ -13,10 +13,12 @@ pub data Leaf { node: Size, side: Side, opened: Size }
 pub type Stem {
   pub readonly nodes: List<Point>,
   pub readonly leaves: List<Leaf> = [],
-  // The nodes that hold on to bark or to the floor, starting with the root.
+  // The nodes that hold on to bark or to the floor, starting with the base.
   pub readonly grips: List<Size> = [0],
   pub readonly last_grip: Size = 0,
-} where last_grip < nodes.size
+  // Like `last_grip`, but taking root on the floor doesn't count. It's the base if there's none.
+  pub readonly last_bark_grip: Size = 0,
+} where last_bark_grip <= last_grip < nodes.size
   claim every leaf in @leaves { leaf.node < @nodes.size }
   claim every i, leaf in @leaves { (leaf.side is :right) == (i % 2 == 0) }
   // It's all in one piece, and never stretches.
@@ -27,9 +29,12 @@ pub type Stem {
       and every i in 0..old @last_grip + 1 { @nodes[i] == (old @nodes)[i] }
   }
 
-pub fn Stem.new(root: Point) -> Stem { Stem { nodes: [root] } }
+pub fn Stem.new(base: Point) -> Stem { Stem { nodes: [base] } }
 
 pub fn Stem.tip(self) -> Point { @nodes[@nodes.size - 1] }
+
+// Where a branch from this stem would start.
+pub fn Stem.fork(self) -> Point { @nodes[@last_bark_grip] }
 
 // The number of segments beyond the last grip.
 pub fn Stem.loose_length(self) -> Int { @nodes.size - 1 - @last_grip }
@@ -61,7 +66,11 @@ pub fn Stem.add_leaf(edit self, now: Size) {
   @leaves.push(Leaf { node: @nodes.size - 1, side: @next_side(), opened: now })
 }
 
-pub fn Stem.grip(edit self) { @hold_at(@nodes.size - 1) }
+// Takes hold of the bark at the tip.
+pub fn Stem.grip(edit self) {
+  @hold_at(@nodes.size - 1)
+  @last_bark_grip = @last_grip
+}
 
 fn Stem.hold_at(edit self, node: Size) {
   require @last_grip <= node < @nodes.size
@@ -124,6 +133,7 @@ pub fn Stem.sag(edit self) {
   claim follows_sag_rule(old self, @nodes)
   claim @nodes.size == old @nodes.size and @leaves == old @leaves
   claim @last_grip == old @last_grip and @grips == old @grips
+  claim @last_bark_grip == old @last_bark_grip
 
   excess = @load() - weight_limit
   if excess <= 0 { return }
