@@ -69,9 +69,10 @@ pub fn App.command(edit self, order: Command) {
   }
 
   if @phase is not :racing { return }
+  steered = @race.plants[player].steered
   if @race.command(player, order) is some(reason) {
     @last_refusal = (reason, @race.sky.now)
-  } else if order is :grip | :leaf | :branch {
+  } else if order is :grip | :leaf or @race.plants[player].steered != steered {
     @last_refusal = none
   }
 }

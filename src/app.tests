@@ -1,4 +1,4 @@
-import ./helpers { piloted }
+import ./helpers { commands, piloted }
 
 test "a player who plays as well as a rival wins about as often" {
   places = List.filled_by(40, number => piloted(ForestNumber(number)).race.place(player))
@@ -30,7 +30,7 @@ test "nothing changes once the gap has shut" {
   var game = piloted(1)
   plants = copy game.race.plants
   game.resume()
-  game.command(each(Command.all))
+  game.command(each(commands))
   game.tick()
   expect game.phase is :finished and game.race.plants == plants
 }

@@ -1,13 +1,13 @@
 import random
 import ./app { ForestNumber }
-import ./plant { Command }
+import ./helpers { commands }
 
 test "whatever is pressed, a warning's advice can be followed, and helps" {
   number = ForestNumber(each(1..=8))
   var game = App.new(number), rng = random.new(number)
   game.resume()
   while game.phase is :racing {
-    if rng.chance(0.1) { game.command(Command.all[rng.below(Command.all.size)]) }
+    if rng.chance(0.1) { game.command(commands[rng.below(commands.size)]) }
     game.tick()
     if game.refusal() is not none { continue }
 

@@ -1,8 +1,25 @@
 import random
 import extra/tui { Frame, Style }
 import ./app { App, ForestNumber, player }
+import ./plant { Command }
 import ./rival { Rival }
 import ./sky
+
+pub const commands: List<Command> = [
+  :turn_left,
+  :turn_right,
+  :faster,
+  :slower,
+  :grip,
+  :leaf,
+  :branch,
+  :next_shoot,
+  :pick(0),
+  :pick(1),
+  :pick(2),
+  :pick(3),
+  :pick(4),
+]
 
 // Plays a round with a rival's mind at the keys, to its end or for this many ticks.
 pub fn piloted(number: ForestNumber, ticks: Int = sky.round_ticks) -> App {
@@ -15,6 +32,22 @@ pub fn piloted(number: ForestNumber, ticks: Int = sky.round_ticks) -> App {
   }
 
   game
+}
+
+// A race in which the player's seedling has rested until it has this much sugar, with time to
+// spare. In most forests it's shaded too soon.
+pub fn saved_up(sugar: Int) -> App {
+  for number in 0..100 {
+    var game = App.new(ForestNumber(number))
+    game.resume()
+    game.command(:slower)
+    for _ in 0..sky.round_ticks * 2 / 3 {
+      game.tick()
+      if game.race.plants[player].sugar >= sugar { return game }
+    }
+  }
+
+  panic("no seedling saved that much")
 }
 
 pub data Glimpse { glyph: Char, style: Style }

@@ -12,8 +12,20 @@ pub const grip_price = 60
 const branch_prices = [300, 600, 1200, 2400]
 pub const most_shoots = 5
 
+// A shoot's position in its plant. The screen numbers them from 1.
+pub type ShootIndex = Int where 0 <= it < most_shoots
+
 // All that a player or a rival can do.
-pub type Command = turn_left | turn_right | faster | slower | grip | leaf | branch
+pub type Command =
+  | turn_left
+  | turn_right
+  | faster
+  | slower
+  | grip
+  | leaf
+  | branch
+  | next_shoot
+  | pick(ShootIndex)
 
 // Why a command did nothing.
 pub type Refusal =
@@ -27,8 +39,8 @@ pub type Refusal =
 pub type Plant {
   // In the order that they began.
   pub readonly shoots: List<Shoot>,
-  // The position of the shoot that commands act on.
-  pub readonly steered: Size = 0,
+  // The shoot that commands act on.
+  pub readonly steered: ShootIndex = 0,
   pub readonly sugar: Int,
   // All the rays that its leaves have caught.
   pub readonly caught: Size = 0,
@@ -93,9 +105,19 @@ pub spec fn follows_command_rules(
   // A command earns nothing, and one that's refused changes nothing.
   after.caught == before.caught and (refusal is none or after == before) and match command {
     :branch => follows_branch_rule(before, after, refusal)
+    :next_shoot => refusal is none
+      and follows_pick_rule(before, after, (before.steered + 1) % before.shoots.size)
+    :pick(wanted) => refusal is none and follows_pick_rule(before, after, wanted)
     :turn_left | :turn_right | :faster | :slower | :grip | :leaf =>
       follows_tip_rules(before, after, command, has_bark, refusal)
   }
+}
+
+// The wanted shoot is steered if it exists, and nothing else changes.
+spec fn follows_pick_rule(before: Plant, after: Plant, wanted: Int) -> Bool {
+  after.steered == (if wanted < before.shoots.size { wanted } else { before.steered })
+    and after.shoots == before.shoots
+    and after.sugar == before.sugar
 }
 
 // **The rule of branching.** It's refused just when there are five shoots, or it wouldn't leave a
@@ -199,6 +221,8 @@ pub fn Plant.obey(edit self, command: Command, forest: Forest) -> Refusal? {
     :grip => return @grip(forest)
     :leaf => return @toggle_bud()
     :branch => return @branch()
+    :next_shoot => @steered = (@steered + 1) % @shoots.size
+    :pick(wanted) => if wanted < @shoots.size { @steered = wanted }
   }
 
   none

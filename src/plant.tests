@@ -216,3 +216,22 @@ test "a new shoot's first leaf is three segments out, on the right, whatever its
   expect plant.shoots[1].stem.leaves.map(leaf => (leaf.node, leaf.side))
     == [(3, :right), (6, :left)]
 }
+
+test "a command acts on the steered shoot alone" {
+  var plant = told([:branch, :branch]).with_sugar(1000)
+  plant.wait(3 * 8)
+  plant.tell([:pick(1)])
+  before = copy plant.shoots
+  plant.tell([each(Command.turn_left, :turn_right, :faster, :slower, :grip, :leaf)])
+  expect [0, 1, 2].map(i => plant.shoots[i] == before[i]) == [true, false, true]
+}
+
+test "with only a grip's price for each of two loose tips, neither grows and both can grip" {
+  var plant = told([:branch])
+  plant.wait(8)
+  plant = plant.with_sugar(120)
+  plant.wait(100)
+  expect plant.lengths() == [4, 1]
+  plant.tell([:grip, :next_shoot, :grip])
+  expect plant.sugar == 0 and plant.shoots.all(shoot => shoot.stem.load() == 0)
+}

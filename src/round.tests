@@ -1,3 +1,5 @@
+import ./helpers { commands }
+
 fn started(seed: u32) -> Round {
   var rng = random.new(seed)
   Round.new(edit rng)
@@ -125,9 +127,7 @@ test "with four plants mashing keys at once, each gets just the rays that it's f
   var round = started(seed), rng = random.new(seed)
   while not round.is_over() {
     for who in 0..4 {
-      if rng.chance(0.3) {
-        _ = round.command(who, Command.all[rng.below(Command.all.size)])
-      }
+      if rng.chance(0.3) { _ = round.command(who, commands[rng.below(commands.size)]) }
     }
 
     (before, expected) = (round.plants.map(each => each.caught), traced(round))

@@ -1,6 +1,5 @@
 import extra/tui { Frame }
-import ./helpers { Cells, piloted }
-import ./plant { Command }
+import ./helpers { Cells, commands, piloted }
 import ./space { Point }
 
 const wide_lens = Camera.new(320, 84)
@@ -55,6 +54,6 @@ test "the hole in the roof is as wide as the gap" {
 test "no command makes the scenery need painting again" {
   var game = piloted(1, 200)
   before = Scene.new(game.race, 80, 21, palette.daylight(:true_color))
-  game.command(each(Command.all))
+  game.command(each(commands))
   expect Scene.new(game.race, 80, 21, palette.daylight(:true_color)) == before
 }

@@ -39,6 +39,13 @@ table command_for(key: Key) -> Command? {
   :down or :char('s')      => :slower
   :char(' ')               => :grip
   :char('f') or :char('l') => :leaf
+  :char('b')               => :branch
+  :tab                     => :next_shoot
+  :char('1')               => :pick(0)
+  :char('2')               => :pick(1)
+  :char('3')               => :pick(2)
+  :char('4')               => :pick(3)
+  :char('5')               => :pick(4)
   else                     => none
 }
 

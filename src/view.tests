@@ -1,5 +1,6 @@
 import ./app { ForestNumber, Phase, player }
-import ./helpers { piloted }
+import ./helpers { piloted, saved_up }
+import ./plant { Plant }
 
 const names = ["You", "Ivy", "Bindweed", "Fig"]
 
@@ -16,6 +17,8 @@ type Sitting {
 fn Sitting.new(columns: Int = 80, rows: Int = 24) -> Sitting {
   Sitting { game: App.new(1), session: ui.Session.new((columns, rows)) }
 }
+
+fn Sitting.vine(self) -> read Plant { @game.race.plants[player] }
 
 fn Sitting.frame(edit self) -> Frame {
   @session.render((edit provider) => with ui.View = edit provider {
@@ -116,7 +119,7 @@ test "every key does what it should in every phase, and nothing else" {
   if phase is :paused { game.pause() }
 
   now = game.race.sky.now
-  for key in ["p", "q", "\x1b", " ", "\r", "r", "n", "a", "f", "x"] {
+  for key in ["p", "q", "\x1b", " ", "\r", "r", "n", "a", "f", "b", "\t", "1", "x"] {
     var sitting = Sitting { ..Sitting.new(), game }
     _ = sitting.type_keys(key)
     expect sitting.session.has_quit() == (outcome(phase, key) is :quits)
@@ -270,7 +273,7 @@ test "a round ends with the portrait, which stray taps don't dismiss" {
   sitting.support = each(:true_color, :ansi256, :no_color)
   _ = sitting.type_keys(" ")
   while sitting.game.phase is :racing { sitting.game.tick() }
-  screen = sitting.type_keys(" fwasd\r")
+  screen = sitting.type_keys(" fwasdb\t12345\r")
   expect screen.contains("won the gap") and screen.contains("✿") and not screen.contains("…")
 
   // Each plant's row has its own count of rays, and that count's share of all the rays.
@@ -359,4 +362,43 @@ test "at a creep, the player isn't told that a slower pace goes farther" {
   while sitting.game.race.plants[player].sugar >= 140 { sitting.game.tick() }
   screen = sitting.type_keys("ss")
   expect screen.contains("Short of sugar") and not screen.contains("slower pace")
+}
+
+test "B branches until the sugar runs out, and Tab and the digits choose a shoot" {
+  var sitting = Sitting { ..Sitting.new(), game: App.new(each(0, 1, 2)) }
+  expect sitting.type_keys(" ").contains("Sugar 143 ")
+  expect sitting.type_keys("b").contains("Sugar 113 ") and sitting.screen().contains(" 0/28")
+  expect sitting.vine().steered == 1
+  expect sitting.type_keys("B").contains("Sugar 53 ") and sitting.vine().steered == 2
+  expect sitting.vine().shoots[each(1, 2)].stem.nodes == [sitting.vine().shoots[0].stem.nodes[0]]
+  expect sitting.type_keys("b").contains("You need 144 sugar to branch")
+  expect sitting.vine().shoots.size == 3 and sitting.vine().sugar == 530
+
+  for (key, number) in [("\t", 1), ("\t", 2), ("\t", 3), ("5", 3), ("2", 2), ("4", 2), ("1", 1)] {
+    _ = sitting.type_keys(key)
+    expect sitting.vine().steered + 1 == number
+  }
+}
+
+test "each of five shoots has its digit, and B says why there's no sixth" {
+  var sitting = Sitting { ..Sitting.new(), game: saved_up(4800) }
+  expect sitting.type_keys("bbbbb").contains("You already have five shoots.")
+  for number in 1..=5 {
+    _ = sitting.type_keys("{number}")
+    expect sitting.vine().steered + 1 == number
+  }
+}
+
+test "B, Tab and the digits do nothing before the start or during a pause" {
+  var sitting = Sitting.new()
+  _ = sitting.type_keys(each("", " bp"))
+  before = copy sitting.vine()
+  _ = sitting.type_keys(each("b", "\t", "1"))
+  expect sitting.vine() == before and sitting.game.refusal() is none
+}
+
+test "a refusal is dropped once another shoot is steered" {
+  var sitting = Sitting.new()
+  expect sitting.type_keys(" bf52").contains("too close to this shoot's base")
+  expect not sitting.type_keys(each("\t", "1", "b")).contains("too close")
 }
