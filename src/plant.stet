@@ -271,7 +271,7 @@ spec fn is_served(vine: Plant, number: Int, rays: Int) -> Bool {
 }
 
 spec fn bill_of(vine: Plant, number: Int) -> Int {
-  if vine.shoots.get(number) is some(each) { shoot.bill(each) } else { 0 }
+  if vine.shoots.get(number) is some(each) { shoot.bill(each, number == vine.steered) } else { 0 }
 }
 
 // The exact price of what the first `count` shoots have grown.
@@ -289,7 +289,13 @@ pub spec fn follows_tick_rules(before: Plant, after: Plant, rays: Int, now: Int)
     and after.caught == before.caught + rays
     and after.sugar == before.sugar + rays - spent(before.shoots, after.shoots, after.shoots.size)
     and every i in 0..before.shoots.size {
-      shoot.follows_tick_rules(before.shoots[i], after.shoots[i], is_served(before, i, rays), now)
+      shoot.follows_tick_rules(
+        before.shoots[i],
+        after.shoots[i],
+        i == before.steered,
+        is_served(before, i, rays),
+        now,
+      )
     }
 }
 
@@ -297,6 +303,13 @@ pub spec fn follows_tick_rules(before: Plant, after: Plant, rays: Int, now: Int)
 pub fn Plant.live(edit self, rays: Size, now: Size) {
   claim follows_tick_rules(old self, self, rays, now)
   claim if fits_age(old self, now - 1) { fits_age(self, now) }
+
+  // A shoot that's left alone never lengthens to a weight over 24.
+  claim every i, each in @shoots {
+    i == @steered
+      or each.stem.nodes.size == (old @shoots)[i].stem.nodes.size
+      or each.stem.weight() <= 24
+  }
 
   // Nothing grows for free, whatever the prices are.
   claim @sugar < old @sugar + rays or every i, each in @shoots {
@@ -309,14 +322,14 @@ pub fn Plant.live(edit self, rays: Size, now: Size) {
 
   // A price joins the queue whether or not it's paid, so it holds up the shoots behind it.
   spare = @spare_sugar()
-  steered_price = @steered_shoot().price_due()
+  steered_price = @steered_shoot().price_due(is_steered: true)
   var queued = steered_price
   for i in 0..@shoots.size {
     is_steered = i == @steered
-    price = @shoots[i].price_due()
+    price = @shoots[i].price_due(is_steered)
     if not is_steered { queued += price }
     is_paid = (if is_steered { steered_price } else { queued }) <= spare
     if is_paid { @sugar -= price }
-    @shoots[i].live(is_paid, now)
+    @shoots[i].live(is_steered, is_paid, now)
   }
 }

@@ -1,4 +1,6 @@
+import random
 import ./forest { Limb }
+import ./helpers
 import ./space { step }
 
 const root = Point { x: 80 * step, y: 0 }
@@ -234,4 +236,75 @@ test "with only a grip's price for each of two loose tips, neither grows and bot
   expect plant.lengths() == [4, 1]
   plant.tell([:grip, :next_shoot, :grip])
   expect plant.sugar == 0 and plant.shoots.all(shoot => shoot.stem.load() == 0)
+}
+
+test "a shoot that's left alone waits at a weight of 24, and grows on when it's steered" {
+  var plant = told([:branch, :slower])
+  plant.wait(17 * 8 + each(0, 1, 2000))
+  expect plant.shoots[0].stem.load() == 24 and plant.sugar == 450
+  expect plant.shoots[0].stem.tip() == Point { x: root.x, y: 20 * step }
+
+  plant.tell([:pick(0)])
+  plant.wait(5 * 8)
+  expect plant.shoots[0].stem.load() == 29 and plant.shoots[0].stem.tip().y == 25 * step
+  plant.wait(1)
+  expect plant.shoots[0].stem.tip().y < 25 * step
+}
+
+test "a shoot that's waiting holds up no other" {
+  var plant = told([:faster, :faster, :branch, :slower])
+  plant.wait(17 * 2, rays: 100)
+  plant.tell([:branch, :pick(1)])
+  plant = plant.with_sugar(3 * grip_price + 40)
+  plant.wait(8)
+  expect plant.lengths() == [20, 0, 1]
+}
+
+test "a leaf that a shoot was saving for comes after it's left, whatever it weighs" {
+  weight = each(10, 24, 25)
+  var plant = told([:branch, :slower, :pick(0)])
+  plant.wait((weight - 7) * 8)
+  plant = plant.with_sugar(200)
+  plant.tell([:leaf, :pick(1)])
+  plant.wait(16, rays: 10)
+  expect plant.shoots[0].stem.load() == weight
+  plant.wait(1, rays: 10)
+  expect plant.shoots[0].stem.load() == weight + 4 and not plant.shoots[0].is_budding
+}
+
+test "of two shoots from one grip, only the one that's too heavy sags" {
+  var plant = told([:grip, :branch, :pick(0)])
+  for (number, weight) in [(1, 28), (0, 29)] {
+    plant.tell([:pick(number)])
+    while plant.shoots[number].stem.load() < weight { plant.wait(1, rays: 20) }
+    plant.tell([:slower])
+  }
+
+  before = copy plant.shoots
+  plant.tell([:pick(each(0, 1))])
+  plant.wait(50)
+  expect plant.shoots[0].stem.tip().y < before[0].stem.tip().y and plant.shoots[1] == before[1]
+  expect plant.shoots[0].stem.nodes[3] == plant.shoots[1].stem.nodes[0]
+}
+
+test "whatever is pressed, each shoot stays on its fork, can grip, and is safe to leave" (
+  seed: u32,
+) {
+  var plant = Plant.new(root), rng = random.new(seed), forks: List<Point> = [root]
+  for _ in 0..600 {
+    command = helpers.commands[rng.below(helpers.commands.size)]
+    parent = copy plant.steered_shoot().stem
+    if plant.obey(command, grove) is none and command is :branch {
+      aloft = parent.grips.last_where(node => parent.nodes[node].y > 0) else 0
+      forks.push(parent.nodes[aloft])
+    }
+
+    lengths = plant.lengths()
+    plant.wait(1, rays: rng.below(if seed % 2 == 0 { 10 } else { 120 }))
+    expect plant.shoots.map(shoot => shoot.stem.nodes[0]) == forks
+    expect plant.sugar >= 60 * plant.shoots.count(shoot => shoot.stem.loose_length() > 0)
+    for i, shoot in plant.shoots {
+      if i != plant.steered and plant.lengths()[i] > lengths[i] { expect shoot.stem.load() <= 24 }
+    }
+  }
 }

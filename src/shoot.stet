@@ -8,6 +8,9 @@ pub const lowest_segment_price = 40
 // The segments of bare stem that there must be between two leaves, and before the first.
 pub const leaf_spacing = 3
 
+// A shoot that's left alone stops lengthening at this weight, which leaves room for a leaf.
+const waiting_weight = stem.weight_limit - stem.leaf_weight
+
 // A faster pace costs more for each segment, as well as growing more of them.
 pub table Pace | ticks_per_segment: Int | segment_price: Int   | slower: Pace | faster: Pace {
   rest         | 0                      | lowest_segment_price | :rest        | :creep
@@ -88,36 +91,51 @@ pub fn Shoot.toggle_bud(edit self) {
   @is_budding = not @is_budding
 }
 
+// It's been left alone, and has grown as far as it safely can.
+pub fn Shoot.is_waiting(self, is_steered: Bool) -> Bool {
+  not is_steered and @stem.load() >= waiting_weight
+}
+
 // Its tip is on the move, as far as there's sugar for it.
-fn Shoot.is_lengthening(self) -> Bool { not @is_budding and @pace is not :rest }
+fn Shoot.is_lengthening(self, is_steered: Bool) -> Bool {
+  not @is_budding and @pace is not :rest and not @is_waiting(is_steered)
+}
 
 // The price of what it's due to grow in this tick, or 0 if nothing is due.
-pub fn Shoot.price_due(self) -> Int {
-  claim result == bill(self)
+pub fn Shoot.price_due(self, is_steered: Bool) -> Int {
+  claim result == bill(self, is_steered)
 
   if @is_budding { return leaf_price }
-  is_due = @is_lengthening() and @ticks_waited >= @pace.ticks_per_segment - 1
+  is_due = @is_lengthening(is_steered) and @ticks_waited >= @pace.ticks_per_segment - 1
   if is_due { @pace.segment_price } else { 0 }
 }
 
-spec fn counts_tick(shoot: Shoot) -> Bool { not shoot.is_budding and shoot.pace is not :rest }
+spec fn counts_tick(shoot: Shoot, is_steered: Bool) -> Bool {
+  not shoot.is_budding and shoot.pace is not :rest and (is_steered or shoot.stem.weight() < 24)
+}
 
-spec fn is_due_segment(shoot: Shoot) -> Bool {
-  counts_tick(shoot) and shoot.ticks_waited + 1 >= shoot.pace.ticks_per_segment
+spec fn is_due_segment(shoot: Shoot, is_steered: Bool) -> Bool {
+  counts_tick(shoot, is_steered) and shoot.ticks_waited + 1 >= shoot.pace.ticks_per_segment
 }
 
 // What a shoot asks of its plant in a tick.
-pub spec fn bill(shoot: Shoot) -> Int {
-  leaf_price * Int(shoot.is_budding)
-    + if is_due_segment(shoot) { shoot.pace.segment_price } else { 0 }
+pub spec fn bill(shoot: Shoot, is_steered: Bool) -> Int {
+  if is_due_segment(shoot, is_steered) { return shoot.pace.segment_price }
+  if shoot.is_budding { leaf_price } else { 0 }
 }
 
 // **The rule of growth,** for the tick `now`. A bud unfolds as soon as it's paid for. Otherwise the
 // tip grows one segment, as soon as its pace says so and that's paid for.
-spec fn follows_growth_rule(before: Shoot, after: Shoot, is_paid: Bool, now: Int) -> Bool {
-  waited = before.ticks_waited + Int(counts_tick(before))
+spec fn follows_growth_rule(
+  before: Shoot,
+  after: Shoot,
+  is_steered: Bool,
+  is_paid: Bool,
+  now: Int,
+) -> Bool {
+  waited = before.ticks_waited + Int(counts_tick(before, is_steered))
   gets_leaf = before.is_budding and is_paid
-  gets_segment = is_due_segment(before) and is_paid
+  gets_segment = is_due_segment(before, is_steered) and is_paid
   (tip, leaves) = (before.stem.nodes.size - 1, before.stem.leaves.size)
 
   after.stem.nodes.size == tip + 1 + Int(gets_segment)
@@ -157,15 +175,24 @@ spec fn follows_grip_rule(before: Stem, after: Stem) -> Bool {
 }
 
 // **The rules of a shoot's tick.** `is_paid` says whether the plant pays for what's due.
-pub spec fn follows_tick_rules(before: Shoot, after: Shoot, is_paid: Bool, now: Int) -> Bool {
+pub spec fn follows_tick_rules(
+  before: Shoot,
+  after: Shoot,
+  is_steered: Bool,
+  is_paid: Bool,
+  now: Int,
+) -> Bool {
   stem.follows_sag_rule(before.stem, after.stem.nodes)
-    and follows_growth_rule(before, after, is_paid, now)
+    and follows_growth_rule(before, after, is_steered, is_paid, now)
     and follows_grip_rule(before.stem, after.stem)
 }
 
 // Lives through the tick `now`. `is_paid` says whether the plant pays for what's due.
-pub fn Shoot.live(edit self, is_paid: Bool, now: Size) {
-  claim follows_tick_rules(old self, self, is_paid, now)
+pub fn Shoot.live(edit self, is_steered: Bool, is_paid: Bool, now: Size) {
+  claim follows_tick_rules(old self, self, is_steered, is_paid, now)
+
+  // Left alone, it never lengthens to a weight over 24.
+  claim is_steered or @stem.nodes.size == old @stem.nodes.size or @stem.weight() <= 24
 
   // However rich the plant is, a shoot grows one thing at most.
   claim @stem.nodes.size + @stem.leaves.size <= old @stem.nodes.size + old @stem.leaves.size + 1
@@ -176,7 +203,7 @@ pub fn Shoot.live(edit self, is_paid: Bool, now: Size) {
   claim if 4 < old @heading < 12 and @heading is 4 | 12 { @stem.loose_length() == 0 }
 
   @stem.sag()
-  if @is_lengthening() {
+  if @is_lengthening(is_steered) {
     @ticks_waited += 1
     if is_paid and @ticks_waited >= @pace.ticks_per_segment { @lengthen() }
   } else if is_paid and @is_budding {

@@ -86,16 +86,19 @@ pub fn Stem.take_root(edit self) {
   }
 }
 
+// What the rules count as a stem's weight: all that's beyond its last grip.
+pub spec fn Stem.weight(self) -> Int {
+  (@nodes.size - 1 - @last_grip) + leaf_weight * @leaves.count(leaf => leaf.node > @last_grip)
+}
+
 // **The rule of sagging,** for one tick. `after` may have grown more nodes since.
 pub spec fn follows_sag_rule(before: Stem, after: [Point]) -> Bool {
   tip = before.nodes.size - 1
-  weight = (tip - before.last_grip)
-    + leaf_weight * before.leaves.count(leaf => leaf.node > before.last_grip)
 
   after.size > tip
     and (every i in 0..before.last_grip + 1 { after[i] == before.nodes[i] })
     and (every i in 0..tip + 1 { after[i].y <= before.nodes[i].y })
-    and if weight <= weight_limit {
+    and if before.weight() <= weight_limit {
       every i in 0..tip + 1 { after[i] == before.nodes[i] }
     } else {
       (after[tip].y < before.nodes[tip].y or is_lowest(before.nodes, before.last_grip, tip))
