@@ -1,4 +1,5 @@
 import ./helpers { Cells, piloted }
+import ./plant { Command }
 
 test "plants that tie share the win" {
   expect verdict(App.new(1).race) == "You and Ivy and Bindweed and Fig shared the gap"
@@ -17,8 +18,9 @@ test "the winner's leaves are in flower, and nobody else's" {
   }
 
   winner = race.plants.max_by(vine => vine.caught) else panic("no plants")
-  dots = winner.steered_shoot().stem.leaves
-    .map(leaf => Camera.new(160, 42).dot_of(winner.steered_shoot().stem.nodes[leaf.node]))
+  nodes =
+    winner.shoots.flat_map(shoot => shoot.stem.leaves.map(leaf => shoot.stem.nodes[leaf.node]))
+  dots = nodes.map(node => Camera.new(160, 42).dot_of(node))
   expect flowers == Set.of(dots.map(((x, y)) => (x / 2, y / 4)))
 }
 
@@ -31,7 +33,7 @@ test "each vine and its leaves are drawn where they grew, in that plant's own in
   // In a tangle, some of each vine is hidden behind the others.
   for who, vine in race.plants {
     ink = Vine.all[who].ink.color()
-    nodes = vine.steered_shoot().stem.nodes.map(node => lens.dot_of(node))
+    nodes = vine.shoots.flat_map(shoot => shoot.stem.nodes.map(node => lens.dot_of(node)))
     leaves = race.blades()
       .filter(blade => blade.plant == who)
       .map(blade => { lens.dot((blade.left + blade.right) / 2, blade.y) })
@@ -40,4 +42,22 @@ test "each vine and its leaves are drawn where they grew, in that plant's own in
       expect 2 * dots.count(dot => cells.at(dot).style.color == ink) > dots.size
     }
   }
+}
+
+test "the portrait draws every shoot, and counts the leaves of them all" {
+  var game = App.new(1)
+  game.resume()
+  for order in [Command.branch, :turn_left, :turn_left] { game.command(order) }
+  for _ in 0..10 * 8 { game.tick() }
+  game.command(:leaf)
+  game.tick()
+
+  var frame = Frame.new((320, 84)), backdrop = Backdrop.new()
+  draw_tangle(edit frame, game.race, edit backdrop, palette.paper(:true_color))
+  for shoot in game.race.plants[player].shoots {
+    cell = Cells.new(frame).at(Camera.new(320, 84).dot_of(shoot.stem.nodes[7]))
+    expect cell.style.color == Vine.player.ink.color()
+  }
+
+  expect share_row(game.race, player)[1].text.ends_with(" 2 leaves")
 }

@@ -2,6 +2,7 @@
 import ./camera { Camera }
 import ./canvas { Canvas, Rgb, rgb }
 import ./light { Blade }
+import ./plant { Plant }
 import ./round { Round }
 import ./shoot { Shoot }
 import ./space
@@ -19,6 +20,10 @@ const alarm = rgb(0xff4040)
 const strain = rgb(0xfff040)
 const gloom = rgb(0x18201c)
 const white = rgb(0xffffff)
+
+// Where B would branch.
+pub const fork_mark = '◆'
+const shoot_numbers = ['1', '2', '3', '4', '5']
 
 // The stem is close enough to the limit that the player should be looking for bark.
 pub fn is_straining(shoot: Shoot) -> Bool { 4 * shoot.stem.load() >= 3 * stem.weight_limit }
@@ -44,11 +49,31 @@ pub fn draw_live(edit picture: Canvas, lens: Camera, race: Round) {
     draw_leaf(edit picture, lens, blade, if lit.has(i) { color } else { color.mix(gloom, 0.55) })
   }
 
-  draw_aim(edit picture, lens, race.plants[Int(Vine.player)].steered_shoot())
-  for who, each in reverse race.plants {
-    (x, y) = lens.dot_of(each.steered_shoot().stem.tip())
-    picture.mark(x, y, Vine.all[who].tip, Vine.all[who].color.mix(white, 0.6))
+  draw_hints(edit picture, lens, race.plants[Int(Vine.player)])
+  for who, each in reverse race.plants { draw_tips(edit picture, lens, each, Vine.all[who]) }
+}
+
+// The steered tip comes last, so as to be in front.
+fn draw_tips(edit picture: Canvas, lens: Camera, vine: Plant, look: Vine) {
+  color = look.color.mix(white, 0.6)
+  for i, shoot in reverse vine.shoots {
+    (x, y) = lens.dot_of(shoot.stem.tip())
+    picture.mark(x, y, if look is :player { shoot_numbers[i] } else { look.tip }, color)
   }
+
+  (x, y) = lens.dot_of(vine.steered_shoot().stem.tip())
+  picture.mark(x, y, look.tip, color)
+}
+
+// Shows the player what the keys would do.
+fn draw_hints(edit picture: Canvas, lens: Camera, vine: Plant) {
+  shoot = vine.steered_shoot()
+  if vine.branch_price() is not none {
+    (x, y) = lens.dot_of(shoot.stem.fork())
+    picture.mark(x, y, fork_mark, white)
+  }
+
+  draw_aim(edit picture, lens, shoot)
 }
 
 pub fn draw_stem(edit picture: Canvas, lens: Camera, shoot: Shoot, held: Rgb, loose: Rgb) {

@@ -1,8 +1,8 @@
 import extra/tui { Frame }
 import ./app { App }
 import ./forest { Forest }
-import ./helpers { Cells, piloted }
-import ./plant { Plant }
+import ./helpers { Cells, piloted, saved_up }
+import ./plant { Command }
 import ./space { step }
 
 // This is large enough that things seldom share a cell.
@@ -89,4 +89,45 @@ test "wherever the tip is and whichever way it points, nothing hides the arrow" 
     expect Cells.new(frame).at((x, y)).glyph == ' '
     expect frame.text().lines().first_items(view.dot(0, 0).1 / 4 + 1).any(row => not row.is_blank())
   }
+}
+
+test "the steered tip is the @, and the player's others show their numbers" {
+  var game = saved_up(5500)
+  for notches in [-3, -1, 1, 3] {
+    game.command(:branch)
+    for _ in 0..notches.abs() {
+      game.command(if notches < 0 { :turn_left } else { :turn_right })
+    }
+  }
+
+  for _ in 0..4 * 8 { game.tick() }
+  (steered, expected) = each((0, "@2345"), (2, "12@45"), (4, "1234@"))
+  game.command(:pick(steered))
+  cells = live(game.race)
+  expect game.race.plants[0].shoots.map(shoot => cells.at(lens.dot_of(shoot.stem.tip())).glyph)
+    == expected.char_list()
+
+  // There's no sixth shoot, so there's no place to mark.
+  expect game.race.plants[0].shoots.all(shoot => {
+    cells.at(lens.dot_of(shoot.stem.fork())).glyph != fork_mark
+  })
+}
+
+test "the @ is in front of tips that are in the same place" {
+  var game = App.new(1)
+  game.resume()
+  for order in [Command.branch, :branch, :pick(each(1, 2))] { game.command(order) }
+  expect live(game.race).at(lens.dot_of(game.race.plants[0].shoots[1].stem.tip())).glyph == '@'
+}
+
+test "the mark is just where B then branches" {
+  var game = App.new(1)
+  game.resume()
+  has_gripped = each(false, true)
+  if has_gripped { game.command(:grip) }
+  for _ in 0..5 * 8 { game.tick() }
+  cells = live(game.race)
+  game.command(:branch)
+  base = game.race.plants[0].shoots[1].stem.nodes[0]
+  expect cells.at(lens.dot_of(base)).glyph == '◆' and (base.y > 0) == has_gripped
 }
