@@ -2,9 +2,9 @@
 import extra/term_ui as ui
 import extra/tui { Run, Style }
 import ./app { App, player }
-import ./plant { Refusal }
+import ./plant { Plant, Refusal }
 import ./round { Round }
-import ./shoot { Shoot, leaf_price }
+import ./shoot { leaf_price, waiting_weight }
 import ./sky
 import ./stem { leaf_weight, weight_limit }
 import ./vines { Vine }
@@ -51,30 +51,44 @@ pub fn gauges(race: Round) {
       Run { text: " Sugar ", style: muted },
       Run { text: "{vine.sugar / sugar_unit}".pad_end(5), style: strong },
       Run {
-        text: "+{income / sugar_unit}/s".pad_end(8),
+        text: "+{income / sugar_unit}/s".pad_end(7),
         style: if income == 0 { danger } else { Style {} },
       },
       Run { text: "Pace ", style: muted },
       Run { text: "{pace_marks} {shoot.pace.name.pad_end(6)} ", style: strong },
-      Run { text: "-{upkeep(shoot) / sugar_unit}/s".pad_end(8) },
+      Run { text: "-{upkeep(vine) / sugar_unit}/s".pad_end(7) },
       Run { text: "Weight ", style: muted },
       Run {
-        text: "{bar(load, weight_limit, 14)} {load}/{weight_limit}".pad_end(21),
+        text: "{bar(load, weight_limit, 7)} {load}/{weight_limit}".pad_end(14),
         style: load_style,
       },
       Run {
-        text: if race.forest.is_in_reach(shoot.stem.tip()) { " BARK" } else { "" },
+        text: if race.forest.is_in_reach(shoot.stem.tip()) { "BARK " } else { "     " },
         style: strong,
       },
+      Run { text: "Branch ", style: muted },
+      branch_price(vine),
     ],
     wraps: false,
   )
 }
 
-// The sugar that it takes to keep up a shoot's pace for a second.
-fn upkeep(shoot: Shoot) -> Int {
-  if shoot.pace is :rest { return 0 }
-  shoot.pace.segment_price * sky.ticks_per_second / shoot.pace.ticks_per_segment
+// The price stands out when B would work.
+fn branch_price(vine: Plant) -> Run {
+  price = vine.branch_price() else return Run { text: "full", style: muted }
+  style = if vine.branch_refusal() is none { strong } else { muted }
+  Run { text: "{vines.fork_mark} {price / sugar_unit}", style }
+}
+
+// The sugar that it takes to keep up the pace of every shoot for a second.
+fn upkeep(vine: Plant) -> Int {
+  var total = 0
+  for i, shoot in vine.shoots {
+    if shoot.pace is :rest or shoot.is_waiting(is_steered: i == vine.steered) { continue }
+    total += shoot.pace.segment_price * sky.ticks_per_second / shoot.pace.ticks_per_segment
+  }
+
+  total
 }
 
 fn bar(amount: Int, full: Int, cells: Size) -> Text {
@@ -125,7 +139,10 @@ fn warning(game: App) -> Run? {
 }
 
 pub fn keys() {
-  ui.label(" ←→ steer   ↑↓ pace   Space grip   F leaf   P pause   Q twice quit", style: muted)
+  ui.label(
+    " ←→ turn  ↑↓ pace  Space grip  F leaf  B branch  Tab/1-5 pick  P pause  QQ quit",
+    style: muted,
+  )
 }
 
 // A warning is written over the soil, so that it hides neither the race nor the keys.
@@ -155,6 +172,13 @@ pub fn welcome(game: App) {
       "Grip bark, for {plant.grip_price / sugar_unit} sugar. Stem weighs 1 and a leaf {leaf_weight},",
     )
     instruction("", "and more than {weight_limit} beyond your last grip will sag.")
+    instruction(
+      "B",
+      "Branch at the {vines.fork_mark}, your last grip on bark, for {plant.branch_prices[0] / sugar_unit} sugar.",
+    )
+    instruction("", "The price doubles each time, up to {plant.most_shoots} shoots.")
+    instruction("Tab", "Steer the next shoot, or pick one with 1 to {plant.most_shoots}. The")
+    instruction("", "others grow on by themselves, and wait at a weight of {waiting_weight}.")
     ui.label("")
     ui.label("Space starts forest {game.number}. N finds another.", style: strong, align: :center)
   }))

@@ -9,7 +9,7 @@ pub const seed_sugar = 1800
 pub const grip_price = 60
 
 // The prices of the second shoot to the fifth.
-const branch_prices = [300, 600, 1200, 2400]
+pub const branch_prices = [300, 600, 1200, 2400]
 pub const most_shoots = 5
 
 // A shoot's position in its plant. The screen numbers them from 1.

@@ -9,7 +9,7 @@ pub const lowest_segment_price = 40
 pub const leaf_spacing = 3
 
 // A shoot that's left alone stops lengthening at this weight, which leaves room for a leaf.
-const waiting_weight = stem.weight_limit - stem.leaf_weight
+pub const waiting_weight = stem.weight_limit - stem.leaf_weight
 
 // A faster pace costs more for each segment, as well as growing more of them.
 pub table Pace | ticks_per_segment: Int | segment_price: Int   | slower: Pace | faster: Pace {

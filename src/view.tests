@@ -168,7 +168,7 @@ test "the gauges show sugar, pace and weight" {
   var sitting = Sitting.new()
   screen = sitting.type_keys(" w")
   expect screen.contains("Sugar 143 ") and screen.contains("▸▸  climb  -32/s")
-  expect screen.contains("Weight ███··········· 7/28")
+  expect screen.contains("Weight █······ 7/28")
 }
 
 test "the standings show each plant's own share, and pick out the leader" {
@@ -383,6 +383,7 @@ test "B branches until the sugar runs out, and Tab and the digits choose a shoot
 test "each of five shoots has its digit, and B says why there's no sixth" {
   var sitting = Sitting { ..Sitting.new(), game: saved_up(4800) }
   expect sitting.type_keys("bbbbb").contains("You already have five shoots.")
+  expect sitting.screen().contains("Branch full")
   for number in 1..=5 {
     _ = sitting.type_keys("{number}")
     expect sitting.vine().steered + 1 == number
@@ -401,4 +402,42 @@ test "a refusal is dropped once another shoot is steered" {
   var sitting = Sitting.new()
   expect sitting.type_keys(" bf52").contains("too close to this shoot's base")
   expect not sitting.type_keys(each("\t", "1", "b")).contains("too close")
+}
+
+test "the welcome and the line of keys explain branching, and leave the seedling in view" {
+  var sitting = Sitting { ..Sitting.new(), game: App.new(each(0, 1, 2, 3)) }
+  lines = sitting.screen().lines().map(line => "{line}")
+  expect lines.any(line => line.contains("Branch at the ◆, your last grip on bark, for 30 sugar"))
+  expect lines.any(line => line.contains("Steer the next shoot, or pick one with 1 to 5"))
+  expect lines[23].contains("B branch  Tab/1-5 pick") and lines[23].contains("quit")
+  expect lines[20].contains("@") or lines[19].contains("@")
+}
+
+test "the gauges show the price of each branch, which stands out when it can be paid" {
+  var sitting = Sitting { ..Sitting.new(), game: saved_up(4700) }
+  for price in [30, 60, 120, 240] {
+    expect sitting.screen().lines()[22].trim_end().ends_with("Branch ◆ {price}")
+    run = sitting.frame().runs()[22].first_where(each => each.text.contains("◆"))
+      else panic("no price")
+    had = sitting.vine().shoots.size
+    is_bold = run.style.bold
+    _ = sitting.type_keys("b")
+    expect is_bold == (price < 240) and is_bold == (sitting.vine().shoots.size > had)
+  }
+}
+
+test "the pace, weight and BARK are the steered shoot's, and the spending is the whole plant's" {
+  var sitting = Sitting.new()
+  expect sitting.type_keys(" wb").contains("creep  -42/s")
+  expect sitting.type_keys("s").contains("rest   -32/s")
+  sitting.wait(10 * 4)
+  expect sitting.screen().contains(" 0/28") and sitting.screen().contains("BARK")
+  first = sitting.type_keys("1")
+  expect first.contains("climb  -32/s") and first.contains(" 17/28") and not first.contains("BARK")
+
+  // A shoot that's waiting spends nothing.
+  _ = sitting.type_keys("2")
+  while sitting.vine().shoots[0].stem.load() < 24 { sitting.game.tick() }
+  expect sitting.screen().contains("rest   -0/s")
+    and sitting.type_keys("1").contains("climb  -32/s")
 }
