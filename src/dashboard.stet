@@ -115,14 +115,44 @@ fn warning(game: App) -> Run? {
   if game.refusal() is some(refusal) { return Run { text: explain(refusal), style: caution } }
 
   is_saving = shoot.is_budding and not vine.can_afford(leaf_price)
+  others = sagging_others(vine)
   if shoot.stem.is_overloaded() {
     first = if is_saving { "F calls off the leaf. " } else { "" }
-    return Run { text: "Too heavy! {first}Get to bark, and grip it with Space.", style: danger }
+    advice = if others is some(news) {
+      "Get to bark. {news} too."
+    } else {
+      "Get to bark, and grip it with Space."
+    }
+
+    return Run { text: "Too heavy! {first}{advice}", style: danger }
   }
 
-  if is_saving {
-    return Run { text: "Saving up for a leaf. F calls it off.", style: caution }
+  // A shoot can hang overloaded for good, so this mustn't crowd out what the steered one needs.
+  advice = sugar_advice(vine, is_saving)
+  if others is some(news) {
+    return Run { text: "{news}! {advice else "Tab changes shoots."}", style: danger }
   }
+
+  Run { text: try advice, style: caution }
+}
+
+// Says which shoots are sagging while they're left alone, as in "Shoots 1, 3 sag".
+fn sagging_others(vine: Plant) -> Text? {
+  var numbers = List<Text>()
+  for i, shoot in vine.shoots {
+    if i != vine.steered and shoot.stem.is_overloaded() { numbers.push("{i + 1}") }
+  }
+
+  match numbers {
+    [] => none
+    [only] => "Shoot {only} sags"
+    else => "Shoots {numbers.join(", ")} sag"
+  }
+}
+
+fn sugar_advice(vine: Plant, is_saving: Bool) -> Text? {
+  shoot = vine.steered_shoot()
+  if is_saving { return "Saving up for a leaf. F calls it off." }
 
   // This leaves a margin, or it would flicker as each segment is paid for.
   if shoot.pace is not :rest and not vine.can_afford(2 * shoot.pace.segment_price) {
@@ -132,7 +162,7 @@ fn warning(game: App) -> Run? {
       "A slower pace goes farther on less."
     }
 
-    return Run { text: "Short of sugar. {advice}", style: caution }
+    return "Short of sugar. {advice}"
   }
 
   none
@@ -145,11 +175,12 @@ pub fn keys() {
   )
 }
 
-// A warning is written over the soil, so that it hides neither the race nor the keys.
+// A warning is written over the soil, so that it hides neither the race nor the keys. If it's too
+// long for the screen, it loses its end and not its start.
 pub fn draw_warning(edit frame: tui.Frame, game: App) {
   notice = warning(game) else return
   text = " {notice.text} "
-  frame.put((frame.columns - text.char_count()) / 2, frame.rows - 1, text, notice.style)
+  frame.put(max(frame.columns - text.char_count(), 0) / 2, frame.rows - 1, text, notice.style)
 }
 
 pub fn welcome(game: App) {

@@ -1,6 +1,7 @@
 import random
 import ./app { ForestNumber }
-import ./helpers { commands }
+import ./helpers { commands, saved_up }
+import ./plant { Command }
 
 test "whatever is pressed, a warning's advice can be followed, and helps" {
   number = ForestNumber(each(1..=8))
@@ -15,6 +16,10 @@ test "whatever is pressed, a warning's advice can be followed, and helps" {
     expect advice.char_count() <= 78
     expect advice.contains("Too heavy") == vine.steered_shoot().stem.is_overloaded()
 
+    for i, shoot in vine.shoots {
+      expect advice.contains("{i + 1}") == (i != vine.steered and shoot.stem.is_overloaded())
+    }
+
     // The tip can't go anywhere while it waits for a leaf.
     expect advice.contains("F calls")
       == (vine.steered_shoot().is_budding and not vine.can_afford(leaf_price))
@@ -23,4 +28,43 @@ test "whatever is pressed, a warning's advice can be followed, and helps" {
         < vine.steered_shoot().pace.segment_price
     }
   }
+}
+
+fn App.grow_to(edit self, weight: Int) {
+  while @race.plants[player].steered_shoot().stem.load() < weight and @phase is :racing { @tick() }
+}
+
+test "a warning gives the number of a shoot that sags while another is steered" {
+  var game = App.new(1)
+  game.resume()
+  for order in [Command.branch, :slower, :pick(0)] { game.command(order) }
+  game.grow_to(28)
+  game.command(:pick(1))
+  expect warning(game) is none
+
+  game.command(:pick(0))
+  game.grow_to(29)
+  game.command(:pick(1))
+  expect warning(game) == Run { text: "Shoot 1 sags! Tab changes shoots.", style: danger }
+}
+
+test "when several shoots sag, the warning names each one that isn't steered" {
+  var game = saved_up(5000)
+  for order in [Command.faster, :branch, :branch] { game.command(order) }
+  game.grow_to(28)
+  for number in [1, 0] {
+    game.command(:slower)
+    game.command(:pick(number))
+    game.grow_to(28)
+  }
+
+  for number in 0..3 {
+    game.command(:pick(number))
+    game.command(:faster)
+    game.grow_to(29)
+  }
+
+  expect warning(game)?.text == "Too heavy! Get to bark. Shoots 1, 2 sag too."
+  game.command(:pick(0))
+  expect warning(game)?.text == "Too heavy! Get to bark. Shoots 2, 3 sag too."
 }
