@@ -168,9 +168,11 @@ fn sugar_advice(vine: Plant, is_saving: Bool) -> Text? {
   none
 }
 
-pub fn keys() {
+// The side of the next leaf is here too, since the mark beside the tip can be covered.
+pub fn keys(race: Round) {
+  bud = vines.bud_mark(race.plants[player].steered_shoot().stem.next_side())
   ui.label(
-    " ←→ turn  ↑↓ pace  Space grip  F leaf  B branch  Tab/1-5 pick  P pause  QQ quit",
+    " ←→ turn  ↑↓ pace  Space grip  F leaf{bud}  B branch  Tab/1-5 pick  P pause  QQ quit",
     style: muted,
   )
 }
@@ -198,6 +200,7 @@ pub fn welcome(game: App) {
       "F",
       "Unfold a leaf, for {leaf_price / sugar_unit} sugar. It earns until it's shaded.",
     )
+    instruction("", "The ‹ or › beside your tip shows which side it'll be on.")
     instruction(
       "Space",
       "Grip bark, for {plant.grip_price / sugar_unit} sugar. Stem weighs 1 and a leaf {leaf_weight},",

@@ -27,7 +27,7 @@ pub fn show(edit game: App, edit backdrop: Backdrop, support: ColorSupport) {
   dashboard.standings(game.race)
   ui.canvas((edit frame) => draw_race(edit frame, game, edit backdrop, palette.daylight(support)))
   dashboard.gauges(game.race)
-  dashboard.keys()
+  dashboard.keys(game.race)
   if game.phase is :ready { dashboard.welcome(game) }
   if game.phase is :paused { dashboard.pause_notice() }
 }

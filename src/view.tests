@@ -441,3 +441,17 @@ test "the pace, weight and BARK are the steered shoot's, and the spending is the
   expect sitting.screen().contains("rest   -0/s")
     and sitting.type_keys("1").contains("climb  -32/s")
 }
+
+test "a mark beside the tip shows which side the next leaf comes out on" {
+  var sitting = Sitting.new()
+  _ = sitting.type_keys(" " + each("", "b"))
+  for _ in 0..3 {
+    sitting.wait(3 * 8)
+    screen = sitting.type_keys("f")
+    sitting.wait(1)
+    leaf = sitting.vine().steered_shoot().stem.leaves.last() else panic("no leaf")
+    expect leaf.opened == sitting.game.race.sky.now
+    (beside_tip, in_keys) = if leaf.side is :left { ("‹@", "leaf‹") } else { ("@›", "leaf›") }
+    expect screen.contains(beside_tip) and screen.contains(in_keys)
+  }
+}

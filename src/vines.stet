@@ -6,7 +6,7 @@ import ./plant { Plant }
 import ./round { Round }
 import ./shoot { Shoot }
 import ./space
-import ./stem
+import ./stem { Side }
 
 // In the order of a round's plants. `ink` is for drawing on paper.
 pub table Vine | title: Str | tip: Char | color: Rgb    | ink: Rgb {
@@ -24,6 +24,12 @@ const white = rgb(0xffffff)
 // Where B would branch.
 pub const fork_mark = '◆'
 const shoot_numbers = ['1', '2', '3', '4', '5']
+
+// Points to the side that the next leaf will come out on.
+pub table bud_mark(side: Side) -> Char {
+  :left  => '‹'
+  :right => '›'
+}
 
 // The stem is close enough to the limit that the player should be looking for bark.
 pub fn is_straining(shoot: Shoot) -> Bool { 4 * shoot.stem.load() >= 3 * stem.weight_limit }
@@ -68,6 +74,10 @@ fn draw_tips(edit picture: Canvas, lens: Camera, vine: Plant, look: Vine) {
 // Shows the player what the keys would do.
 fn draw_hints(edit picture: Canvas, lens: Camera, vine: Plant) {
   shoot = vine.steered_shoot()
+  (tip_x, tip_y) = lens.dot_of(shoot.stem.tip())
+  side = shoot.stem.next_side()
+  picture.mark(tip_x + if side is :left { -2 } else { 2 }, tip_y, bud_mark(side), white)
+
   if vine.branch_price() is not none {
     (x, y) = lens.dot_of(shoot.stem.fork())
     picture.mark(x, y, fork_mark, white)
