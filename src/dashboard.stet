@@ -225,8 +225,9 @@ fn instruction(key: Str, meaning: Str) {
   )
 }
 
+// This hangs from what was drawn just before it, over the roof.
 pub fn pause_notice() {
-  ui.overlay(:top_right, () => ui.panel("Paused", padding: (1, 0), () => {
+  ui.overlay(:below, () => ui.panel("Paused", padding: (1, 0), () => {
     ui.label("P carry on   R start again   N new forest   Q quit")
   }))
 }

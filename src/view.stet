@@ -25,11 +25,11 @@ pub fn show(edit game: App, edit backdrop: Backdrop, support: ColorSupport) {
   if game.phase is :finished { return portrait.show(game, edit backdrop, support) }
 
   dashboard.standings(game.race)
+  if game.phase is :paused { dashboard.pause_notice() }
   ui.canvas((edit frame) => draw_race(edit frame, game, edit backdrop, palette.daylight(support)))
   dashboard.gauges(game.race)
   dashboard.keys(game.race)
   if game.phase is :ready { dashboard.welcome(game) }
-  if game.phase is :paused { dashboard.pause_notice() }
 }
 
 table command_for(key: Key) -> Command? {

@@ -455,3 +455,10 @@ test "a mark beside the tip shows which side the next leaf comes out on" {
     expect screen.contains(beside_tip) and screen.contains(in_keys)
   }
 }
+
+test "the pause box covers neither the standings and the clock, nor the gauges" {
+  var sitting = Sitting { ..Sitting.new(each(50, 80, 200)), game: piloted(2, 600) }
+  (racing, paused) = (sitting.screen(), sitting.type_keys("p"))
+  expect paused.contains("Paused") and paused.contains("P carry on")
+  for row in [0, 22, 23] { expect paused.lines()[row] == racing.lines()[row] }
+}
