@@ -17,12 +17,23 @@ const strong = Style { bold: true }
 const caution = Style { color: :yellow, bold: true }
 const danger = Style { color: :red, bold: true }
 
+// On a screen that's narrower than these, a row leaves out words and bars to keep its numbers.
+const full_standings_columns = 66
+const full_gauges_columns = 80
+
 pub fn standings(race: Round) {
+  ui.with_size(height: :fixed(1), (columns, _) => {
+    standings_row(race, has_room: columns >= full_standings_columns)
+  })
+}
+
+fn standings_row(race: Round, has_room: Bool) {
   var runs = List<Run>()
   for who, vine in Vine.all {
     is_leading = race.place(who) == 1 and race.plants[who].caught > 0
     style = Style { color: vine.color.color(), bold: is_leading, reverse: is_leading }
-    runs.push(Run { text: " {vine.tip} {vine.title} {"{race.share(who)}".pad_start(2)}% ", style })
+    name = if has_room { "{vine.tip} {vine.title}" } else { "{vine.tip}" }
+    runs.push(Run { text: " {name} {"{race.share(who)}".pad_start(2)}% ", style })
   }
 
   seconds = (sky.round_ticks - race.sky.now).ceil_div(sky.ticks_per_second)
@@ -33,11 +44,42 @@ pub fn standings(race: Round) {
 }
 
 pub fn gauges(race: Round) {
-  vine = race.plants[player]
-  shoot = vine.steered_shoot()
+  ui.with_size(height: :fixed(1), (columns, _) => {
+    has_room = columns >= full_gauges_columns
+    vine = race.plants[player]
+    runs = sugar_gauge(race, has_room) + pace_gauge(vine, has_room) + weight_gauge(race, has_room)
+    ui.styled_text(runs + branch_gauge(vine, has_room), wraps: false)
+  })
+}
+
+fn sugar_gauge(race: Round, has_room: Bool) -> List<Run> {
   income = race.sunlight()[player] * sky.ticks_per_second
+  [
+    Run { text: " Sugar ", style: muted },
+    Run { text: "{race.plants[player].sugar / sugar_unit}".pad_end(5), style: strong },
+    Run { text: "+{rate(income, has_room)}", style: if income == 0 { danger } else { Style {} } },
+  ]
+}
+
+fn pace_gauge(vine: Plant, has_room: Bool) -> List<Run> {
+  pace = vine.steered_shoot().pace
+  marks = if has_room { "▸".repeat(Int(pace)).pad_end(4) } else { "" }
+  [
+    Run { text: if has_room { "Pace " } else { "" }, style: muted },
+    Run { text: "{marks}{pace.name.pad_end(7)}", style: strong },
+    Run { text: "-{rate(upkeep(vine), has_room)}" },
+  ]
+}
+
+fn rate(sugar_each_second: Int, has_room: Bool) -> Text {
+  amount = sugar_each_second / sugar_unit
+  if has_room { "{amount}/s".pad_end(6) } else { "{amount}".pad_end(4) }
+}
+
+fn weight_gauge(race: Round, has_room: Bool) -> List<Run> {
+  shoot = race.plants[player].steered_shoot()
   load = shoot.stem.load()
-  load_style = if shoot.stem.is_overloaded() {
+  style = if shoot.stem.is_overloaded() {
     danger
   } else if vines.is_straining(shoot) {
     caution
@@ -45,39 +87,22 @@ pub fn gauges(race: Round) {
     Style { color: :green }
   }
 
-  pace_marks = "▸".repeat(Int(shoot.pace)).pad_end(3)
-  ui.styled_text(
-    runs: [
-      Run { text: " Sugar ", style: muted },
-      Run { text: "{vine.sugar / sugar_unit}".pad_end(5), style: strong },
-      Run {
-        text: "+{income / sugar_unit}/s".pad_end(7),
-        style: if income == 0 { danger } else { Style {} },
-      },
-      Run { text: "Pace ", style: muted },
-      Run { text: "{pace_marks} {shoot.pace.name.pad_end(6)} ", style: strong },
-      Run { text: "-{upkeep(vine) / sugar_unit}/s".pad_end(7) },
-      Run { text: "Weight ", style: muted },
-      Run {
-        text: "{bar(load, weight_limit, 7)} {load}/{weight_limit}".pad_end(14),
-        style: load_style,
-      },
-      Run {
-        text: if race.forest.is_in_reach(shoot.stem.tip()) { "BARK " } else { "     " },
-        style: strong,
-      },
-      Run { text: "Branch ", style: muted },
-      branch_price(vine),
-    ],
-    wraps: false,
-  )
+  meter = if has_room { "{bar(load, weight_limit, 7)} " } else { "" }
+  has_bark = race.forest.is_in_reach(shoot.stem.tip())
+  [
+    Run { text: if has_room { "Weight " } else { "Wt " }, style: muted },
+    Run { text: meter + "{load}/{weight_limit}".pad_end(6), style },
+    Run { text: if has_bark { "BARK " } else { "     " }, style: strong },
+  ]
 }
 
 // The price stands out when B would work.
-fn branch_price(vine: Plant) -> Run {
-  price = vine.branch_price() else return Run { text: "full", style: muted }
-  style = if vine.branch_refusal() is none { strong } else { muted }
-  Run { text: "{vines.fork_mark} {price / sugar_unit}", style }
+fn branch_gauge(vine: Plant, has_room: Bool) -> List<Run> {
+  price = vine.branch_price().map(sugar => "{vines.fork_mark} {sugar / sugar_unit}") else "full"
+  [
+    Run { text: if has_room { "Branch " } else { "" }, style: muted },
+    Run { text: price, style: if vine.branch_refusal() is none { strong } else { muted } },
+  ]
 }
 
 // The sugar that it takes to keep up the pace of every shoot for a second.

@@ -1,6 +1,6 @@
 import ./app { ForestNumber, Phase, player }
 import ./helpers { piloted, saved_up }
-import ./plant { Plant }
+import ./plant { Command, Plant }
 
 const names = ["You", "Ivy", "Bindweed", "Fig"]
 
@@ -461,4 +461,23 @@ test "the pause box covers neither the standings and the clock, nor the gauges" 
   (racing, paused) = (sitting.screen(), sitting.type_keys("p"))
   expect paused.contains("Paused") and paused.contains("P carry on")
   for row in [0, 22, 23] { expect paused.lines()[row] == racing.lines()[row] }
+}
+
+test "from 50 columns up, no share, gauge or clock is cut off" {
+  var game = saved_up(2400)
+  for order in [Command.branch, :branch, :branch, :pick(0)] { game.command(order) }
+  race = game.race
+  for columns in 50..=81 {
+    var sitting = Sitting { ..Sitting.new(columns), game }
+    screen = sitting.screen()
+    (top, gauges) = (screen.lines()[0], screen.lines()[22])
+    expect not top.contains("…") and not gauges.contains("…") and top.contains("Gap shuts in ")
+    for who, look in vines.Vine.all {
+      name = if columns < 66 { "" } else { " {look.title}" }
+      expect top.contains("{look.tip}{name} {"{race.share(who)}".pad_start(2)}%")
+    }
+
+    expect gauges.contains("Sugar {sitting.vine().sugar / 10} ") and gauges.contains(" rest ")
+    expect gauges.contains(" 7/28") and gauges.trim_end().ends_with("◆ 240")
+  }
 }
