@@ -35,8 +35,8 @@ const flat = Palette {
   shade: rgb(0x080808),
   sunlight: rgb(0x6c6c6c),
   sky: rgb(0xeeeeee),
-  bark: rgb(0x5f0000),
-  dead_wood: rgb(0x5f0000),
+  bark: rgb(0x875f00),
+  dead_wood: rgb(0x875f00),
   foliage: rgb(0x005f00),
   soil: rgb(0x262626),
   has_texture: false,

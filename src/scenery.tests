@@ -57,3 +57,19 @@ test "no command makes the scenery need painting again" {
   game.command(each(commands))
   expect Scene.new(game.race, 80, 21, palette.daylight(:true_color)) == before
 }
+
+test "in 256 colors wood is brown, and no scenery is red like a sagging stem" {
+  race = piloted(1, 0).race
+  var frame = Frame.new((320, 84))
+  paint(Scene.new(race, 320, 84, palette.daylight(:ansi256))).show(edit frame)
+  for run in frame.runs().flat_map(row => row) {
+    for color in [run.style.color, run.style.background] {
+      if color is :rgb(red, green, _) { expect 3 * Int(green) >= 2 * Int(red) }
+    }
+  }
+
+  for limb in race.forest.limbs.filter(each => each.wood is not :bough) {
+    (middle, _) = limb.section(limb.length() / 4)
+    expect Cells.new(frame).at(wide_lens.dot_of(middle)).style.background == :rgb(0x87, 0x5f, 0)
+  }
+}

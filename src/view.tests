@@ -410,7 +410,7 @@ test "the welcome and the line of keys explain branching, and leave the seedling
   expect lines.any(line => line.contains("Branch at the ◆, your last grip on bark, for 30 sugar"))
   expect lines.any(line => line.contains("Steer the next shoot, or pick one with 1 to 5"))
   expect lines[23].contains("B branch  Tab/1-5 pick") and lines[23].contains("quit")
-  expect lines[20].contains("@") or lines[19].contains("@")
+  expect lines[20].contains("@")
 }
 
 test "the gauges show the price of each branch, which stands out when it can be paid" {
