@@ -52,7 +52,25 @@ test "a rival that lands at its weight limit, far from bark, carries on" {
   var game = App.new(1753)
   game.resume()
   for _ in 0..300 { game.tick() }
-  length = game.race.plants[Int(Vine.bindweed)].steered_shoot().stem.nodes.size
+  length = game.race.plants[Int(Vine.bindweed)].shoots.sum(shoot => shoot.stem.nodes.size)
   for _ in 0..600 { game.tick() }
-  expect game.race.plants[Int(Vine.bindweed)].steered_shoot().stem.nodes.size > length
+  expect game.race.plants[Int(Vine.bindweed)].shoots.sum(shoot => shoot.stem.nodes.size) > length
+}
+
+test "every rival puts leaves on new shoots, and they catch more than the 48% of single stems" {
+  races = List.filled_by(40, number => {
+    var game = App.new(ForestNumber(number))
+    game.resume()
+    while game.phase is :racing { game.tick() }
+    game.race
+  })
+
+  for who in 1..4 {
+    expect races.count(
+      race => race.plants[who].shoots[1..].any(shoot => shoot.stem.leaves.size > 0)
+    ) >= 10
+  }
+
+  caught = races.sum(race => race.plants[1..].sum(vine => vine.caught))
+  expect 100 * caught > 49 * races.sum(race => race.rays_fallen)
 }

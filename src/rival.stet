@@ -1,8 +1,11 @@
 // The minds of the rival vines. A rival can only look at the round and give the same commands as
 // the player, one at a time.
 //
-// It goes from one hold on the bark to the next. On each trip it may make a detour, to unfold a
-// leaf where that would win light. Near the end, it stops coming back to the bark.
+// Its leading shoot goes from one hold on the bark to the next. On each trip it may make a detour,
+// to unfold a leaf where that would win light. Near the end, it stops coming back to the bark.
+//
+// It branches to reach light that's too far for a detour, since a side shoot needn't come back. It
+// works on one shoot at a time, and any that makes for a hold becomes the leader.
 import math
 import random { Rng }
 import ./forest { Forest }
@@ -12,7 +15,7 @@ import ./round { Round }
 import ./shoot { Pace, Shoot }
 import ./sky
 import ./space { Heading, Point, step }
-import ./stem { leaf_weight, weight_limit }
+import ./stem { Side, Stem, leaf_weight, weight_limit }
 
 // `daring` is the load that it's willing to plan for, and `least_gain` is the fewest rays that it
 // will unfold a leaf for. It sprints when it has more than `sprint_sugar`.
@@ -31,8 +34,17 @@ const near = 2 * step
 // From now on, a rival may lean out as far as it can bear and stay there.
 const last_push = 60 * sky.ticks_per_second
 
-// The places that are still to be visited, in this order.
-data Trip { leaf_at: Point? = none, grip_at: Point? = none }
+// How much better a trip has to be, to be worth changing shoots for.
+const change_worth = 4 * step
+
+// It only branches with this much sugar to spare, for a leaf and the stem to carry it.
+const branch_margin = 1200
+
+// The places that a shoot has still to visit, in this order. If the plant has no such shoot, the
+// trip starts with a branch.
+data Trip { shoot: Size = 0, leaf_at: Point? = none, grip_at: Point? = none }
+
+fn Trip.is_done(self) -> Bool { @leaf_at is none and @grip_at is none }
 
 pub type Rival {
   pub readonly who: Size,
@@ -40,6 +52,8 @@ pub type Rival {
   holds: List<Point>,
   rng: Rng,
   trip: Trip = Trip {},
+  // The shoot that's climbing.
+  leader: Size = 0,
 }
 
 pub fn Rival.new(who: Size, temper: Temper, woods: Forest, edit rng: Rng) -> Rival {
@@ -77,7 +91,9 @@ pub fn Rival.decide(edit self, race: Round) -> Command? {
   tip = shoot.stem.tip()
   if shoot.stem.is_overloaded() { return @recover(race) }
   if shoot.is_budding { return none }
-  if @trip == Trip {} { @trip = @plan(race) }
+  if @trip.is_done() { @trip = @plan(race) }
+  if @trip.shoot != vine.steered { return @change_shoots(vine) }
+  if @trip.grip_at is not none { @leader = vine.steered }
 
   if @trip.leaf_at is some(spot) {
     if tip.distance(spot) > near { return @steer(vine, spot) }
@@ -89,6 +105,16 @@ pub fn Rival.decide(edit self, race: Round) -> Command? {
   if tip.distance(hold) > near { return @steer(vine, hold) }
   @trip.grip_at = none
   :grip
+}
+
+// It first stops the shoot that it's leaving, which would otherwise grow on at the plant's expense.
+fn Rival.change_shoots(edit self, vine: Plant) -> Command? {
+  leaving = vine.steered_shoot()
+  if leaving.pace is not :rest and not leaving.is_waiting(is_steered: false) { return :slower }
+  if @trip.shoot < vine.shoots.size { return :pick(@trip.shoot) }
+  if vine.branch_refusal() is none { return :branch }
+  @trip = Trip {}
+  none
 }
 
 // A sagging rival forgets its plans, and makes for the nearest bark.
@@ -145,41 +171,73 @@ fn notches_to(from: Heading, to: Heading) -> Int {
   space.turned(to, half - from) - half
 }
 
-// Thinks of some trips at random, and picks the best that the stem could bear. If none of them
-// will do, it makes for the nearest bark, or in the last push it stays where it is.
+// Picks the best trip for any of its shoots, or for a new one. If none will do, the leader makes
+// for the nearest bark, or in the last push the rival stays as it is.
 fn Rival.plan(edit self, race: Round) -> Trip {
-  shoot = race.plants[@who].steered_shoot()
-  tip = shoot.stem.tip()
+  vine = race.plants[@who]
   blades = race.blades()
-  range = (@temper.daring - shoot.stem.load()) * step
+  var stems = vine.shoots.map(shoot => shoot.stem)
+  if vine.branch_price() is some(price) and vine.can_afford(price + branch_margin) {
+    stems.push(Stem.new(vine.steered_shoot().stem.fork()))
+  }
+
+  var best = Trip { shoot: vine.steered }, best_score = Int.min_value()
+  if race.sky.now < last_push {
+    best = Trip { shoot: @leader, grip_at: @nearest_hold(stems[@leader].tip()) }
+  }
+
+  for shoot, stem in stems {
+    (trip, worth) = @best_trip(race, blades, shoot, stem) else continue
+    score = if shoot == vine.steered { worth } else { worth - change_worth }
+    if score > best_score { (best, best_score) = (trip, score) }
+  }
+
+  best
+}
+
+// Thinks of some trips at random, and returns the best that this stem could bear, with its score.
+fn Rival.best_trip(
+  edit self,
+  race: Round,
+  blades: [Blade],
+  shoot: Size,
+  stem: Stem,
+) -> (Trip, Int)? {
+  vine = race.plants[@who]
+  tip = stem.tip()
+  range = (@temper.daring - stem.load()) * step
   holds = @holds.filter(hold => hold.distance(tip) <= range)
+
+  // A trip that ends away from bark leaves the climb to go on from where the leader is.
+  may_stay_out = shoot != @leader or race.sky.now >= last_push
+  lead = vine.shoots[@leader].stem.tip()
 
   // A plant that's short of light would give up more height for a ray.
   income = race.sky.rays().count(ray => ray.feeds(blades) == some(@who))
   ray_worth = if income < hungry_below { 6 * step } else { 2 * step }
 
-  fallback = if race.sky.now < last_push { Trip { grip_at: @nearest_hold(tip) } } else { Trip {} }
-  var best = fallback, best_score = Int.min_value()
+  var best: (Trip, Int)? = none
   for attempt in 0..trips_considered {
     hold = @rng.choice(holds) else break
     trip = match attempt % 4 {
-      0 => Trip { grip_at: hold }
-      1 if race.sky.now >= last_push => Trip { leaf_at: @spot_near(tip, tip, range) }
-      else => Trip { leaf_at: @spot_near(tip, hold, range / 2), grip_at: hold }
+      0 => Trip { shoot, grip_at: hold }
+      1 | 2 if may_stay_out => Trip { shoot, leaf_at: @spot_near(tip, tip, range) }
+      else => Trip { shoot, leaf_at: @spot_near(tip, hold, range / 2), grip_at: hold }
     }
 
     // With no grip to come, there's no sense in going past the limit.
     most = if trip.grip_at is none { min(@temper.daring, weight_limit) } else { @temper.daring }
-    if not trip.is_within(tip, most - shoot.stem.load()) { continue }
+    if not trip.is_within(tip, most - stem.load()) { continue }
 
-    var score = promise(race, shoot, trip.grip_at else tip)
+    var score = promise(race, vine, trip.grip_at else lead)
     if trip.leaf_at is some(spot) {
-      gain = light_gained(race, @who, blades, spot)
+      gain = light_gained(race, @who, blades, spot, stem.next_side())
       if gain < @temper.least_gain { continue }
-      score += gain * ray_worth + (spot.y - tip.y) / 2
+      score += gain * ray_worth + (spot.y - lead.y) / 2
     }
 
-    if score > best_score { (best, best_score) = (trip, score) }
+    if best is some((_, to_beat)) and score <= to_beat { continue }
+    best = (trip, score)
   }
 
   best
@@ -202,16 +260,18 @@ fn Rival.spot_near(edit self, from: Point, to: Point, spread: Int) -> Point {
 
 // A hold is better the higher it is, and the nearer to where the light will last. It's worse for
 // each time that the vine has been there, or the vine would scribble on one bough.
-fn promise(race: Round, shoot: Shoot, hold: Point) -> Int {
+fn promise(race: Round, vine: Plant, hold: Point) -> Int {
   off_center = (hold.x - race.sky.center).abs()
   under_roof = max(off_center - race.sky.gap_radius(), 0)
-  visits = shoot.stem.grips.count(node => shoot.stem.nodes[node].distance(hold) < 3 * near)
+  visits = vine.shoots.sum(shoot => {
+    shoot.stem.grips.count(node => shoot.stem.nodes[node].distance(hold) < 3 * near)
+  })
+
   3 * hold.y / 2 - 3 * under_roof - off_center / 2 - visits * 8 * step
 }
 
 // How many rays a new leaf at this spot would add to what the plant catches now.
-fn light_gained(race: Round, who: Size, blades: [Blade], spot: Point) -> Int {
-  side = race.plants[who].steered_shoot().stem.next_side()
+fn light_gained(race: Round, who: Size, blades: [Blade], spot: Point, side: Side) -> Int {
   leaf = round.blade_at(who, spot, side, round.leaf_length, race.sky.now + 1)
   race.sky.rays().count(ray => {
     if not ray.meets(leaf) { return false }

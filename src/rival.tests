@@ -41,9 +41,11 @@ expect bearing(Point { x: 9000, y: 9000 }, Point { x: 0, y: 9000 }) == 12
 test "rivals climb, grip and spread leaves, and beat a player who does nothing" {
   race = played(each(0..12), _ => none)
   expect race.place(0) > 2
-  expect race.plants.any(vine => vine.steered_shoot().stem.nodes.any(node => node.y > 50 * step))
+  expect race.plants.any(
+    vine => vine.shoots.any(shoot => shoot.stem.nodes.any(node => node.y > 50 * step))
+  )
   expect race.plants[1..].all(
-    vine => vine.steered_shoot().stem.leaves.size > 1 and vine.steered_shoot().stem.grips.size > 1
+    vine => vine.leaf_count() > 1 and vine.shoots.any(shoot => shoot.stem.grips.size > 1)
   )
 }
 
@@ -114,7 +116,8 @@ test "a rival knows just how much light a new leaf would win" {
         race.sky.now + 1,
       )
       caught = light.harvest(race.sky.rays(), blades + [leaf], 4)
-      expect light_gained(race, who, blades, spot) == caught[who] - race.sunlight()[who]
+      expect light_gained(race, who, blades, spot, vine.steered_shoot().stem.next_side())
+        == caught[who] - race.sunlight()[who]
     }
   }
 }
@@ -136,11 +139,32 @@ test "before the last push, a rival with sugar never gives up, whatever its stem
   while race.plants[1].steered_shoot().stem.load() < load { race.tick() }
   _ = race.command(1, :slower)
 
-  before = copy race.plants[1].steered_shoot().stem
+  before = race.plants[1].shoots.map(shoot => shoot.stem)
   for _ in 0..5 * sky.ticks_per_second {
     if mind.decide(race) is some(order) { _ = race.command(1, order) }
     race.tick()
   }
 
-  expect race.plants[1].steered_shoot().stem != before
+  expect race.plants[1].shoots.map(shoot => shoot.stem) != before
+}
+
+test "a rival stops a shoot before it leaves it, and never changes shoots in vain" {
+  var rng = random.new(each(0..3))
+  var race = Round.new(edit rng), changes = 0
+  var mind = Rival.new(1, each(Temper.all), race.forest, edit rng)
+  while not race.is_over() {
+    if mind.decide(race) is some(order) {
+      (steered, leaving) = (race.plants[1].steered, copy race.plants[1].steered_shoot())
+      _ = race.command(1, order)
+      if order is :branch | :pick(_) {
+        expect race.plants[1].steered != steered and not leaving.stem.is_overloaded()
+        expect leaving.pace is :rest or leaving.stem.load() >= 24
+        changes += 1
+      }
+    }
+
+    race.tick()
+  }
+
+  expect changes > 0
 }

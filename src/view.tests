@@ -292,7 +292,7 @@ test "a round ends with the portrait, which stray taps don't dismiss" {
 
 test "the portrait names the plant that caught the most, whichever that is" {
   var winners = Set<Int>()
-  for number in 0..12 {
+  for number in 15..27 {
     var sitting = Sitting { ..Sitting.new(), game: piloted(ForestNumber(number)) }
     winner = sitting.game.race.plants.find_max_by(vine => vine.caught) else panic("no plants")
     ending = if winner == 0 { "!" } else { " " }
