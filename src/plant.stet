@@ -2,6 +2,7 @@
 // costs.
 import ./forest { Forest }
 import ./shoot { Shoot, leaf_price, leaf_spacing, lowest_segment_price }
+import ./sky
 import ./space { Point }
 
 // One ray gives a leaf 1 sugar in each tick.
@@ -256,29 +257,26 @@ fn Plant.branch(edit self) -> Refusal? {
   none
 }
 
-// The exact price of what a shoot has grown.
-spec fn cost(before: Shoot, after: Shoot) -> Int {
-  before.pace.segment_price * (after.stem.nodes.size - before.stem.nodes.size)
-    + leaf_price * (after.stem.leaves.size - before.stem.leaves.size)
-}
-
 // **The rule of sharing.** The steered shoot is served first, and then the others by number. A
 // shoot is paid for if there's enough for it and all that are due before it, and a grip for each.
 spec fn is_served(vine: Plant, number: Int, rays: Int) -> Bool {
-  others = range_list(0, number + 1).sum(i => if i == vine.steered { 0 } else { bill_of(vine, i) })
-  bill_of(vine, vine.steered) + (if number == vine.steered { 0 } else { others })
+  bill_of(vine, vine.steered)
+      + (if number == vine.steered { 0 } else { others_bill(vine, number + 1) })
     <= vine.sugar + rays - grip_price * vine.shoots.size
+}
+
+// What the first `count` shoots ask for, apart from the steered one.
+spec fn others_bill(vine: Plant, count: Int) -> Int {
+  range_list(0, count).sum(i => if i == vine.steered { 0 } else { bill_of(vine, i) })
 }
 
 spec fn bill_of(vine: Plant, number: Int) -> Int {
   if vine.shoots.get(number) is some(each) { shoot.bill(each, number == vine.steered) } else { 0 }
 }
 
-// The exact price of what the first `count` shoots have grown.
-spec fn spent(before: [Shoot], after: [Shoot], count: Int) -> Int {
-  range_list(0, count).sum(i => {
-    if before.get(i) is some(was) and after.get(i) is some(grown) { cost(was, grown) } else { 0 }
-  })
+// What it pays for the first `count` shoots: the whole bill of each that's served, and no more.
+spec fn spent(vine: Plant, count: Int, rays: Int) -> Int {
+  range_list(0, count).sum(i => if is_served(vine, i, rays) { bill_of(vine, i) } else { 0 })
 }
 
 // **The rules of a tick,** in which the plant's leaves catch this many rays.
@@ -287,7 +285,7 @@ pub spec fn follows_tick_rules(before: Plant, after: Plant, rays: Int, now: Int)
     and after.steered == before.steered
     // It pays the exact price of what it grows, and is paid for each ray.
     and after.caught == before.caught + rays
-    and after.sugar == before.sugar + rays - spent(before.shoots, after.shoots, after.shoots.size)
+    and after.sugar == before.sugar + rays - spent(before, before.shoots.size, rays)
     and every i in 0..before.shoots.size {
       shoot.follows_tick_rules(
         before.shoots[i],
@@ -301,8 +299,10 @@ pub spec fn follows_tick_rules(before: Plant, after: Plant, rays: Int, now: Int)
 
 // Lives through the tick `now`, in which its leaves catch this many rays.
 pub fn Plant.live(edit self, rays: Size, now: Size) {
+  proved require fits_age(self, now - 1) and now <= sky.round_ticks
+
   claim follows_tick_rules(old self, self, rays, now)
-  claim if fits_age(old self, now - 1) { fits_age(self, now) }
+  claim fits_age(self, now)
 
   // A shoot that's left alone never lengthens to a weight over 24.
   claim every i, each in @shoots {
@@ -317,6 +317,7 @@ pub fn Plant.live(edit self, rays: Size, now: Size) {
       and each.stem.leaves.size == (old @shoots)[i].stem.leaves.size
   }
 
+  spec before = self
   @caught += rays
   @sugar += rays
 
@@ -325,10 +326,52 @@ pub fn Plant.live(edit self, rays: Size, now: Size) {
   steered_price = @steered_shoot().price_due(is_steered: true)
   var queued = steered_price
   for i in 0..@shoots.size {
+    invariant @shoots.size == before.shoots.size and @steered == before.steered
+    invariant @caught == before.caught + rays
+    invariant every j in i..@shoots.size { @shoots[j] == before.shoots[j] }
+    invariant queued == steered_price + others_bill(before, i)
+      and steered_price <= queued <= 250 * (i + 1)
+    invariant @sugar == before.sugar + rays - spent(before, i, rays)
+      and @sugar <= before.sugar + rays
+    invariant before.sugar + rays - @sugar + (if @steered >= i { steered_price } else { 0 })
+      <= queued
+    invariant @sugar == before.sugar + rays
+      or @sugar - (if @steered >= i { steered_price } else { 0 }) >= grip_price * @shoots.size
+    invariant @sugar >= grip_price * @shoots.count(each => each.stem.loose_length() > 0)
+    invariant @sugar + @shoots.sum(each => each.least_cost())
+      <= before.sugar + rays + before.shoots.sum(each => each.least_cost())
+    invariant every j in 0..i {
+      shoot.follows_tick_rules(
+        before.shoots[j],
+        @shoots[j],
+        j == @steered,
+        is_served(before, j, rays),
+        now,
+      )
+    }
+
+    invariant every j in 0..@shoots.size { shoot.keeps_hold(before.shoots[j], @shoots[j]) }
+    invariant every j in 0..i { @shoots[j].fits_age(now) }
+
+    invariant every j in 0..i {
+      j == @steered
+        or @shoots[j].stem.nodes.size == before.shoots[j].stem.nodes.size
+        or @shoots[j].stem.weight() <= 24
+    }
+
+    invariant @sugar < before.sugar + rays or every j in 0..i {
+      @shoots[j].stem.nodes.size == before.shoots[j].stem.nodes.size
+        and @shoots[j].stem.leaves.size == before.shoots[j].stem.leaves.size
+    }
+
     is_steered = i == @steered
     price = @shoots[i].price_due(is_steered)
     if not is_steered { queued += price }
     is_paid = (if is_steered { steered_price } else { queued }) <= spare
+    prove price == bill_of(before, i)
+    prove others_bill(before, i + 1) == others_bill(before, i) + if is_steered { 0 } else { price }
+    prove is_paid == is_served(before, i, rays)
+    prove spent(before, i + 1, rays) == spent(before, i, rays) + if is_paid { price } else { 0 }
     if is_paid { @sugar -= price }
     @shoots[i].live(is_steered, is_paid, now)
   }

@@ -194,6 +194,13 @@ proof fn feeds_the_first(race: Round, blades: [Blade], ray: Ray, who: Size) {
   require are_blades_of(blades, race)
 
   claim (ray.feeds(blades) == some(who)) == is_first_to_meet(race, who, ray)
+
+  if ray.first_blade(blades) is some(first) {
+    blade = blades[first]
+    prove is_unshaded(race, ray, blade.plant, blade.y, blade.opened)
+    prove has_leaf_at(race, blade)
+    prove is_first_to_meet(race, blade.plant, ray)
+  }
 }
 
 // How many rays each plant is catching.

@@ -1,4 +1,5 @@
 // One shoot of a vine: a stem with a growing tip. The plant that it belongs to pays for its growth.
+import ./sky
 import ./space { Heading, Point, is_one_step, step }
 import ./stem { Stem }
 
@@ -174,6 +175,18 @@ spec fn follows_grip_rule(before: Stem, after: Stem) -> Bool {
     and every i in after.last_grip + 1..after.nodes.size { after.nodes[i].y > 0 }
 }
 
+// The exact price of what a shoot has grown.
+spec fn cost(before: Shoot, after: Shoot) -> Int {
+  before.pace.segment_price * (after.stem.nodes.size - before.stem.nodes.size)
+    + leaf_price * (after.stem.leaves.size - before.stem.leaves.size)
+}
+
+// What was behind its last grip is still held, just where it was.
+pub spec fn keeps_hold(before: Shoot, after: Shoot) -> Bool {
+  after.stem.last_grip >= before.stem.last_grip
+    and every i in 0..before.stem.last_grip + 1 { after.stem.nodes[i] == before.stem.nodes[i] }
+}
+
 // **The rules of a shoot's tick.** `is_paid` says whether the plant pays for what's due.
 pub spec fn follows_tick_rules(
   before: Shoot,
@@ -182,14 +195,29 @@ pub spec fn follows_tick_rules(
   is_paid: Bool,
   now: Int,
 ) -> Bool {
+  opaque
   stem.follows_sag_rule(before.stem, after.stem.nodes)
     and follows_growth_rule(before, after, is_steered, is_paid, now)
     and follows_grip_rule(before.stem, after.stem)
+    // What's paid is the exact price of what it grows.
+    and cost(before, after) == if is_paid { bill(before, is_steered) } else { 0 }
 }
 
 // Lives through the tick `now`. `is_paid` says whether the plant pays for what's due.
 pub fn Shoot.live(edit self, is_steered: Bool, is_paid: Bool, now: Size) {
+  proved require @fits_age(now - 1) and now <= sky.round_ticks
+
+  claim never panics
   claim follows_tick_rules(old self, self, is_steered, is_paid, now)
+
+  claim keeps_hold(old self, self)
+
+  // Nothing grows unless it's paid for, and only growth can loosen a tip.
+  claim if is_paid and bill(old self, is_steered) > 0 {
+    @least_cost() <= (old self).least_cost() + bill(old self, is_steered)
+  } else {
+    @stem.nodes.size == old @stem.nodes.size and @stem.leaves.size == old @stem.leaves.size
+  }
 
   // Left alone, it never lengthens to a weight over 24.
   claim is_steered or @stem.nodes.size == old @stem.nodes.size or @stem.weight() <= 24
@@ -197,7 +225,7 @@ pub fn Shoot.live(edit self, is_steered: Bool, is_paid: Bool, now: Size) {
   // However rich the plant is, a shoot grows one thing at most.
   claim @stem.nodes.size + @stem.leaves.size <= old @stem.nodes.size + old @stem.leaves.size + 1
 
-  claim if (old self).fits_age(now - 1) { @fits_age(now) }
+  claim @fits_age(now)
 
   // A tip that was heading down, and has been turned to slide along the floor, bears no weight.
   claim if 4 < old @heading < 12 and @heading is 4 | 12 { @stem.loose_length() == 0 }
