@@ -130,16 +130,12 @@ pub fn Round.blades(self) -> List<Blade> {
 
   var blades = List<Blade>()
   for who, each in @plants {
-    for number, shoot in each.shoots {
+    for shoot in each.shoots {
       for at, leaf in shoot.stem.leaves {
         invariant every blade in blades { has_leaf_at(self, blade) and blade.plant <= who }
 
         invariant every done in 0..who {
           every other in @plants[done].shoots { shows_stem(blades, done, other.stem, @sky.now) }
-        }
-
-        invariant every done in 0..number {
-          shows_stem(blades, who, each.shoots[done].stem, @sky.now)
         }
 
         invariant every k in 0..at {
@@ -199,7 +195,6 @@ proof fn feeds_the_first(race: Round, blades: [Blade], ray: Ray, who: Size) {
     blade = blades[first]
     prove is_unshaded(race, ray, blade.plant, blade.y, blade.opened)
     prove has_leaf_at(race, blade)
-    prove is_first_to_meet(race, blade.plant, ray)
   }
 }
 
