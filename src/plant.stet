@@ -329,8 +329,10 @@ pub fn Plant.live(edit self, rays: Size, now: Size) {
     invariant @shoots.size == before.shoots.size and @steered == before.steered
     invariant @caught == before.caught + rays
     invariant every j in i..@shoots.size { @shoots[j] == before.shoots[j] }
+
+    // If anything has been spent, the grips and the steered shoot are still covered.
     invariant queued == steered_price + others_bill(before, i)
-      and steered_price <= queued <= 250 * (i + 1)
+      and steered_price <= queued <= leaf_price * (i + 1)
     invariant @sugar == before.sugar + rays - spent(before, i, rays)
       and @sugar <= before.sugar + rays
     invariant before.sugar + rays - @sugar + (if @steered >= i { steered_price } else { 0 })
@@ -340,6 +342,8 @@ pub fn Plant.live(edit self, rays: Size, now: Size) {
     invariant @sugar >= grip_price * @shoots.count(each => each.stem.loose_length() > 0)
     invariant @sugar + @shoots.sum(each => each.least_cost())
       <= before.sugar + rays + before.shoots.sum(each => each.least_cost())
+
+    // The shoots that have had their turn kept to the rules.
     invariant every j in 0..i {
       shoot.follows_tick_rules(
         before.shoots[j],
