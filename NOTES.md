@@ -22,9 +22,11 @@ None.
 - A shoot that's left alone keeps its heading and pace, but doesn't lengthen while its weight is 24 or more. Until it's steered again it's as if at rest, and holds up no other. It never asks for a grip or a leaf, but a leaf that it was saving for still comes, even if that makes it sag.
 - Each shoot grows one thing at most in a tick. The steered one is served first, and then the others by number. One that's due to grow and can't pay holds up those after it, which grow as soon as there's sugar for them.
 - Growth, leaves and branching leave a grip's price unspent for every shoot, counting a new one.
-- Rivals branch by the same rules, when it helps them. Branching and changing shoots count among their five commands a second.
-- The steered tip is the @, and the player's other tips show their numbers. The screen marks where B would branch, and shows its price and the side of the next leaf.
-- The pace, weight and BARK are the steered shoot's, and the sugar spent each second is the whole plant's. If another of the player's shoots sags, a warning gives its number.
+- Rivals branch by the same rules, when it helps them. Branching and changing shoots count among their five commands a second. A rival works on one shoot at a time, and stops it before it takes up another.
+- The steered tip is the @, and the player's other tips show their numbers. All of a rival's tips show its letter.
+- A ◆ marks where B would branch, unless a tip is there or the plant has five shoots. The gauges show its price, in bold when B would work. A ‹ or ›, beside the @ and in the line of keys, shows the side of the next leaf.
+- The pace, weight and BARK are the steered shoot's, and the sugar spent each second is the whole plant's, leaving out shoots that rest or wait.
+- If another of the player's shoots sags, a warning gives its number. A refusal takes the warning's place for a second and a half, or until another shoot is steered.
 - The portrait draws every shoot and counts every leaf.
 
 ## Other rules
@@ -47,6 +49,6 @@ None.
 - The arrow stops at the floor and the sides, and goes beside the tip if there's no room ahead.
 - The screen shows sugar in tens: a ray earns 2 of those a second.
 - N goes to the forest with the next number. R and N do nothing in mid-race, Alt with a key counts as Esc alone, and no key that plays the game dismisses the portrait.
-- Everything fits 80 by 24, and the shares, the clock and the gauges fit 50 columns. The pause box covers none of those.
+- Everything fits 80 by 24, and the shares, the clock and the gauges fit 50 columns, by leaving out names, units and bars. The pause box covers none of those.
 - In 256 colors, wood is brown, so that only a sagging stem is red.
 - The forest is the same at any terminal size, and is scaled to fit. Nothing is saved.
