@@ -1,7 +1,7 @@
 # Notes
 
 ## Open questions
-None.
+- What should X do to a shoot that another grows from? The ticket refuses only shoot 1, but this cut would leave the other joined to nothing, against rule 3. For now it's refused, and the player is told which shoot to cut first. X could instead take both at once.
 
 ## Rules that must always hold
 1. Each ray of sunlight feeds only the first leaf it meets.
@@ -11,23 +11,27 @@ None.
 5. A plant is never too poor to grab bark that it has reached: every loose tip can afford to grip.
 6. The gap only ever narrows, and the round ends when it shuts.
 7. The shares at the end are the light that each plant really caught.
-8. A shoot that's left alone never lengthens to a weight over 24.
+8. A shoot that's left alone never lengthens to a weight over 24, or along the floor.
+9. Pruning changes neither the plant's sugar nor the light that it has already caught.
+10. A leaf that's been cut off feeds nothing and shades nothing.
 
 ## Shoots
 - A plant has up to five shoots, numbered in the order they began, and one is steered. Turning, the pace, a grip and a leaf are for that one alone.
 - B starts a shoot at the steered shoot's last grip on bark, or at its base if it has none. Taking root on the floor doesn't count. The new shoot has no length, points straight up at a creep, and becomes the steered one.
 - Shoots 2 to 5 cost 30, 60, 120 and 240, paid at once. If the plant already has five, or else can't pay, B changes nothing and says why.
-- Tab steers the next shoot, going round, and 1 to 5 pick one if it exists. Like B, they work only while the race is on.
+- Tab steers the next shoot, going round, and 1 to 5 pick one if it exists. Like B and X, they work only while the race is on.
+- X cuts off the steered shoot at its base, for free. Its stem, grips and leaves go at once, with any leaf that it was saving for. The shoots after it move down one number, and shoot 1 is steered. The price of a branch, and the sugar kept for grips, go by the shoots that are left.
+- Shoot 1 can't be cut. Nor can a shoot that another grows from, unless that one's base is also on a shoot that's older than it, at or behind its last grip. So of two shoots from one fork, either can be cut. A refused cut changes nothing and says why.
 - Each shoot has its own heading, pace, grips and weight, and its base holds it like a grip. Its leaves alternate, starting on the right, at least three segments from each other and from its base. All leaves feed the one plant.
-- A shoot that's left alone keeps its heading and pace, but doesn't lengthen while its weight is 24 or more. Until it's steered again it's as if at rest, and holds up no other. It never asks for a grip or a leaf, but a leaf that it was saving for still comes, even if that makes it sag.
+- A shoot that's left alone keeps its heading and pace, but waits while its weight is 24 or more, or while its tip is on the floor and it's heading level or downward. While it waits it's as if at rest, and holds up no other. It never asks for a grip or a leaf, but a leaf that it was saving for still comes, even if that makes it sag.
 - Each shoot grows one thing at most in a tick. The steered one is served first, and then the others by number. One that's due to grow and can't pay holds up those after it, which grow as soon as there's sugar for them.
 - Growth, leaves and branching leave a grip's price unspent for every shoot, counting a new one.
-- Rivals branch by the same rules, when it helps them. Branching and changing shoots count among their five commands a second. A rival works on one shoot at a time, and stops it before it takes up another.
+- Rivals branch by the same rules, when it helps them. Branching and changing shoots count among their five commands a second. A rival works on one shoot at a time, and stops it before it takes up another, unless it would wait anyway. Rivals may prune, but never choose to.
 - The steered tip is the @, and the player's other tips show their numbers. All of a rival's tips show its letter.
 - A ◆ marks where B would branch, unless a tip is there or the plant has five shoots. The gauges show its price, in bold when B would work. A ‹ or ›, beside the @ and in the line of keys, shows the side of the next leaf.
 - The pace, weight and BARK are the steered shoot's, and the sugar spent each second is the whole plant's, leaving out shoots that rest or wait.
 - If another of the player's shoots sags, a warning gives its number. A refusal takes the warning's place for a second and a half, or until another shoot is steered.
-- The portrait draws every shoot and counts every leaf.
+- The portrait draws every shoot and counts every leaf, apart from those that were cut off.
 
 ## Other rules
 - Wood blocks nothing, neither vines nor light. Trunks stand behind the vines, and are there to be gripped.
