@@ -237,7 +237,7 @@ pub fn welcome(game: App) {
     )
     instruction("", "The price doubles each time, up to {plant.most_shoots} shoots.")
     instruction("Tab", "Steer the next shoot, or pick one with 1 to {plant.most_shoots}. The")
-    instruction("", "others grow on by themselves, and wait at a weight of {waiting_weight}.")
+    instruction("", "others grow on until they weigh {waiting_weight} or lie on the floor.")
     ui.label("")
     ui.label("Space starts forest {game.number}. N finds another.", style: strong, align: :center)
   }))

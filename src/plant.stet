@@ -311,6 +311,11 @@ pub fn Plant.live(edit self, rays: Size, now: Size) {
       or each.stem.weight() <= 24
   }
 
+  // Nor does it crawl along the floor.
+  claim every i, each in @shoots {
+    i == @steered or not shoot.has_crawled((old @shoots)[i], each)
+  }
+
   // Nothing grows for free, whatever the prices are.
   claim @sugar < old @sugar + rays or every i, each in @shoots {
     each.stem.nodes.size == (old @shoots)[i].stem.nodes.size
@@ -361,6 +366,10 @@ pub fn Plant.live(edit self, rays: Size, now: Size) {
       j == @steered
         or @shoots[j].stem.nodes.size == before.shoots[j].stem.nodes.size
         or @shoots[j].stem.weight() <= 24
+    }
+
+    invariant every j in 0..i {
+      j == @steered or not shoot.has_crawled(before.shoots[j], @shoots[j])
     }
 
     invariant @sugar < before.sugar + rays or every j in 0..i {

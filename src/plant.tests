@@ -260,6 +260,45 @@ test "a shoot that's waiting holds up no other" {
   expect plant.lengths() == [20, 0, 1]
 }
 
+test "left alone on the floor, a shoot waits unless it points up" {
+  heading = each(0..space.heading_count)
+  var plant = told([:slower, :branch])
+  for _ in 0..heading { plant.tell([:turn_right]) }
+  plant.tell([:pick(0)])
+  plant.wait(400)
+  segments = if heading is 0..=3 | 13..=15 { 24 } else { 0 }
+  expect plant.lengths() == [3, segments] and plant.sugar == 1130 - 40 * segments
+  expect plant.shoots[1].heading == heading and plant.shoots[1].pace is :creep
+}
+
+test "a shoot that's left heading down grows as far as the floor, and no farther" {
+  var plant = told([:turn_right; 8])
+  plant.tell([:branch, :slower])
+  plant.wait(400)
+  expect plant.lengths() == [6, 0] and plant.shoots[0].stem.tip() == root
+}
+
+test "a shoot that falls after it's left waits where it lands" {
+  var plant = told([:grip, :turn_right, :turn_right, :turn_right, :turn_right])
+  while not plant.shoots[0].stem.is_overloaded() { plant.wait(1, rays: 20) }
+  plant.tell([:branch, :slower])
+  plant.wait(400, rays: 20)
+  expect plant.lengths() == [3 + 29, 0] and plant.shoots[0].stem.load() == 0
+}
+
+test "a shoot that's waiting on the floor holds up no other, but still gets its leaf" {
+  var plant = told([:turn_right; 8])
+  plant.wait(3 * 8)
+  plant.tell([:faster, :faster, :branch, :branch, :slower])
+  plant = plant.with_sugar(3 * grip_price + 40)
+  plant.wait(8)
+  expect plant.lengths() == [6, 1, 0]
+
+  plant.tell([:pick(0), :leaf, :pick(2)])
+  plant.wait(1, rays: 250)
+  expect plant.shoots[0].stem.leaves.size == 2
+}
+
 test "a leaf that a shoot was saving for comes after it's left, whatever it weighs" {
   weight = each(10, 24, 25)
   var plant = told([:branch, :slower, :pick(0)])
@@ -304,7 +343,9 @@ test "whatever is pressed, each shoot stays on its fork, can grip, and is safe t
     expect plant.shoots.map(shoot => shoot.stem.nodes[0]) == forks
     expect plant.sugar >= 60 * plant.shoots.count(shoot => shoot.stem.loose_length() > 0)
     for i, shoot in plant.shoots {
-      if i != plant.steered and plant.lengths()[i] > lengths[i] { expect shoot.stem.load() <= 24 }
+      if i != plant.steered and plant.lengths()[i] > lengths[i] {
+        expect shoot.stem.load() <= 24 and shoot.stem.nodes.last_items(2).any(node => node.y > 0)
+      }
     }
   }
 }

@@ -92,9 +92,15 @@ pub fn Shoot.toggle_bud(edit self) {
   @is_budding = not @is_budding
 }
 
-// It's been left alone, and has grown as far as it safely can.
+// It's been left alone, and has grown as far as it safely can, or could only crawl along the floor.
 pub fn Shoot.is_waiting(self, is_steered: Bool) -> Bool {
-  not is_steered and @stem.load() >= waiting_weight
+  not is_steered and (@stem.load() >= waiting_weight or @is_grounded())
+}
+
+// Its tip is on the floor, and it's heading level or downward.
+fn Shoot.is_grounded(self) -> Bool {
+  (_, up) = space.stride(@heading)
+  @stem.tip().y == 0 and up <= 0
 }
 
 // Its tip is on the move, as far as there's sugar for it.
@@ -112,7 +118,11 @@ pub fn Shoot.price_due(self, is_steered: Bool) -> Int {
 }
 
 spec fn counts_tick(shoot: Shoot, is_steered: Bool) -> Bool {
-  not shoot.is_budding and shoot.pace is not :rest and (is_steered or shoot.stem.weight() < 24)
+  would_crawl = shoot.stem.nodes[shoot.stem.nodes.size - 1].y == 0 and 4 <= shoot.heading <= 12
+
+  not shoot.is_budding
+    and shoot.pace is not :rest
+    and (is_steered or (shoot.stem.weight() < 24 and not would_crawl))
 }
 
 spec fn is_due_segment(shoot: Shoot, is_steered: Bool) -> Bool {
@@ -187,6 +197,14 @@ pub spec fn keeps_hold(before: Shoot, after: Shoot) -> Bool {
     and every i in 0..before.stem.last_grip + 1 { after.stem.nodes[i] == before.stem.nodes[i] }
 }
 
+// It has grown a segment that lies on the floor from end to end.
+pub spec fn has_crawled(before: Shoot, after: Shoot) -> Bool {
+  tip = after.stem.nodes.size - 1
+  tip >= before.stem.nodes.size
+    and after.stem.nodes[tip - 1].y == 0
+    and after.stem.nodes[tip].y == 0
+}
+
 // **The rules of a shoot's tick.** `is_paid` says whether the plant pays for what's due.
 pub spec fn follows_tick_rules(
   before: Shoot,
@@ -221,6 +239,9 @@ pub fn Shoot.live(edit self, is_steered: Bool, is_paid: Bool, now: Size) {
 
   // Left alone, it never lengthens to a weight over 24.
   claim is_steered or @stem.nodes.size == old @stem.nodes.size or @stem.weight() <= 24
+
+  // Left alone, it never crawls, whichever way it was pointing.
+  claim is_steered or not has_crawled(old self, self)
 
   // However rich the plant is, a shoot grows one thing at most.
   claim @stem.nodes.size + @stem.leaves.size <= old @stem.nodes.size + old @stem.leaves.size + 1

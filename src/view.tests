@@ -1,6 +1,7 @@
 import ./app { ForestNumber, Phase, player }
 import ./helpers { piloted, saved_up }
 import ./plant { Command, Plant }
+import ./space { Point }
 
 const names = ["You", "Ivy", "Bindweed", "Fig"]
 
@@ -480,4 +481,43 @@ test "from 50 columns up, no share, gauge or clock is cut off" {
     expect gauges.contains("Sugar {sitting.vine().sugar / 10} ") and gauges.contains(" rest ")
     expect gauges.contains(" 7/28") and gauges.trim_end().ends_with("◆ 240")
   }
+}
+
+fn Sitting.tip(self) -> Point { @vine().steered_shoot().stem.tip() }
+
+fn Sitting.glyph_at(edit self, place: Point) -> Char {
+  (x, y) = Camera.new(80, 21).dot_of(place)
+  @screen().lines()[1 + y / 4].char_list()[x / 2]
+}
+
+test "after a fall, B goes back to the trunk, and the fallen shoot waits until it's steered" {
+  var sitting = Sitting { ..Sitting.new(), game: saved_up(6000) }
+  trunks = sitting.game.race.forest.limbs.filter(limb => limb.wood is :trunk)
+  trunk = trunks.min_by(limb => limb.clearance(sitting.tip())) else panic("no trunks")
+  slant = if trunk.from.x < sitting.tip().x { "aa" } else { "dd" }
+  _ = sitting.type_keys(slant + "ww")
+  while trunk.clearance(sitting.tip()) > 0 { sitting.game.tick() }
+  grip = sitting.tip()
+  expect sitting.type_keys(" " + slant).contains(" 0/28")
+  while sitting.tip().y > 0 { sitting.game.tick() }
+  expect sitting.screen().contains("climb  -32/s") and sitting.screen().contains(" 0/28")
+  expect sitting.glyph_at(grip) == '◆' and sitting.screen().count("◆") == 2  // One is the gauge's.
+
+  (landed, fallen) = (sitting.tip(), copy sitting.vine().shoots[0])
+  expect sitting.type_keys("b").contains("creep  -10/s") and sitting.tip() == grip
+  sitting.wait(40)
+  expect sitting.vine().shoots[0] == fallen and sitting.screen().contains("creep  -10/s")
+
+  expect sitting.type_keys("1").contains("climb  -42/s")
+  sitting.wait(3 * 4)
+  expect sitting.tip().y == 0 and sitting.tip().distance(landed) == 3 * space.step
+}
+
+test "a shoot that's left at the root points up, so it creeps up to a weight of 24" {
+  var sitting = Sitting.new()
+  expect sitting.type_keys(" b1s").contains("rest   -10/s")
+  for _ in 0..24 * 8 + each(0, 200) { sitting.game.tick() }
+  stem = copy sitting.vine().shoots[1].stem
+  expect stem.load() == 24 and stem.tip() == Point { x: stem.nodes[0].x, y: 24 * space.step }
+  expect sitting.screen().contains("rest   -0/s")
 }
