@@ -130,6 +130,8 @@ fn explain(refusal: Refusal) -> Text {
     :too_many_shoots => "You already have five shoots."
     :too_poor_to_branch(needed) =>
       "You need {needed / sugar_unit} sugar to branch and still afford a grip for each shoot."
+    :first_shoot => "This is shoot 1, which can't be cut."
+    :would_strand(other) => "Shoot {other + 1} grows from this one. Cut shoot {other + 1} first."
   }
 }
 

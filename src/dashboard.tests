@@ -1,10 +1,10 @@
 import random
 import ./app { ForestNumber }
-import ./helpers { commands, saved_up }
+import ./helpers { key_sets, saved_up }
 import ./plant { Command }
 
 test "whatever is pressed, a warning's advice can be followed, and helps" {
-  number = ForestNumber(each(1..=8))
+  (number, commands) = (ForestNumber(each(1..=8)), each(key_sets))
   var game = App.new(number), rng = random.new(number)
   game.resume()
   while game.phase is :racing {

@@ -5,7 +5,7 @@ import ./plant { Command }
 import ./rival { Rival }
 import ./sky
 
-pub const commands: List<Command> = [
+const growing_commands: List<Command> = [
   :turn_left,
   :turn_right,
   :faster,
@@ -20,6 +20,11 @@ pub const commands: List<Command> = [
   :pick(3),
   :pick(4),
 ]
+
+pub const commands: List<Command> = growing_commands + [:prune]
+
+// What to press at random. Pruning keeps a plant small, so some runs go without it.
+pub const key_sets: List<List<Command>> = [growing_commands, commands]
 
 // Plays a round with a rival's mind at the keys, to its end or for this many ticks.
 pub fn piloted(number: ForestNumber, ticks: Int = sky.round_ticks) -> App {

@@ -25,6 +25,7 @@ pub type Command =
   | grip
   | leaf
   | branch
+  | prune
   | next_shoot
   | pick(ShootIndex)
 
@@ -36,6 +37,8 @@ pub type Refusal =
   | leaf_too_near_base
   | too_many_shoots
   | too_poor_to_branch(needed: Int)
+  | first_shoot
+  | would_strand(ShootIndex)
 
 pub type Plant {
   // In the order that they began.
@@ -106,6 +109,7 @@ pub spec fn follows_command_rules(
   // A command earns nothing, and one that's refused changes nothing.
   after.caught == before.caught and (refusal is none or after == before) and match command {
     :branch => follows_branch_rule(before, after, refusal)
+    :prune => follows_prune_rule(before, after, refusal)
     :next_shoot => refusal is none
       and follows_pick_rule(before, after, (before.steered + 1) % before.shoots.size)
     :pick(wanted) => refusal is none and follows_pick_rule(before, after, wanted)
@@ -157,6 +161,34 @@ spec fn is_new_at(sprout: Shoot, base: Point) -> Bool {
     and sprout.ticks_waited == 0
 }
 
+// **The rule of pruning.** It's refused just for the first shoot, or if it would strand another.
+// Otherwise the steered shoot goes, and the rest close up.
+spec fn follows_prune_rule(before: Plant, after: Plant, refusal: Refusal?) -> Bool {
+  (count, cut) = (before.shoots.size, before.steered)
+
+  if cut == 0 { return refusal is some(:first_shoot) }
+  if any i in cut + 1..count { not is_held_without(before.shoots, i, cut) } {
+    return refusal is some(:would_strand(told))
+      and cut < told < count
+      and not is_held_without(before.shoots, told, cut)
+  }
+
+  refusal is none
+    and after.sugar == before.sugar
+    and after.shoots.size == count - 1
+    and after.steered == 0
+    and every i in 0..count - 1 {
+      after.shoots[i] == before.shoots[if i < cut { i } else { i + 1 }]
+    }
+}
+
+// The base of the shoot `number` is held by an older shoot, other than `cut`.
+spec fn is_held_without(shoots: [Shoot], number: Int, cut: Int) -> Bool {
+  0 <= number < shoots.size and any parent in 0..number {
+    parent != cut and is_held_at(shoots[parent], shoots[number].stem.nodes[0])
+  }
+}
+
 // The rules of the commands that act on the steered shoot, and on no other.
 spec fn follows_tip_rules(
   before: Plant,
@@ -199,7 +231,7 @@ spec fn follows_tip_rules(
       some(:already_gripping) => command is :grip and not is_loose
       some(:leaf_too_close) => command is :leaf and is_crowded and was.stem.leaves.size > 0
       some(:leaf_too_near_base) => command is :leaf and is_crowded and was.stem.leaves.size == 0
-      some(:too_many_shoots | :too_poor_to_branch(_)) => false
+      some(:too_many_shoots | :too_poor_to_branch(_) | :first_shoot | :would_strand(_)) => false
       none => (command is not :grip or (is_loose and has_bark))
         and (command is not :leaf or not is_crowded)
     }
@@ -222,6 +254,7 @@ pub fn Plant.obey(edit self, command: Command, forest: Forest) -> Refusal? {
     :grip => return @grip(forest)
     :leaf => return @toggle_bud()
     :branch => return @branch()
+    :prune => return @prune()
     :next_shoot => @steered = (@steered + 1) % @shoots.size
     :pick(wanted) => if wanted < @shoots.size { @steered = wanted }
   }
@@ -255,6 +288,28 @@ fn Plant.branch(edit self) -> Refusal? {
   @shoots.push(sprout)
   @steered = @shoots.size - 1
   none
+}
+
+fn Plant.prune(edit self) -> Refusal? {
+  cut = @steered
+  if cut == 0 { return :first_shoot }
+  for i in cut + 1..@shoots.size {
+    if not @is_joined_without(i, cut) { return :would_strand(i) }
+  }
+
+  @steered = 0
+  _ = @shoots.remove(cut)
+  none
+}
+
+// A shoot that began at the base of `cut` shares its fork, so it's on an older shoot as well.
+fn Plant.is_joined_without(self, number: ShootIndex, cut: ShootIndex) -> Bool {
+  base = @shoots[number].stem.nodes[0]
+  for parent in 0..number {
+    if parent != cut and @shoots[parent].stem.holds(base) { return true }
+  }
+
+  false
 }
 
 // **The rule of sharing.** The steered shoot is served first, and then the others by number. A

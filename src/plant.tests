@@ -326,16 +326,105 @@ test "of two shoots from one grip, only the one that's too heavy sags" {
   expect plant.shoots[0].stem.nodes[3] == plant.shoots[1].stem.nodes[0]
 }
 
+test "a cut is free, and the next branch costs what the cut shoot did" {
+  var plant = told([:branch, :prune])
+  expect plant.shoots == Plant.new(root).shoots and plant.steered == 0
+  expect plant.sugar == 1130 and plant.branch_price() == 300
+
+  before = plant
+  expect plant.obey(:prune, grove) == :first_shoot and plant == before
+  plant.tell([:branch])
+  expect plant.sugar == 830 and plant.steered == 1
+}
+
+test "shoot 1 can't be cut, even when there are others" {
+  var plant = told([:branch, :pick(0)])
+  before = plant
+  expect plant.obey(:prune, grove) == :first_shoot and plant == before
+}
+
+test "the shoots after a cut move down one number, just as they were" {
+  var plant = Plant.new(root).with_sugar(10_000)
+  for order in [Command.turn_left, :turn_right, :faster, :slower] {
+    plant.tell([:pick(0), :grip, :branch, order])
+    plant.wait(8)
+  }
+
+  plant = plant.with_sugar(3000)
+  before = copy plant.shoots
+  plant.tell([:pick(2), :prune])
+  expect plant.steered == 0 and plant.shoots == [0, 1, 3, 4].map(i => before[i])
+  plant.tell([:pick(4)])
+  expect plant.steered == 0
+  plant.tell([:branch])
+  expect plant.sugar == 600 and plant.steered == 4
+}
+
+test "a cut frees the sugar kept for its grip, and the leaf that it was saving for never comes" {
+  var plant = told([:branch])
+  plant.wait(3 * 8)
+  plant = plant.with_sugar(120)
+  plant.tell([:leaf])
+  plant.wait(100)
+  expect plant.lengths() == [6, 3]
+
+  plant.tell([:prune])
+  plant.wait(100)
+  expect plant.lengths() == [7] and plant.sugar == 80 and plant.leaf_count() == 1
+}
+
+test "a shoot that another grows from can't be cut until that one is" {
+  var plant = told([:slower, :branch, :turn_right]).with_sugar(10_000)
+  plant.wait(2 * 8)
+  plant.tell([:grip])
+  if each(false, true) { plant.tell([:pick(0), :branch, :pick(1)]) }
+  plant.tell([:branch, :pick(1)])
+
+  (before, child) = (plant, plant.shoots.size - 1)
+  expect plant.obey(:prune, grove) == :would_strand(child) and plant == before
+  plant.tell([:pick(child), :prune, :pick(1), :prune])
+  expect plant.shoots.size == child - 1
+}
+
+test "two shoots from one fork don't hold each other up, and either can be cut" {
+  // Shoot 3 begins at shoot 2's grip, and shoot 4 at shoot 3's base.
+  var plant = told([:slower, :branch, :turn_right]).with_sugar(10_000)
+  plant.wait(2 * 8)
+  plant.tell([:grip, :branch, :branch, :pick(1)])
+  expect plant.obey(:prune, grove) == :would_strand(2)
+
+  plant.tell([:pick(each(2, 3)), :prune, :pick(1)])
+  expect plant.obey(:prune, grove) == :would_strand(2)
+}
+
+test "a shoot can't be left on a loose stem that happens to pass through its base" {
+  // Shoot 2 grows up along shoot 1, which may yet sag unless it has gripped.
+  has_gripped = each(false, true)
+  var plant = told([:slower, :branch]).with_sugar(10_000)
+  plant.wait(2 * 8)
+  plant.tell([:grip, :branch])
+  if has_gripped { plant.tell([:pick(0), :grip]) }
+  plant.tell([:pick(1)])
+  expect plant.obey(:prune, grove) == if has_gripped { none } else { :would_strand(2) }
+}
+
 test "whatever is pressed, each shoot stays on its fork, can grip, and is safe to leave" (
   seed: u32,
 ) {
   var plant = Plant.new(root), rng = random.new(seed), forks: List<Point> = [root]
+  commands = each(helpers.key_sets)
   for _ in 0..600 {
-    command = helpers.commands[rng.below(helpers.commands.size)]
-    parent = copy plant.steered_shoot().stem
-    if plant.obey(command, grove) is none and command is :branch {
+    command = commands[rng.below(commands.size)]
+    (steered, parent) = (plant.steered, copy plant.steered_shoot().stem)
+    is_obeyed = plant.obey(command, grove) is none
+    if is_obeyed and command is :branch {
       aloft = parent.grips.last_where(node => parent.nodes[node].y > 0) else 0
       forks.push(parent.nodes[aloft])
+    }
+
+    if is_obeyed and command is :prune { _ = forks.remove(steered) }
+    for i in 1..forks.size {
+      expect plant.shoots[..i].any(older => older.stem.nodes.has(forks[i]))
     }
 
     lengths = plant.lengths()

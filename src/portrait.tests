@@ -1,5 +1,6 @@
 import ./helpers { Cells, piloted }
 import ./plant { Command }
+import ./space { Point }
 
 test "plants that tie share the win" {
   expect verdict(App.new(1).race) == "You and Ivy and Bindweed and Fig shared the gap"
@@ -44,7 +45,7 @@ test "each vine and its leaves are drawn where they grew, in that plant's own in
   }
 }
 
-test "the portrait draws every shoot, and counts the leaves of them all" {
+test "the portrait draws every shoot, and counts the leaves of them all, until one is cut" {
   var game = App.new(1)
   game.resume()
   for order in [Command.branch, :turn_left, :turn_left] { game.command(order) }
@@ -60,4 +61,14 @@ test "the portrait draws every shoot, and counts the leaves of them all" {
   }
 
   expect share_row(game.race, player)[1].text.ends_with(" 2 leaves")
+
+  (cut, leaf) = (copy game.race.plants[player].shoots[1].stem, game.race.blades()[1])
+  game.command(:prune)
+  draw_tangle(edit frame, game.race, edit backdrop, palette.paper(:true_color))
+  for place in cut.nodes[5..] + [Point { x: leaf.right, y: leaf.y }] {
+    cell = Cells.new(frame).at(Camera.new(320, 84).dot_of(place))
+    expect cell.style.color != Vine.player.ink.color() and cell.glyph != '✿'
+  }
+
+  expect share_row(game.race, player)[1].text.ends_with(" 1 leaf")
 }

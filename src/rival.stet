@@ -5,7 +5,8 @@
 // to unfold a leaf where that would win light. Near the end, it stops coming back to the bark.
 //
 // It branches to reach light that's too far for a detour, since a side shoot needn't come back. It
-// works on one shoot at a time, and any that makes for a hold becomes the leader.
+// works on one shoot at a time, and any that makes for a hold becomes the leader. It never
+// prunes, so its shoots keep their numbers.
 import math
 import random { Rng }
 import ./forest { Forest }

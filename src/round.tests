@@ -1,4 +1,4 @@
-import ./helpers { commands }
+import ./helpers { key_sets }
 
 fn started(seed: u32) -> Round {
   var rng = random.new(seed)
@@ -123,7 +123,7 @@ test "a round lasts 90 seconds, and plants that tie share a place" {
 }
 
 test "with four plants mashing keys at once, each gets just the rays that it's first to meet" {
-  seed = u32(each(1..=6))
+  (seed, commands) = (u32(each(1..=6)), each(key_sets))
   var round = started(seed), rng = random.new(seed)
   while not round.is_over() {
     for who in 0..4 {
@@ -150,4 +150,30 @@ test "a ray that crosses the leaves of two shoots feeds their plant once" {
   rays = round.sky.rays()
   expect rays.count(ray => ray.meets(lower) and ray.meets(upper)) >= unbranched.sunlight()[0] - 1
   expect round.sunlight() == [rays.count(ray => ray.meets(lower) or ray.meets(upper))]
+}
+
+test "a leaf that's cut off feeds nothing and shades nothing, and what it caught still counts" {
+  // Shoot 2 leans over to put its only leaf above the other plant's.
+  var round = clearing([-8, 0])
+  _ = round.command(1, :slower)
+  for order in [Command.slower, :branch, :turn_right, :turn_right] { _ = round.command(0, order) }
+  round.wait(11 * 8)
+  expect round.command(0, :leaf) is none and round.command(0, :slower) is none
+  round.wait(20)
+
+  [own, upper, lower] = round.blades() else panic("there should be three leaves")
+  rays = round.sky.rays()
+  shaded = rays.filter(ray => ray.meets(upper) and ray.meets(lower))
+  expect shaded.size > 0 and shaded.all(ray => ray.feeds(round.blades()) == 0)
+
+  before = copy round
+  expect round.command(0, :prune) is none and round.blades() == [own, lower]
+  expect round.plants[0].caught == before.plants[0].caught and round.share(0) == before.share(0)
+  expect round.plants[0].sugar == before.plants[0].sugar
+
+  round.tick()
+  for who, leaf in [own, lower] {
+    expect round.plants[who].caught - before.plants[who].caught
+      == rays.count(ray => ray.meets(leaf))
+  }
 }

@@ -36,6 +36,9 @@ pub fn Stem.tip(self) -> Point { @nodes[@nodes.size - 1] }
 // Where a branch from this stem would start.
 pub fn Stem.fork(self) -> Point { @nodes[@last_bark_grip] }
 
+// The place is on the part of the stem that can't move.
+pub fn Stem.holds(self, place: Point) -> Bool { @nodes[..@last_grip + 1].has(place) }
+
 // The number of segments beyond the last grip.
 pub fn Stem.loose_length(self) -> Int { @nodes.size - 1 - @last_grip }
 
