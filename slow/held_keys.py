@@ -49,7 +49,7 @@ def seconds_left_after_holding(key, seconds):
 
 # Every command, and a key that means nothing.
 slow_keys = []
-for key in "adws fb\t1x":
+for key in "adws fbx\t1z":
     left = seconds_left_after_holding(key.encode(), 10)
     print(f"{key!r}: {left}s left")
     if left not in (80, 81):

@@ -77,7 +77,7 @@ pub fn App.command(edit self, order: Command) {
   }
 }
 
-// Why the player's grip, leaf or branch was refused, for a moment afterward.
+// Why the player's grip, leaf, branch or cut was refused, for a moment afterward.
 pub fn App.refusal(self) -> Refusal? {
   (reason, tick) = try @last_refusal
   if @race.sky.now - tick < refusal_ticks { reason } else { none }

@@ -198,10 +198,22 @@ fn sugar_advice(vine: Plant, is_saving: Bool) -> Text? {
 // The side of the next leaf is here too, since the mark beside the tip can be covered.
 pub fn keys(race: Round) {
   bud = vines.bud_mark(race.plants[player].steered_shoot().stem.next_side())
-  ui.label(
-    " ←→ turn  ↑↓ pace  Space grip  F leaf{bud}  B branch  Tab/1-5 pick  P pause  QQ quit",
-    style: muted,
-  )
+  runs = hint("←→", "turn")
+    + hint("↑↓", "pace")
+    + hint("Space", "grip")
+    + hint("F", "leaf{bud}")
+    + hint("B", "branch")
+    + hint("X", "cut")
+    + hint("Tab/1-5", "pick")
+    + hint("P", "pause")
+    + hint("QQ", "quit")
+
+  ui.styled_text(runs, wraps: false)
+}
+
+// There's only room for one space between hints, so it's the bright key that sets each apart.
+fn hint(key: Str, meaning: Str) -> List<Run> {
+  [Run { text: " {key} " }, Run { text: meaning, style: muted }]
 }
 
 // A warning is written over the soil, so that it hides neither the race nor the keys. If it's too
@@ -220,7 +232,6 @@ pub fn welcome(game: App) {
       bold: true,
     })
 
-    ui.label("")
     instruction("← →", "Steer. The light is strongest just under the gap.")
     instruction("↑ ↓", "Set the pace. Speed burns sugar.")
     instruction(
@@ -237,9 +248,10 @@ pub fn welcome(game: App) {
       "B",
       "Branch at the {vines.fork_mark}, your last grip on bark, for {plant.branch_prices[0] / sugar_unit} sugar.",
     )
-    instruction("", "The price doubles each time, up to {plant.most_shoots} shoots.")
+    instruction("", "The price doubles with each shoot you have, up to {plant.most_shoots}.")
     instruction("Tab", "Steer the next shoot, or pick one with 1 to {plant.most_shoots}. The")
     instruction("", "others grow on until they weigh {waiting_weight} or lie on the floor.")
+    instruction("X", "Cut off the steered shoot, for free, unless it's shoot 1.")
     ui.label("")
     ui.label("Space starts forest {game.number}. N finds another.", style: strong, align: :center)
   }))

@@ -40,6 +40,7 @@ table command_for(key: Key) -> Command? {
   :char(' ')               => :grip
   :char('f') or :char('l') => :leaf
   :char('b')               => :branch
+  :char('x')               => :prune
   :tab                     => :next_shoot
   :char('1')               => :pick(0)
   :char('2')               => :pick(1)

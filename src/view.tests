@@ -120,7 +120,7 @@ test "every key does what it should in every phase, and nothing else" {
   if phase is :paused { game.pause() }
 
   now = game.race.sky.now
-  for key in ["p", "q", "\x1b", " ", "\r", "r", "n", "a", "f", "b", "\t", "1", "x"] {
+  for key in ["p", "q", "\x1b", " ", "\r", "r", "n", "a", "f", "b", "\t", "1", "x", "z"] {
     var sitting = Sitting { ..Sitting.new(), game }
     _ = sitting.type_keys(key)
     expect sitting.session.has_quit() == (outcome(phase, key) is :quits)
@@ -274,7 +274,7 @@ test "a round ends with the portrait, which stray taps don't dismiss" {
   sitting.support = each(:true_color, :ansi256, :no_color)
   _ = sitting.type_keys(" ")
   while sitting.game.phase is :racing { sitting.game.tick() }
-  screen = sitting.type_keys(" fwasdb\t12345\r")
+  screen = sitting.type_keys(" fwasdbx\t12345\r")
   expect screen.contains("won the gap") and screen.contains("✿") and not screen.contains("…")
 
   // Each plant's row has its own count of rays, and that count's share of all the rays.
@@ -391,11 +391,11 @@ test "each of five shoots has its digit, and B says why there's no sixth" {
   }
 }
 
-test "B, Tab and the digits do nothing before the start or during a pause" {
+test "B, X, Tab and the digits do nothing before the start or during a pause" {
   var sitting = Sitting.new()
   _ = sitting.type_keys(each("", " bp"))
   before = copy sitting.vine()
-  _ = sitting.type_keys(each("b", "\t", "1"))
+  _ = sitting.type_keys(each("b", "x", "\t", "1"))
   expect sitting.vine() == before and sitting.game.refusal() is none
 }
 
@@ -405,13 +405,50 @@ test "a refusal is dropped once another shoot is steered" {
   expect not sitting.type_keys(each("\t", "1", "b")).contains("too close")
 }
 
-test "the welcome and the line of keys explain branching, and leave the seedling in view" {
+test "the welcome and the line of keys explain branching and pruning, and leave the seedling in view" {
   var sitting = Sitting { ..Sitting.new(), game: App.new(each(0, 1, 2, 3)) }
   lines = sitting.screen().lines().map(line => "{line}")
   expect lines.any(line => line.contains("Branch at the ◆, your last grip on bark, for 30 sugar"))
   expect lines.any(line => line.contains("Steer the next shoot, or pick one with 1 to 5"))
-  expect lines[23].contains("B branch  Tab/1-5 pick") and lines[23].contains("quit")
+  expect lines.any(line => line.contains("X      Cut off the steered shoot, for free"))
+  expect lines[23].contains("B branch X cut Tab/1-5 pick") and lines[23].ends_with("QQ quit")
   expect lines[20].contains("@")
+}
+
+test "X cuts the steered shoot for free, and says why it won't cut shoot 1" (number: ForestNumber) {
+  var sitting = Sitting { ..Sitting.new(), game: App.new(number) }
+  expect sitting.type_keys(" ").contains("Sugar 143 ")
+  expect sitting.type_keys("b").contains("Sugar 113 ")
+  expect sitting.type_keys("pxp").contains("Branch ◆ 60") and sitting.vine().shoots.size == 2
+
+  screen = sitting.type_keys(each("x", "X"))
+  expect screen.contains("Sugar 113 ") and screen.contains("Branch ◆ 30")
+  expect sitting.vine().shoots.size == 1 and sitting.game.refusal() is none
+
+  before = copy sitting.vine()
+  expect sitting.type_keys("x").contains("This is shoot 1, which can't be cut.")
+  expect sitting.vine() == before
+  expect sitting.type_keys("b").contains("Sugar 83 ") and sitting.vine().steered + 1 == 2
+}
+
+test "X names the shoot that has to be cut first" {
+  var sitting = Sitting.new()
+  _ = sitting.type_keys(" sbd")
+  sitting.wait(8)
+  expect sitting.type_keys(" b2x").contains("Shoot 3 grows from this one. Cut shoot 3 first.")
+  expect sitting.vine().shoots.size == 3
+  expect not sitting.type_keys("3x2x").contains("grows from") and sitting.vine().shoots.size == 1
+}
+
+test "once a sagging shoot is cut, its warning is gone and the gauges are shoot 1's" {
+  var sitting = Sitting { ..Sitting.new(), game: saved_up(3000) }
+  _ = sitting.type_keys("bw")
+  while not sitting.vine().shoots[1].stem.is_overloaded() { sitting.game.tick() }
+  expect sitting.type_keys("1").contains("Shoot 2 sags!")
+
+  screen = sitting.type_keys("2x")
+  expect not screen.contains("sag") and not screen.contains("Too heavy")
+  expect screen.contains("rest   -0/s") and screen.contains(" 7/28")
 }
 
 test "the gauges show the price of each branch, which stands out when it can be paid" {
