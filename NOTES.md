@@ -42,7 +42,7 @@
 - A stem that touches the floor takes root there, which counts as a grip and is free.
 - A sagging segment keeps leaning the way that it did. An upright one falls to the right, or to the left at the forest's right side, which holds nothing up.
 - A seedling starts with a short stem, one leaf and the rest of its seed's sugar, at a creep.
-- Leaves take half a second to open, cost nothing to keep and never fall.
+- Leaves take half a second to open, cost nothing to keep and never fall by themselves.
 - Asking for a leaf again while saving up for it calls it off.
 - Of two leaves at the same height, the newer is on top. If they're the same age too, the plant that's listed first gets the ray.
 - A plant's leaves shade each other. Stems cast no shade, and vines can't block or grip each other.
