@@ -33,7 +33,7 @@ These hold for every plant of a round, whether it's the player's or a rival's.
 - **Growth.** In a tick, each shoot grows one thing at most: a leaf at the tip if one was asked for, or else a segment one step long when the pace says so. Either comes as soon as there's sugar for it and for all that's due before it, with a grip to spare for every shoot. The steered shoot is first, and the others follow by number. A shoot's leaves are on alternate sides, starting on the right, and are kept apart and away from its base. A tip turns only when it's steered, or has no room. Which way each heading points, where a step lands on the floor, which way a blocked tip turns, and the speeds of the paces are only tested.
 - **Branching.** A branch is refused just when the plant has five shoots, or paying wouldn't leave a grip's price for each, counting the new one. Otherwise it costs 30, 60, 120 or 240, and a shoot with no length starts at the steered shoot's last grip on bark, or else at its base, and is steered straight up at a creep. Taking root doesn't move that place. A shoot never comes away from where it branched.
 - **Pruning.** A cut is refused just for shoot 1, or when it would leave another shoot's base with no older shoot to hold it, and then it changes nothing. Otherwise the steered shoot goes, the others stay as they were and in order, and shoot 1 is steered. The plant's sugar, and the light that it has caught, don't change. Rays meet only the leaves of shoots that are left, so a leaf that's cut off feeds nothing and shades nothing.
-- **Steering.** Choosing a shoot changes nothing else, and turning, the pace, a grip or a leaf changes no shoot but the steered one. One that's left alone keeps its pace, never asks for a grip or a leaf, and never lengthens to a weight over 24 or along the floor. It waits, and holds up no other, just when it weighs 24 or more, or its tip is on the floor and it's heading level or downward. A leaf that it was saving for still comes, and can take it past 24.
+- **Steering.** Choosing a shoot changes nothing else, and turning, the pace, a grip or a leaf changes no shoot but the steered one. One that's left alone keeps its pace, never asks for a grip or a leaf, and never lengthens to a weight over 24 or along the floor. No segment is due from it while it weighs 24 or more, or while its tip is on the floor and it's heading level or downward. A leaf that it was saving for still comes, and can take it past 24.
 - **Sagging.** In each tick that a shoot's own weight beyond its last grip is over the limit, its tip sinks, unless it's on the floor or hanging straight down. Each loose segment swings on its base, to the side that it leans to, and its end drops by at most 6% of a step more than its base does. It stays a step long, unless a side of the forest squeezes it. At or under the limit, the stem stays put, and what's behind the last grip always does. A leaf beyond the last grip adds weight. The exact weights, the limit, and that a sag is fast enough to matter are only tested.
 - **Grips.** A shoot gets a new grip just when it touches the floor, or is steered and asks for one with bark in reach. A tip that the floor turns to slide along it has taken root. Measuring that reach is only tested, against a slow model.
 - **Fair play.** All four start as the same seedling. A command changes no other plant, and is refused only for the reason that's given. The player's commands go to the player's plant, and no others do. No rival's plant gets more than five in twenty ticks, which is a second, and that counts branching and changing shoots.
