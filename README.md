@@ -27,22 +27,25 @@ Then branch from that bough, and lean out again. After a fall, B takes you back 
 When the gap leaves a shoot in the dark, cut it off and branch somewhere better. You lose its leaves but keep the light that they caught, and the next branch is cheaper, since you have one shoot fewer.
 
 ## What's proved
-These hold for every plant of a round, whether it's the player's or a rival's.
-- **Light.** In each tick, a plant is fed by exactly the rays that meet a leaf on one of its shoots first, and no ray is counted twice. That's proved from the stems: where each leaf lies as it opens, whether a ray crosses it, and which of two at the same height is on top. The gap's rays come through the open gap, evenly spaced, and fan out from the sun. The weak rays come straight down, evenly spaced across the forest. Where the sun is, and that a round is lit by just those two kinds of ray, are only tested.
-- **Sugar.** A plant is never in debt, and can always afford a grip for every loose tip at once. It earns one sugar for each ray, and pays the exact price of each segment, leaf, grip and branch. No segment or leaf is free, and a faster pace costs more for each segment. The prices of segments, leaves and grips are only tested.
-- **Growth.** In a tick, each shoot grows one thing at most: a leaf at the tip if one was asked for, or else a segment one step long when the pace says so. Either comes as soon as there's sugar for it and for all that's due before it, with a grip to spare for every shoot. The steered shoot is first, and the others follow by number. A shoot's leaves are on alternate sides, starting on the right, and are kept apart and away from its base. A tip turns only when it's steered, or has no room. Which way each heading points, where a step lands on the floor, which way a blocked tip turns, and the speeds of the paces are only tested.
-- **Branching.** A branch is refused just when the plant has five shoots, or paying wouldn't leave a grip's price for each, counting the new one. Otherwise it costs 30, 60, 120 or 240, and a shoot with no length starts at the steered shoot's last grip on bark, or else at its base, and is steered straight up at a creep. Taking root doesn't move that place. A shoot never comes away from where it branched.
-- **Pruning.** A cut is refused just for shoot 1, or when it would leave another shoot's base with no older shoot to hold it, and then it changes nothing. Otherwise the steered shoot goes, the others stay as they were and in order, and shoot 1 is steered. The plant's sugar, and the light that it has caught, don't change. Rays meet only the leaves of shoots that are left, so a leaf that's cut off feeds nothing and shades nothing.
-- **Steering.** Choosing a shoot changes nothing else, and turning, the pace, a grip or a leaf changes no shoot but the steered one. One that's left alone keeps its pace, never asks for a grip or a leaf, and never lengthens to a weight over 24 or along the floor. No segment is due from it while it weighs 24 or more, or while its tip is on the floor and it's heading level or downward. A leaf that it was saving for still comes, and can take it past 24.
-- **Sagging.** In each tick that a shoot's own weight beyond its last grip is over the limit, its tip sinks, unless it's on the floor or hanging straight down. Each loose segment swings on its base, to the side that it leans to, and its end drops by at most 6% of a step more than its base does. It stays a step long, unless a side of the forest squeezes it. At or under the limit, the stem stays put, and what's behind the last grip always does. A leaf beyond the last grip adds weight. The exact weights, the limit, and that a sag is fast enough to matter are only tested.
-- **Grips.** A shoot gets a new grip just when it touches the floor, or is steered and asks for one with bark in reach. A tip that the floor turns to slide along it has taken root. Measuring that reach is only tested, against a slow model.
-- **Fair play.** All four start as the same seedling. A command changes no other plant, and is refused only for the reason that's given. The player's commands go to the player's plant, and no others do. No rival's plant gets more than five in twenty ticks, which is a second, and that counts branching and changing shoots.
-- **The gap** narrows on every tick, and is shut just when the time is up. The round ends then and not before, and neither a tick nor a command changes it after that or during a pause.
-- **Shares.** A plant's share is the rays that it caught out of all that fell, to the nearest percent. Its place is one more than the number of plants that caught more. If one plant caught the most, the portrait's verdict names it, and it says "You won the gap!" at no other time. The wording of a tie, and putting any of these on the screen, are only tested.
+These hold for every plant, whether it's yours or a rival's. The race moves in ticks, twenty to a second. A stem is made of segments, each one step long. A shoot is *loose* beyond its last grip, and is *left alone* while another is steered.
+- **Light.** A plant is fed by exactly the rays that meet one of its leaves first, and no ray is counted twice. That covers where each leaf lies as it opens, and which of two at the same height is on top. The gap's rays are evenly spaced across the open gap, and fan out from the sun. The weak rays come straight down, evenly spaced across the forest.
+- **Sugar.** A plant is never in debt, and can always afford a grip for every loose tip at once. Ten rays earn one sugar, as the screen counts it. A plant pays the exact price of each segment, leaf, grip and branch. No segment or leaf is free, and a faster pace costs more for each segment.
+- **Growth.** In a tick, a shoot grows one thing at most: a leaf if one was asked for, or else a segment if its pace says so. The steered shoot is served first, and then the others by number. Each grows as soon as there's sugar for it and for those before it, with a grip to spare for every shoot. A shoot's leaves come out on alternate sides, starting on the right, and are kept apart and away from its base. A tip turns only when it's steered, or has no room.
+- **Branching.** A branch costs 30, 60, 120 or 240. It's refused just when the plant has five shoots, or paying wouldn't leave a grip's price for each, counting the new one. The new shoot starts at the steered shoot's last grip on bark, or else at its base. Taking root on the floor doesn't move that place. It has no length, points straight up at a creep, and becomes the steered one. It never comes away from where it branched.
+- **Pruning.** A cut is refused just for shoot 1, or when it would leave another shoot with no older one to grow from. Otherwise the steered shoot goes, the others stay as they were and in order, and shoot 1 is steered. The plant keeps its sugar and the light that it has caught. A leaf that's cut off feeds nothing and shades nothing.
+- **Steering.** Choosing a shoot changes nothing else. Turning, the pace, a grip and a leaf change no shoot but the steered one. A shoot that's left alone keeps its pace, and never asks for a grip or a leaf. It stops lengthening while it weighs 24 or more, or while its tip is on the floor and it's heading level or downward, so it never crawls along the floor. A leaf that it was saving for still comes, even if that makes it sag.
+- **Sagging.** While a shoot's loose part is over the weight limit, that part sinks in every tick, unless it's on the floor or hanging straight down. The shoot can go on growing meanwhile, so the `@` may still rise for a time. Each loose segment swings down a little, to the side that it leans to, and keeps its length unless a side of the forest squeezes it. At or under the limit, the stem stays put, and what's behind the last grip always does. A leaf on the loose part adds weight.
+- **Grips.** A loose shoot gets a new grip just when it touches the floor, or is steered and asks for one with bark in reach. A tip that's already holding on, even to the floor, can't grip again until it has grown. A tip that the floor turns to slide along it has taken root.
+- **Fair play.** All four start as the same seedling. A command changes no other plant. One that's refused changes nothing, and the reason that's given is true. Your commands go to your plant, and no others do. A rival gives at most five commands in twenty ticks, counting branching and changing shoots.
+- **The gap** narrows on every tick, and is shut just when the time is up. The round ends then and not before. During a pause, and after the end, no tick or command changes the race.
+- **Shares.** A plant's share is the rays that it caught out of all that fell, to the nearest percent. Its place is one more than the number of plants that caught more. If one plant caught the most, the portrait's verdict names it. The verdict is "You won the gap!" only if you alone caught the most.
 - **No crash in the rules.** Neither a tick of a round nor a plant's command can panic while the gap is open.
 - **The scenery** that's kept between frames is just what painting it afresh would give, and the same scene is never painted twice running.
 
 ## What's only tested
-Besides the parts named above: the keys, the clock's rate, the standings, gauges and warnings, the picture of the race with its marks, the portrait, the forests and seedbeds, the rivals' choices and the balance of the game. That the race keeps time on a large terminal while a key is held is tested by slow/held_keys.py, which is run by hand.
+- **The numbers in those rules:** the prices of segments, leaves and grips, the speeds of the paces, the exact weights and the limit, and that a sag is fast enough to matter.
+- **Some of their geometry:** where the sun is, that a round has no rays but those two kinds, which way each heading points, where a step lands on the floor, and which way a blocked tip turns. Whether bark is in reach is tested against a slow model.
+- **The keys and the screen:** what each key does, the clock's rate, the standings, gauges and warnings, the picture of the race with its marks, and the portrait, including the wording of a tie. That the race keeps time on a large terminal while a key is held is tested by slow/held_keys.py, which is run by hand.
+- **The game as a contest:** the forests and seedbeds, the rivals' choices and the balance.
 
 Indexes, arithmetic and each `require` and `where` are checked at run time where the compiler couldn't prove them safe. The proofs don't rule out a panic in making a forest, in a rival's choices or in the drawing.
