@@ -1,7 +1,7 @@
 # Notes
 
 ## Open questions
-- What should X do to a shoot that another grows from? The ticket refuses only shoot 1, but this cut would leave the other joined to nothing, against rule 3. For now it's refused, and the player is told which shoot to cut first. X could instead take both at once.
+None.
 
 ## Rules that must always hold
 1. Each ray of sunlight feeds only the first leaf it meets.
@@ -20,8 +20,8 @@
 - B starts a shoot at the steered shoot's last grip on bark, or at its base if it has none. Taking root on the floor doesn't count. The new shoot has no length, points straight up at a creep, and becomes the steered one.
 - Shoots 2 to 5 cost 30, 60, 120 and 240, paid at once. If the plant already has five, or else can't pay, B changes nothing and says why.
 - Tab steers the next shoot, going round, and 1 to 5 pick one if it exists. Like B and X, they work only while the race is on.
-- X cuts off the steered shoot at its base, for free. Its stem, grips and leaves go at once, with any leaf that it was saving for. The shoots after it move down one number, and shoot 1 is steered. The price of a branch, and the sugar kept for grips, go by the shoots that are left.
-- Shoot 1 can't be cut. Nor can a shoot that another grows from, unless that one's base is also on a shoot that's older than it, at or behind its last grip. So of two shoots from one fork, either can be cut. A refused cut changes nothing and says why.
+- One press of X cuts off the steered shoot at its base, for free. Its stem, grips and leaves go at once, with any leaf that it was saving for. The shoots after it move down one number, and shoot 1 is steered. The price of a branch, and the sugar kept for grips, go by the shoots that are left.
+- Shoot 1 can't be cut. Nor can a shoot that another grows from, unless that one's base is also on a shoot that's older than it, at or behind its last grip. So one slip never takes two shoots, but of two from one fork, either can be cut. A refused cut changes nothing and says why.
 - Each shoot has its own heading, pace, grips and weight, and its base holds it like a grip. Its leaves alternate, starting on the right, at least three segments from each other and from its base. All leaves feed the one plant.
 - A shoot that's left alone keeps its heading and pace, but waits while its weight is 24 or more, or while its tip is on the floor and it's heading level or downward. While it waits it's as if at rest, and holds up no other. It never asks for a grip or a leaf, but a leaf that it was saving for still comes, even if that makes it sag.
 - Each shoot grows one thing at most in a tick. The steered one is served first, and then the others by number. One that's due to grow and can't pay holds up those after it, which grow as soon as there's sugar for them.
@@ -37,7 +37,7 @@
 - Wood blocks nothing, neither vines nor light. Trunks stand behind the vines, and are there to be gripped.
 - A plant's share is its part of all the rays that fell during the whole round. The largest share wins.
 - A stem never snaps. It keeps sinking for as long as it's over the limit, until it grips, lands or hangs straight down.
-- The four seedbeds aren't equally good, and are dealt at random.
+- The four seedbeds aren't equally good, and are dealt at random. A plant that's wholly shaded gets no help.
 - A terminal that can't keep up slows the race, for every plant alike, so that nothing happens unseen.
 - A stem that touches the floor takes root there, which counts as a grip and is free.
 - A sagging segment keeps leaning the way that it did. An upright one falls to the right, or to the left at the forest's right side, which holds nothing up.
