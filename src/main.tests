@@ -1,7 +1,9 @@
 // These tests run the real main on a fake terminal. Time is simulated, so waiting takes no time.
 import sockets { FakeSignals }
 import system { FakeEnv, FakeLog, FakeStdin, FakeStdout }
+import tasks
 import unix { FakeTerminal }
+import extra/tui
 
 with Env = FakeEnv.new(),
   Log = FakeLog.new(),
@@ -66,4 +68,98 @@ test "no one key ends a race or starts another, with Alt or without" {
   Stdin.after(200ms, "{each("", "\x1b")}{Char(u8(each(32..127)))}")
   Stdin.after(400ms, "\x03")
   expect main() == 130 and Stdout.out.utf8_lossy().count("Space starts forest") == 1
+}
+
+// What the terminal showed, from this long after the program started.
+data Sight { at: Duration, screen: Text }
+
+fn Sight.clock(self) -> Int {
+  after = @screen.cut_text("shuts in ").1 else panic("no clock in {@screen}")
+  after.cut('s').0.to_int() else panic("no seconds in {after}")
+}
+
+fn Sight.is_paused(self) -> Bool { @screen.contains("Paused") }
+
+type Watcher { pane: tui.Pane, sights: List<Sight> = [] }
+
+shared port Watching = Watcher { see, seen }
+
+fn Watcher.see(edit self, at: Duration, output: [u8]) {
+  _ = @pane.push(output)
+  screen = @pane.frame(0).text()
+  if screen.contains("shuts in") { @sights.push(Sight { at, screen }) }
+}
+
+fn Watcher.seen(self) -> List<Sight> { @sights }
+
+data Stall { from: Duration, until: Duration }
+
+// A terminal's end of the line. It has no buffer, so output is on the screen once it's taken.
+type SlowOutput { start: MonotonicTime, bytes_per_second: Int, stalls: List<Stall> }
+
+SlowOutput is Stdout {
+  forward write, flush
+
+  fn write_unbuffered(self, output: [u8], more_ms: Int) -> Stdout.write_unbuffered {
+    var done = Clock.monotonic() - @start + 1s * output.size / @bytes_per_second
+    for stall in @stalls {
+      if stall.from <= done < stall.until { done = stall.until }
+    }
+
+    if tasks.sleep(@start + done - Clock.monotonic()) is not :woke { return :canceled }
+    Watching.see(done, output)
+    Stdout.write_unbuffered(output, more_ms)
+  }
+}
+
+const fast = 100_000_000
+
+// Plays forest 1 in true color, from Space at one second to Ctrl-C at `end`. Stalls are in order.
+fn watch(end: Duration, bytes_per_second: Int = fast, stalls: [Stall] = []) -> List<Sight> {
+  Env.arguments = ["--forest", "1"]
+  Env.vars["COLORTERM"] = "truecolor"
+  Stdin.after(1s, " ")
+  Stdin.after(end, "\x03")
+  with Watching = Watcher { pane: tui.Pane.new(Terminal.columns, Terminal.rows, 0) },
+      Stdout = SlowOutput { start: Clock.monotonic(), bytes_per_second, stalls } {
+    expect main() == 130
+    Watching.seen()
+  }
+}
+
+// The first sight of each number on the clock.
+fn countdown(sights: [Sight]) -> List<Sight> {
+  var firsts = copy sights
+  firsts.dedup_by(sight => sight.clock())
+  firsts
+}
+
+test "the race waits for a terminal that has stalled, and goes on at its usual speed" {
+  run_as_written()
+  stall = Stall { from: 2s, until: 2s + each(5s, 20s, 100s) }
+  sights = watch(stall.until + 3.5s, stalls: [stall])
+  seconds = countdown(sights.filter(sight => sight.at >= stall.until))
+  expect seconds.map(sight => sight.clock()) == [89, 88, 87, 86]
+  for i in 1..seconds.size { expect 950ms <= seconds[i].at - seconds[i - 1].at <= 1050ms }
+}
+
+test "P during a stall pauses the race where it was last seen" {
+  run_as_written()
+  stall = Stall { from: 2s, until: 2s + each(5s, 20s, 100s) }
+  Stdin.after(5s, "p")
+  last = watch(stall.until + 2s, stalls: [stall]).last() else panic("nothing was shown")
+  expect last.is_paused() and last.clock() == 89
+}
+
+test "on a slow terminal the clock skips no second, and P stops it" {
+  run_as_written()
+  (bytes_per_second, pause) = each((5_000, 120s), (20_000, 30s))
+  Stdin.after(pause, "p")
+  sights = watch(pause + 30s, bytes_per_second)
+  clocks = countdown(sights).map(sight => sight.clock())
+  expect clocks.size >= 4 and clocks == List.filled_by(clocks.size, i => 90 - i)
+
+  at_press = sights.last_where(sight => sight.at <= pause) else panic("nothing was shown")
+  last = sights.last() else panic("nothing was shown")
+  expect last.is_paused() and last.clock() >= at_press.clock() - 1
 }
