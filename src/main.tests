@@ -117,6 +117,7 @@ const fast = 100_000_000
 // Plays forest 1 in true color, from Space at one second to Ctrl-C at `end`. Stalls are in order.
 fn watch(end: Duration, bytes_per_second: Int = fast, stalls: [Stall] = []) -> List<Sight> {
   Env.arguments = ["--forest", "1"]
+  Env.vars["TERM"] = "xterm-256color"
   Env.vars["COLORTERM"] = "truecolor"
   Stdin.after(1s, " ")
   Stdin.after(end, "\x03")
@@ -162,4 +163,33 @@ test "on a slow terminal the clock skips no second, and P stops it" {
   at_press = sights.last_where(sight => sight.at <= pause) else panic("nothing was shown")
   last = sights.last() else panic("nothing was shown")
   expect last.is_paused() and last.clock() >= at_press.clock() - 1
+}
+
+type Hundredths = Int where 0 <= it <= 300
+type KilobytesPerSecond = Int where 1 <= it <= 100
+
+// Each stall is how long the terminal works, and then how long it doesn't.
+test "however a terminal lags, it shows every frame that a fast one does, and never hurries" (
+  rate: KilobytesPerSecond,
+  spells: [(Hundredths, Hundredths); 3],
+) {
+  run_as_written()
+  (Terminal.columns, Terminal.rows) = (50, 6)  // A small screen is quicker to test.
+  var stalls = List<Stall>(), now = 1s
+  for (working, stalled) in spells {
+    from = now + 2ms * working
+    now = from + 10ms * stalled
+    stalls.push(Stall { from, until: now })
+  }
+
+  lagging = watch(now + 1s, 1000 * rate, stalls)
+  prompt = watch(now + 1s)
+  for i, sight in lagging { expect sight.screen == prompt[i].screen }
+
+  // A tick that was kept waiting comes at once, and the next may be due just after it.
+  for j in 1..lagging.size {
+    for i in 1..j {
+      expect lagging[j].at - lagging[i].at >= prompt[j].at - prompt[i].at - 100ms
+    }
+  }
 }
