@@ -14,6 +14,8 @@ None.
 8. A shoot that's left alone never lengthens to a weight over 24, or along the floor.
 9. Pruning changes neither the plant's sugar nor the light that it has already caught.
 10. A leaf that's been cut off feeds nothing and shades nothing.
+11. A terminal that can't keep up slows the race, for every plant alike, so that nothing happens unseen. The race never hurries to catch up.
+12. The same keys at the same ticks give the same race, on any terminal.
 
 ## Shoots
 - A plant has up to five shoots, numbered in the order they began, and one is steered. Turning, the pace, a grip and a leaf are for that one alone.
@@ -38,7 +40,6 @@ None.
 - A plant's share is its part of all the rays that fell during the whole round. The largest share wins.
 - A stem never snaps. It keeps sinking for as long as it's over the limit, until it grips, lands or hangs straight down.
 - The four seedbeds aren't equally good, and are dealt at random. A plant that's wholly shaded gets no help.
-- A terminal that can't keep up slows the race, for every plant alike, so that nothing happens unseen.
 - A stem that touches the floor takes root there, which counts as a grip and is free.
 - A sagging segment keeps leaning the way that it did. An upright one falls to the right, or to the left at the forest's right side, which holds nothing up.
 - A seedling starts with a short stem, one leaf and the rest of its seed's sugar, at a creep.

@@ -7,6 +7,7 @@ import screen_io { ScreenIo }
 import terminal
 import extra/term_ui as ui
 import ./app { App, ForestNumber }
+import ./backlog { Backlog, CountingScreen, FrameCount }
 import ./scenery { Backdrop }
 import ./view
 
@@ -30,9 +31,11 @@ fn run_on_screen(take app: App) -> ui.Ending {
   (ending, received) = terminal.full_screen(time_to_stop, screen => with ScreenIo = screen.io() {
     support = ScreenIo.palette()
     options = ui.Options { uses_mouse: false }
-    ui.run(edit state, options, (edit draft, edit provider) => with ui.View = edit provider {
-      view.show(edit draft.0, edit draft.1, support)
-    })
+    with Backlog = FrameCount {}, ScreenIo = CountingScreen {} {
+      ui.run(edit state, options, (edit draft, edit provider) => with ui.View = edit provider {
+        view.show(edit draft.0, edit draft.1, support, has_caught_up: Backlog.is_empty())
+      })
+    }
   })
 
   // If a signal stopped the program, it exits by that signal once main has returned.

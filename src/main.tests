@@ -193,3 +193,13 @@ test "however a terminal lags, it shows every frame that a fast one does, and ne
     }
   }
 }
+
+test "on a terminal that keeps up, a round takes 90 seconds even with a key held down" {
+  run_as_written()
+  set_time_limit(120s)
+  (Terminal.columns, Terminal.rows) = (50, 6)
+  for press in 1..=90 * 30 { Stdin.after(1s + 1s * press / 30, "d") }
+  seconds = countdown(watch(92s))
+  expect seconds.size == 90
+  for i in 1..90 { expect 1s + 1s * i <= seconds[i].at <= 1.05s + 1s * i }
+}

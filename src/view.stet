@@ -13,7 +13,11 @@ import ./sky
 import ./vines
 
 // This runs again after every key or timer, so the state only changes inside a handler.
-pub fn show(edit game: App, edit backdrop: Backdrop, support: ColorSupport) {
+// `has_caught_up` says whether the terminal has taken every frame so far.
+pub fn show(edit game: App, edit backdrop: Backdrop, support: ColorSupport, has_caught_up: Bool) {
+  // Nothing happens unseen.
+  claim if not has_caught_up { App.tick never called }
+
   ui.intercept_keys(event => match event {
     :key(key, :plain) => press(edit game, key)
     // Esc with another key just behind it arrives as Alt and that key, and still has to pause.
@@ -21,7 +25,9 @@ pub fn show(edit game: App, edit backdrop: Backdrop, support: ColorSupport) {
     else => false
   })
 
-  if game.phase is :racing and ui.every("tick", 1s / sky.ticks_per_second) { game.tick() }
+  // A beat that finds the terminal behind is dropped, so the race never has to catch up.
+  is_beat = game.phase is :racing and ui.every("tick", 1s / sky.ticks_per_second)
+  if is_beat and has_caught_up { game.tick() }
   if game.phase is :finished { return portrait.show(game, edit backdrop, support) }
 
   dashboard.standings(game.race)

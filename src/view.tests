@@ -23,7 +23,7 @@ fn Sitting.vine(self) -> read Plant { @game.race.plants[player] }
 
 fn Sitting.frame(edit self) -> Frame {
   @session.render((edit provider) => with ui.View = edit provider {
-    show(edit @game, edit @backdrop, @support)
+    show(edit @game, edit @backdrop, @support, has_caught_up: true)
   })
 }
 
