@@ -558,3 +558,26 @@ test "a shoot that's left at the root points up, so it creeps up to a weight of 
   expect stem.load() == 24 and stem.tip() == Point { x: stem.nodes[0].x, y: 24 * space.step }
   expect sitting.screen().contains("rest   -0/s")
 }
+
+// The standings and the welcome have an @ of their own.
+fn shows_steered_tip(screen: Str) -> Bool {
+  screen.lines()[1..].any(line => line.contains("@") and not line.contains("green @"))
+}
+
+fn shows_standings_and_gauges(screen: Str, rows: Int) -> Bool {
+  (top, gauges) = (screen.lines()[0], screen.lines()[rows - 2])
+  top.count("%") == 4
+    and top.contains("Gap shuts in ")
+    and gauges.starts_with(" Sugar ")
+    and gauges.contains("/28")
+    and gauges.contains("◆")
+}
+
+test "in a slightly small window, neither the welcome nor a refusal covers the @" {
+  (columns, rows) = each((80, 23), (50, 23), (50, 24), (60, 25), (50, 40))
+  (keys, words) = each(("", "You are the green @"), (" sbsbsb", "You need 144 sugar to branch"))
+  var sitting = Sitting.new(columns, rows)
+  screen = sitting.type_keys(keys)
+  expect screen.contains(words) and shows_steered_tip(screen)
+  expect shows_standings_and_gauges(screen, rows)
+}
