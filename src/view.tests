@@ -581,3 +581,44 @@ test "in a slightly small window, neither the welcome nor a refusal covers the @
   expect screen.contains(words) and shows_steered_tip(screen)
   expect shows_standings_and_gauges(screen, rows)
 }
+
+type Columns = Int where 50 <= it <= 250
+type Rows = Int where 23 <= it <= 70
+
+fn expect_welcome_beside_tip(edit sitting: Sitting, rows: Int) {
+  screen = sitting.screen()
+  expect screen.contains("Race for the Gap") and screen.contains("Space starts forest")
+  expect shows_steered_tip(screen) and shows_standings_and_gauges(screen, rows)
+}
+
+// Shoot 1 can never be cut, so there's always a refusal to be had.
+fn expect_warning_beside_tip(edit sitting: Sitting, rows: Int) {
+  screen = sitting.type_keys("1x")
+  expect screen.contains("can't be cut")
+  expect shows_steered_tip(screen) and shows_standings_and_gauges(screen, rows)
+}
+
+test "on every screen that's only just large enough, no words cover the @, even on the floor" {
+  rows = each(23..=27)
+  var landed = Sitting.new()
+  _ = landed.type_keys(" dddddddd")
+  while landed.tip().y > 0 { landed.game.tick() }
+  for columns in 50..=84 {
+    var sitting = Sitting.new(columns, rows)
+    expect_welcome_beside_tip(edit sitting, rows)
+    sitting.game = landed.game
+    expect_warning_beside_tip(edit sitting, rows)
+  }
+}
+
+test "from 50 by 23 up, no words cover the @, wherever it has got to" (
+  number: ForestNumber,
+  columns: Columns,
+  rows: Rows,
+  ticks: u8,
+) {
+  var sitting = Sitting { ..Sitting.new(columns, rows), game: App.new(number) }
+  expect_welcome_beside_tip(edit sitting, rows)
+  sitting.game = piloted(number, 4 * Int(ticks))
+  expect_warning_beside_tip(edit sitting, rows)
+}
