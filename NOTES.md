@@ -16,6 +16,7 @@ None.
 10. A leaf that's been cut off feeds nothing and shades nothing.
 11. A terminal that can't keep up slows the race, for every plant alike, so that nothing happens unseen. The race never hurries to catch up.
 12. The same keys at the same ticks give the same race, on any terminal.
+13. On a screen of 50 by 23 or more, neither the welcome nor a warning covers the player's @.
 
 ## Shoots
 - A plant has up to five shoots, numbered in the order they began, and one is steered. Turning, the pace, a grip and a leaf are for that one alone.
@@ -55,5 +56,6 @@ None.
 - The screen shows sugar in tens: a ray earns 2 of those a second.
 - N goes to the forest with the next number. R and N do nothing in mid-race, Alt with a key counts as Esc alone, and no key that plays the game dismisses the portrait.
 - Everything fits 80 by 24, and the shares, the clock and the gauges fit 50 columns, by leaving out names, units and bars. The pause box covers none of those.
+- The welcome is centered, but hangs from the standings if that keeps it off the @. A warning is written over the soil, or on a row of its own if the soil doesn't fill one.
 - In 256 colors, wood is brown, so that only a sagging stem is red.
 - The forest is the same at any terminal size, and is scaled to fit. Nothing is saved.

@@ -6,7 +6,7 @@ A game for the terminal. A giant tree has fallen, and your vine and three rivals
     tmp/main                # a random forest
     tmp/main --forest 3     # the same forest every time
 
-It needs a font with Braille characters, and looks best in true color at 80 by 24 or larger.
+It needs a font with Braille characters, and looks best in true color at 80 by 24 or larger. On any screen of at least 50 columns and 23 rows, neither the welcome nor a warning covers your `@`. Below 80 columns, long lines may lose their ends.
 
 If the terminal is slow or stalls, the race waits for it, and doesn't hurry afterward. Output that's already on its way can't be helped: the race runs on until the buffers between the game and your screen are full, and you see that part late. A second of the race is about 130 KB at 80 by 24 in true color, and less with fewer colors. A local terminal's buffer holds under a second of it, but ssh or tmux may take much more.
 

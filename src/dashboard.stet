@@ -216,7 +216,7 @@ fn hint(key: Str, meaning: Str) -> List<Run> {
   [Run { text: " {key} " }, Run { text: meaning, style: muted }]
 }
 
-// A warning is written over the soil, so that it hides neither the race nor the keys. If it's too
+// A warning is written below the floor, so that it hides neither the race nor the keys. If it's too
 // long for the screen, it loses its end and not its start.
 pub fn draw_warning(edit frame: tui.Frame, game: App) {
   notice = warning(game) else return
@@ -224,8 +224,27 @@ pub fn draw_warning(edit frame: tui.Frame, game: App) {
   frame.put(max(frame.columns - text.char_count(), 0) / 2, frame.rows - 1, text, notice.style)
 }
 
-pub fn welcome(game: App) {
-  ui.overlay(:center, () => ui.panel("Race for the Gap", padding: (2, 0), () => {
+// The size of the welcome's panel, with its border.
+const welcome_columns = 70
+const welcome_rows = 17
+
+// The welcome is in the middle of the screen. If it would cover the @ there, and fits above it, it
+// hangs from the standings. Call this just before the picture. The size and row are the picture's.
+pub fn welcome(game: App, columns: Size, rows: Size, tip_row: Int) {
+  // The middle of the screen is half a row below the picture's.
+  if not welcome_rows <= tip_row < (rows + welcome_rows + 1) / 2 {
+    return ui.overlay(:center, () => welcome_panel(game))
+  }
+
+  // An overlay can only be placed under something, so this is an empty row for it to hang from.
+  ui.row(height: :fixed(0), padding: (max(columns - welcome_columns, 0) / 2, 0), () => {
+    ui.spacer()
+    ui.overlay(:below, () => welcome_panel(game))
+  })
+}
+
+fn welcome_panel(game: App) {
+  ui.panel("Race for the Gap", padding: (2, 0), () => {
     ui.label("A giant has fallen. Catch the most sun before the gap shuts.")
     ui.label("You are the green @ on the floor.", style: Style {
       color: Vine.player.color.color(),
@@ -254,7 +273,7 @@ pub fn welcome(game: App) {
     instruction("X", "Cut off the steered shoot, for free, unless it's shoot 1.")
     ui.label("")
     ui.label("Space starts forest {game.number}. N finds another.", style: strong, align: :center)
-  }))
+  })
 }
 
 fn instruction(key: Str, meaning: Str) {

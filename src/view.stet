@@ -2,7 +2,7 @@
 import colors { ColorSupport }
 import extra/term_ui as ui
 import extra/tui { Frame, Key }
-import ./app { App }
+import ./app { App, player }
 import ./camera { Camera }
 import ./dashboard
 import ./palette { Palette }
@@ -32,10 +32,16 @@ pub fn show(edit game: App, edit backdrop: Backdrop, support: ColorSupport, has_
 
   dashboard.standings(game.race)
   if game.phase is :paused { dashboard.pause_notice() }
-  ui.canvas((edit frame) => draw_race(edit frame, game, edit backdrop, palette.daylight(support)))
+  ui.with_size((columns, rows) => {
+    if game.phase is :ready {
+      dashboard.welcome(game, columns, rows, tip_row(game, columns, rows))
+    }
+
+    ui.canvas((edit frame) => draw_race(edit frame, game, edit backdrop, palette.daylight(support)))
+  })
+
   dashboard.gauges(game.race)
   dashboard.keys(game.race)
-  if game.phase is :ready { dashboard.welcome(game) }
 }
 
 table command_for(key: Key) -> Command? {
@@ -78,10 +84,22 @@ fn press(edit game: App, typed: Key) -> Bool {
   true
 }
 
+// How many of its rows the picture fills. A warning takes the last, so if there's too little soil
+// to keep the floor out of that one, the picture does without it.
+fn picture_rows(columns: Size, rows: Size) -> Size {
+  if Camera.new(columns, rows).dot(0, 0).1 / 4 == rows - 1 { rows - 1 } else { rows }
+}
+
+// The row of the picture that has the @.
+fn tip_row(game: App, columns: Size, rows: Size) -> Int {
+  lens = Camera.new(columns, picture_rows(columns, rows))
+  lens.dot_of(game.race.plants[player].steered_shoot().stem.tip()).1 / 4
+}
+
 fn draw_race(edit frame: Frame, game: App, edit backdrop: Backdrop, tints: Palette) {
-  lens = Camera.new(frame.columns, frame.rows)
-  var picture = backdrop.picture_of(Scene.new(game.race, frame.columns, frame.rows, tints))
-  vines.draw_live(edit picture, lens, game.race)
+  (columns, rows) = (frame.columns, picture_rows(frame.columns, frame.rows))
+  var picture = backdrop.picture_of(Scene.new(game.race, columns, rows, tints))
+  vines.draw_live(edit picture, Camera.new(columns, rows), game.race)
   picture.show(edit frame, tints.has_backgrounds)
   dashboard.draw_warning(edit frame, game)
 }
