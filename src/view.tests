@@ -622,3 +622,16 @@ test "from 50 by 23 up, no words cover the @, wherever it has got to" (
   sitting.game = piloted(number, 4 * Int(ticks))
   expect_warning_beside_tip(edit sitting, rows)
 }
+
+test "the player is told of a leaf that a shoot is saving for, from leaving it until it comes" {
+  var sitting = Sitting.new()
+  _ = sitting.type_keys(" b1ww")
+  while sitting.vine().shoots[0].stem.load() < 26 { sitting.game.tick() }
+  _ = sitting.type_keys("f2s")
+  while sitting.vine().leaf_count() == 1 {
+    expect sitting.screen().contains("Shoot 1 is saving for a leaf.")
+    sitting.game.tick()
+  }
+
+  expect sitting.screen().contains("Shoot 1 sags! Tab changes shoots.")
+}
