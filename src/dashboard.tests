@@ -1,14 +1,21 @@
 import random
 import ./app { ForestNumber }
-import ./helpers { key_sets, saved_up }
+import ./helpers { commands, key_sets, saved_up }
 import ./plant { Command }
 
+// Returns the last sentence of a warning if it names shoots that are saving, and then the rest.
+fn split_saving(advice: Str) -> (Text, Text) {
+  if not advice.contains("saving for") { return ("", advice) }
+  (first, second) = advice.cut('!')
+  if second is some(saving) { (saving, first) } else { (first, "") }
+}
+
 test "whatever is pressed, a warning's advice can be followed, and helps" {
-  (number, commands) = (ForestNumber(each(1..=8)), each(key_sets))
+  (number, keys) = (ForestNumber(each(1..=8)), each(key_sets))
   var game = App.new(number), rng = random.new(number)
   game.resume()
   while game.phase is :racing {
-    if rng.chance(0.1) { game.command(commands[rng.below(commands.size)]) }
+    if rng.chance(0.1) { game.command(keys[rng.below(keys.size)]) }
     game.tick()
     if game.refusal() is not none { continue }
 
@@ -16,8 +23,9 @@ test "whatever is pressed, a warning's advice can be followed, and helps" {
     expect advice.char_count() <= 78
     expect advice.contains("Too heavy") == vine.steered_shoot().stem.is_overloaded()
 
+    (_, other_news) = split_saving(advice)
     for i, shoot in vine.shoots {
-      expect advice.contains("{i + 1}") == (i != vine.steered and shoot.stem.is_overloaded())
+      expect other_news.contains("{i + 1}") == (i != vine.steered and shoot.stem.is_overloaded())
     }
 
     // The tip can't go anywhere while it waits for a leaf.
@@ -28,6 +36,34 @@ test "whatever is pressed, a warning's advice can be followed, and helps" {
         < vine.steered_shoot().pace.segment_price
     }
   }
+}
+
+test "whatever is pressed, a leaf that has to wait is announced, and no other is" {
+  var announced = 0
+  for number in 1..=16 {
+    var game = App.new(ForestNumber(number)), rng = random.new(number)
+    game.resume()
+    while game.phase is :racing {
+      if rng.chance(0.2) { game.command(commands[rng.below(commands.size)]) }
+      (vine, advice) = (game.race.plants[player], warning(game)?.text else "")
+      is_outranked =
+        game.refusal() is not none or advice.contains("Too heavy") or advice.contains("Saving up")
+      (saving, _) = split_saving(advice)
+
+      // It's what the plant would do with no more light that shows whether a leaf has to wait.
+      var unlit = copy vine
+      unlit.live(0, game.race.sky.now + 1)
+      for i, shoot in unlit.shoots {
+        is_due = i != vine.steered and shoot.is_budding and not is_outranked
+        expect saving.contains("{i + 1}") == is_due
+        announced += Int(is_due)
+      }
+
+      game.tick()
+    }
+  }
+
+  expect announced >= 1000
 }
 
 fn App.grow_to(edit self, weight: Int) {
