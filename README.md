@@ -24,7 +24,7 @@ If the terminal is slow or stalls, the race waits for it, and doesn't hurry afte
 
 Put out a leaf or two early, and then climb a trunk beside the gap. The rays fan out, so a leaf catches more the higher it is. Your stem turns yellow near its weight limit, and red as it sags. Late in the round, lean out from a high bough, unfold a leaf in the last of the light, and rest.
 
-Then branch from that bough, and lean out again. After a fall, B takes you back to your last grip on bark. A shoot that you leave keeps growing, at your expense, until it weighs 24, which leaves room for a leaf. It also waits while its tip is on the floor, unless it points up. All your shoots share the sugar, and the one that you're steering is served first.
+Then branch from that bough, and lean out again. After a fall, B takes you back to your last grip on bark. A shoot that you leave keeps growing, at your expense, until it weighs 24, which leaves room for a leaf. It also waits while its tip is on the floor, unless it points up. All your shoots share the sugar, and the one that you're steering is served first. If you leave a shoot while it's saving for a leaf, a warning names it, since the leaf will still come.
 
 When the gap leaves a shoot in the dark, cut it off and branch somewhere better. You lose its leaves but keep the light that they caught, and the next branch is cheaper, since you have one shoot fewer.
 

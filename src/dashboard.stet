@@ -137,14 +137,14 @@ fn explain(refusal: Refusal) -> Text {
 
 // What the player most needs to know now, if anything.
 fn warning(game: App) -> Run? {
-  vine = game.race.plants[player]
-  shoot = vine.steered_shoot()
   if game.refusal() is some(refusal) { return Run { text: explain(refusal), style: caution } }
+  plant_warning(game.race.plants[player])
+}
 
-  is_saving = shoot.is_budding and not vine.can_afford(leaf_price)
+fn plant_warning(vine: Plant) -> Run? {
   others = sagging_others(vine)
-  if shoot.stem.is_overloaded() {
-    first = if is_saving { "F calls off the leaf. " } else { "" }
+  if vine.steered_shoot().stem.is_overloaded() {
+    first = if vine.is_saving(vine.steered) { "F calls off the leaf. " } else { "" }
     advice = if others is some(news) {
       "Get to bark. {news} too."
     } else {
@@ -155,7 +155,7 @@ fn warning(game: App) -> Run? {
   }
 
   // A shoot can hang overloaded for good, so this mustn't crowd out what the steered one needs.
-  advice = sugar_advice(vine, is_saving)
+  advice = sugar_advice(vine)
   if others is some(news) {
     return Run { text: "{news}! {advice else "Tab changes shoots."}", style: danger }
   }
@@ -165,21 +165,30 @@ fn warning(game: App) -> Run? {
 
 // Says which shoots are sagging while they're left alone, as in "Shoots 1, 3 sag".
 fn sagging_others(vine: Plant) -> Text? {
+  name_others(vine, "sags", "sag", i => vine.shoots[i].stem.is_overloaded())
+}
+
+// Names the shoots that are left alone and meet the test. What follows depends on how many do.
+fn name_others(vine: Plant, one: Str, several: Str, is_named: fn(Size) -> Bool) -> Text? {
   var numbers = List<Text>()
-  for i, shoot in vine.shoots {
-    if i != vine.steered and shoot.stem.is_overloaded() { numbers.push("{i + 1}") }
+  for i in 0..vine.shoots.size {
+    if i != vine.steered and is_named(i) { numbers.push("{i + 1}") }
   }
 
   match numbers {
     [] => none
-    [only] => "Shoot {only} sags"
-    else => "Shoots {numbers.join(", ")} sag"
+    [only] => "Shoot {only} {one}"
+    else => "Shoots {numbers.join(", ")} {several}"
   }
 }
 
-fn sugar_advice(vine: Plant, is_saving: Bool) -> Text? {
+fn sugar_advice(vine: Plant) -> Text? {
   shoot = vine.steered_shoot()
-  if is_saving { return "Saving up for a leaf. F calls it off." }
+  if vine.is_saving(vine.steered) { return "Saving up for a leaf. F calls it off." }
+
+  saving =
+    name_others(vine, "is saving for a leaf.", "are saving for leaves.", i => vine.is_saving(i))
+  if saving is not none { return saving }
 
   // This leaves a margin, or it would flicker as each segment is paid for.
   if shoot.pace is not :rest and not vine.can_afford(2 * shoot.pace.segment_price) {

@@ -1,7 +1,9 @@
 import random
 import ./app { ForestNumber }
 import ./helpers { commands, key_sets, saved_up }
+import ./forest { Forest }
 import ./plant { Command }
+import ./space { Point, step }
 
 // Returns the last sentence of a warning if it names shoots that are saving, and then the rest.
 fn split_saving(advice: Str) -> (Text, Text) {
@@ -40,7 +42,7 @@ test "whatever is pressed, a warning's advice can be followed, and helps" {
 
 test "whatever is pressed, a leaf that has to wait is announced, and no other is" {
   var announced = 0
-  for number in 1..=16 {
+  for number in 1..=48 {
     var game = App.new(ForestNumber(number)), rng = random.new(number)
     game.resume()
     while game.phase is :racing {
@@ -103,4 +105,64 @@ test "when several shoots sag, the warning names each one that isn't steered" {
   expect warning(game)?.text == "Too heavy! Get to bark. Shoots 1, 2 sag too."
   game.command(:pick(0))
   expect warning(game)?.text == "Too heavy! Get to bark. Shoots 2, 3 sag too."
+}
+
+fn Plant.tell(edit self, orders: [Command]) {
+  for order in orders { expect @obey(order, Forest { center: 80 * step }) is none }
+}
+
+// Sprints the steered shoot to this weight, on no more light than it needs, and then rests it.
+fn Plant.grow_and_rest(edit self, weight: Int) {
+  @tell([:faster, :faster])
+  while @steered_shoot().stem.load() < weight {
+    @live(max(@steered_shoot().price_due(is_steered: true) - @spare_sugar(), 0), 1)
+  }
+
+  @tell([:slower, :slower, :slower])
+}
+
+// A plant with resting shoots of these weights, and this much sugar as the screen counts it.
+fn resting_plant(weights: [Int], sugar: Int) -> Plant {
+  var vine = Plant.new(Point { x: 80 * step, y: 0 })
+  for _ in 1..weights.size { vine.tell([:slower, :branch]) }
+  vine.tell([:slower])
+  for i, weight in weights {
+    vine.tell([:pick(i)])
+    vine.grow_and_rest(weight)
+  }
+
+  vine.live(10 * sugar - vine.sugar, 1)
+  vine
+}
+
+test "a shoot that's saving for a leaf is named once it's left, until the leaf is called off" {
+  var vine = resting_plant([26, 0], sugar: 20)
+  vine.tell([:pick(0), :leaf])
+  expect plant_warning(vine)?.text == "Saving up for a leaf. F calls it off."
+  vine.tell([:pick(1)])
+  expect plant_warning(vine) == Run { text: "Shoot 1 is saving for a leaf.", style: caution }
+  vine.tell([:pick(0), :leaf, :pick(1)])
+  expect plant_warning(vine) is none
+}
+
+test "shoots that are saving take the place of Short of sugar, and yield to the steered one's leaf" {
+  var vine = resting_plant([10, 3, 3], sugar: 20)
+  vine.tell([:pick(1), :faster, :faster, :faster])
+  expect plant_warning(vine)?.text == "Short of sugar. A slower pace goes farther on less."
+  vine.tell([:pick(0), :leaf, :pick(2), :leaf, :pick(1)])
+  expect plant_warning(vine)?.text == "Shoots 1, 3 are saving for leaves."
+  vine.tell([:leaf])
+  expect plant_warning(vine)?.text == "Saving up for a leaf. F calls it off."
+}
+
+test "a shoot that's saving is named after one that sags" {
+  var vine = resting_plant([10, 0, 29], sugar: 20)
+  vine.tell([:pick(0), :leaf, :pick(1), :faster, :faster, :faster])
+  expect plant_warning(vine)?.text == "Shoot 3 sags! Shoot 1 is saving for a leaf."
+}
+
+test "with sugar for only one of two leaves, the shoot that's served later is saving" {
+  var vine = resting_plant([10, 0, 3], sugar: 43)
+  vine.tell([:pick(0), :leaf, :pick(2), :leaf, :pick(1)])
+  expect plant_warning(vine)?.text == "Shoot 3 is saving for a leaf."
 }

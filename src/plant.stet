@@ -312,6 +312,22 @@ fn Plant.is_joined_without(self, number: ShootIndex, cut: ShootIndex) -> Bool {
   false
 }
 
+// This shoot has asked for a leaf, and the plant can't pay for it until it has caught more light.
+pub fn Plant.is_saving(self, number: Size) -> Bool {
+  require number < @shoots.size
+
+  claim result == (@shoots[number].is_budding and not is_served(self, number, 0))
+
+  var queued = @steered_shoot().price_due(is_steered: true)
+  if number != @steered {
+    for i in 0..=number {
+      if i != @steered { queued += @shoots[i].price_due(is_steered: false) }
+    }
+  }
+
+  @shoots[number].is_budding and not @can_afford(queued)
+}
+
 // **The rule of sharing.** The steered shoot is served first, and then the others by number. A
 // shoot is paid for if there's enough for it and all that are due before it, and a grip for each.
 spec fn is_served(vine: Plant, number: Int, rays: Int) -> Bool {
