@@ -113,7 +113,7 @@ fn Plant.tell(edit self, orders: [Command]) {
 
 // Sprints the steered shoot to this weight, on no more light than it needs, and then rests it.
 fn Plant.grow_and_rest(edit self, weight: Int) {
-  @tell([:faster, :faster])
+  @tell([:faster, :faster, :faster])
   while @steered_shoot().stem.load() < weight {
     @live(max(@steered_shoot().price_due(is_steered: true) - @spare_sugar(), 0), 1)
   }
@@ -165,4 +165,18 @@ test "with sugar for only one of two leaves, the shoot that's served later is sa
   var vine = resting_plant([10, 0, 3], sugar: 43)
   vine.tell([:pick(0), :leaf, :pick(2), :leaf, :pick(1)])
   expect plant_warning(vine)?.text == "Shoot 3 is saving for a leaf."
+}
+
+test "the gauge leaves out a shoot that's saving, and counts the others even if they can't be paid" {
+  var vine = resting_plant([7, 12], sugar: 12)
+  vine.tell([:pick(0), :faster, :pick(1), :faster, :faster, :faster])
+  for (orders, reading) in [
+    (List<Command>(), "-125/s"),
+    ([:leaf], "-10/s"),
+    ([:leaf], "-125/s"),
+    ([:leaf, :pick(0)], "-10/s"),
+  ] {
+    vine.tell(orders)
+    expect pace_gauge(vine, has_room: true).last()?.text.trim_end() == reading
+  }
 }

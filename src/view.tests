@@ -635,3 +635,11 @@ test "the player is told of a leaf that a shoot is saving for, from leaving it u
 
   expect sitting.screen().contains("Shoot 1 sags! Tab changes shoots.")
 }
+
+test "the gauge shows no spending while the only shoot saves for a leaf" {
+  var sitting = Sitting.new()
+  _ = sitting.type_keys(" ww")
+  sitting.wait(30)
+  expect sitting.screen().contains("sprint -115/s")
+  expect sitting.type_keys("f").contains("sprint -0/s")
+}
