@@ -180,3 +180,30 @@ test "the gauge leaves out a shoot that's saving, and counts the others even if 
     expect pace_gauge(vine, has_room: true).last()?.text.trim_end() == reading
   }
 }
+
+test "whatever is pressed, the gauge counts just the shoots whose tips are on the move" {
+  (number, keys) = (ForestNumber(each(1..=8)), each(key_sets))
+  var game = App.new(number), rng = random.new(number)
+  game.resume()
+  while game.phase is :racing {
+    if rng.chance(0.2) { game.command(keys[rng.below(keys.size)]) }
+    vine = game.race.plants[player]
+    var unlit = copy vine
+    unlit.live(0, game.race.sky.now + 1)
+
+    // A tip that's on the move counts the ticks to its next segment, whether or not that's paid
+    // for. One that only stops for a tick, to unfold a leaf that it can pay for, isn't saving.
+    var expected = 0
+    for i, before in vine.shoots {
+      after = unlit.shoots[i]
+      has_unfolded = after.stem.leaves.size > before.stem.leaves.size
+      if after.ticks_waited != before.ticks_waited
+          or (has_unfolded and not before.is_waiting(is_steered: i == vine.steered)) {
+        expected += [0, 100, 325, 1150][Int(before.pace)]
+      }
+    }
+
+    expect upkeep(vine) == expected
+    game.tick()
+  }
+}
