@@ -32,7 +32,7 @@ None.
 - Rivals branch by the same rules, when it helps them. Branching and changing shoots count among their five commands a second. A rival works on one shoot at a time, and stops it before it takes up another, unless it would wait anyway. Rivals may prune, but never choose to.
 - The steered tip is the @, and the player's other tips show their numbers. All of a rival's tips show its letter.
 - A ◆ marks where B would branch, unless a tip is there or the plant has five shoots. The gauges show its price, in bold when B would work. A ‹ or ›, beside the @ and in the line of keys, shows the side of the next leaf.
-- The pace, weight and BARK are the steered shoot's, and the sugar spent each second is the whole plant's, leaving out shoots that rest or wait.
+- The pace, weight and BARK are the steered shoot's.
 - A shoot is saving for a leaf while it has asked for one, and the plant can't pay for that and for what's served before it.
 - A warning names each shoot that's left alone and saving: "Shoot 1 is saving for a leaf." It shows wherever "Short of sugar" could, in its place, whatever the steered shoot's pace. The steered shoot's own "Saving up for a leaf" comes first.
 - If another of the player's shoots sags, a warning gives its number. A refusal takes the warning's place for a second and a half, or until another shoot is steered.

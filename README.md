@@ -26,6 +26,8 @@ Put out a leaf or two early, and then climb a trunk beside the gap. The rays fan
 
 Then branch from that bough, and lean out again. After a fall, B takes you back to your last grip on bark. A shoot that you leave keeps growing, at your expense, until it weighs 24, which leaves room for a leaf. It also waits while its tip is on the floor, unless it points up. All your shoots share the sugar, and the one that you're steering is served first. If you leave a shoot while it's saving for a leaf, a warning names it, since the leaf will still come.
 
+The gauge beside the pace gives what all your shoots' paces cost each second, even if the plant can't pay that. It leaves out a shoot that rests, waits or is saving for a leaf.
+
 When the gap leaves a shoot in the dark, cut it off and branch somewhere better. You lose its leaves but keep the light that they caught, and the next branch is cheaper, since you have one shoot fewer.
 
 ## What's proved

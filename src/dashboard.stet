@@ -105,11 +105,13 @@ fn branch_gauge(vine: Plant, has_room: Bool) -> List<Run> {
   ]
 }
 
-// The sugar that it takes to keep up the pace of every shoot for a second.
+// The sugar that it takes to keep up the pace of every moving tip for a second, whether or not the
+// plant has that much.
 fn upkeep(vine: Plant) -> Int {
   var total = 0
   for i, shoot in vine.shoots {
-    if shoot.pace is :rest or shoot.is_waiting(is_steered: i == vine.steered) { continue }
+    is_waiting = shoot.is_waiting(is_steered: i == vine.steered)
+    if shoot.pace is :rest or is_waiting or vine.is_saving(i) { continue }
     total += shoot.pace.segment_price * sky.ticks_per_second / shoot.pace.ticks_per_segment
   }
 
