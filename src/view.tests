@@ -643,3 +643,16 @@ test "the gauge shows no spending while the only shoot saves for a leaf" {
   expect sitting.screen().contains("sprint -115/s")
   expect sitting.type_keys("f").contains("sprint -0/s")
 }
+
+test "the arrow doesn't hide the mark at the root, on any heading" {
+  var sitting = Sitting { ..Sitting.new(), game: App.new(3) }
+  _ = sitting.type_keys(" ")
+  while sitting.vine().shoots[0].stem.load() < 10 { sitting.game.tick() }
+  _ = sitting.type_keys("s")
+  root = sitting.vine().shoots[0].stem.nodes[0]
+  for _ in 0..16 {
+    picture = sitting.type_keys("d").lines()[1..22].join("\n")
+    expect sitting.glyph_at(root) == '◆' and sitting.glyph_at(sitting.tip()) == '@'
+    expect picture.char_list().any(glyph => "↑↗→↘↓↙←↖".char_list().has(glyph))
+  }
+}
