@@ -1,7 +1,8 @@
+import random
 import extra/tui { Frame }
-import ./app { App }
+import ./app { App, ForestNumber }
 import ./forest { Forest }
-import ./helpers { Cells, piloted, saved_up }
+import ./helpers { Cells, key_sets, piloted, saved_up }
 import ./plant { Command }
 import ./space { step }
 
@@ -130,4 +131,35 @@ test "the mark is just where B then branches" {
   game.command(:branch)
   base = game.race.plants[0].shoots[1].stem.nodes[0]
   expect cells.at(lens.dot_of(base)).glyph == '◆' and (base.y > 0) == has_gripped
+}
+
+fn expect_marks_in_view(race: Round, size: (Int, Int)) {
+  view = Camera.new(size.0, size.1)
+  var picture = Canvas.new(size.0, size.1, (_, _) => rgb(0)), frame = Frame.new(size)
+  draw_live(edit picture, view, race)
+  picture.show(edit frame)
+
+  (vine, cells) = (race.plants[0], Cells.new(frame))
+  stem = vine.steered_shoot().stem
+  expect cells.at(view.dot_of(stem.tip())).glyph == '@'
+
+  // Only a tip may take the place of the fork's mark.
+  at_fork = cells.at(view.dot_of(stem.fork())).glyph
+  expect vine.shoots.size == 5 or "◆@12345IBF".char_list().has(at_fork)
+  expect frame.text().char_list().count(glyph => arrows.has(glyph)) == 1
+}
+
+test "whatever is pressed, the @, the arrow and the fork's mark are in view on every heading" {
+  (number, keys, size) = (ForestNumber(each(1..=4)), each(key_sets), each((50, 20), (80, 21)))
+  var game = App.new(number), rng = random.new(number)
+  game.resume()
+  for tick in 0..600 {
+    if rng.chance(0.1) { game.command(keys[rng.below(keys.size)]) }
+    game.tick()
+    if tick % 20 != 0 { continue }
+    for _ in 0..space.heading_count {
+      game.command(:turn_right)
+      expect_marks_in_view(game.race, size)
+    }
+  }
 }
