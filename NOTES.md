@@ -54,7 +54,7 @@ None.
 - A tip that meets the roof, the floor or a side turns to slide along it. It comes right down onto the floor first, so it takes root there.
 - A rival gives at most five commands a second. Ivy is steady, Bindweed takes on more weight than it can bear, and Fig unfolds a leaf for any gain. One with no good trip makes for the nearest bark, but in the last 30 seconds it may stay put.
 - Places go by the exact count of rays, and plants that tie share a place. Shares are rounded separately, so they may not add up to 100.
-- The arrow stops at the floor and the sides, and goes beside the tip if there's no room ahead.
+- The arrow stops at the floor and the sides, and moves sideways if a tip or the ◆ is in its place.
 - The screen shows sugar in tens: a ray earns 2 of those a second.
 - N goes to the forest with the next number. R and N do nothing in mid-race, Alt with a key counts as Esc alone, and no key that plays the game dismisses the portrait.
 - Everything fits 80 by 24, and the shares, the clock and the gauges fit 50 columns, by leaving out names, units and bars. The pause box covers none of those.

@@ -5,7 +5,7 @@ import ./light { Blade }
 import ./plant { Plant }
 import ./round { Round }
 import ./shoot { Shoot }
-import ./space
+import ./space { Point }
 import ./stem { Side }
 
 // In the order of a round's plants. `ink` is for drawing on paper.
@@ -55,7 +55,7 @@ pub fn draw_live(edit picture: Canvas, lens: Camera, race: Round) {
     draw_leaf(edit picture, lens, blade, if lit.has(i) { color } else { color.mix(gloom, 0.55) })
   }
 
-  draw_hints(edit picture, lens, race.plants[Int(Vine.player)])
+  draw_hints(edit picture, lens, race)
   for who, each in reverse race.plants { draw_tips(edit picture, lens, each, Vine.all[who]) }
 }
 
@@ -72,18 +72,21 @@ fn draw_tips(edit picture: Canvas, lens: Camera, vine: Plant, look: Vine) {
 }
 
 // Shows the player what the keys would do.
-fn draw_hints(edit picture: Canvas, lens: Camera, vine: Plant) {
+fn draw_hints(edit picture: Canvas, lens: Camera, race: Round) {
+  vine = race.plants[Int(Vine.player)]
   shoot = vine.steered_shoot()
   (tip_x, tip_y) = lens.dot_of(shoot.stem.tip())
   side = shoot.stem.next_side()
   picture.mark(tip_x + if side is :left { -2 } else { 2 }, tip_y, bud_mark(side), white)
 
+  var marked = race.plants.flat_map(each => each.shoots.map(other => other.stem.tip()))
   if vine.branch_price() is not none {
     (x, y) = lens.dot_of(shoot.stem.fork())
     picture.mark(x, y, fork_mark, white)
+    marked.push(shoot.stem.fork())
   }
 
-  draw_aim(edit picture, lens, shoot)
+  draw_aim(edit picture, lens, shoot, marked)
 }
 
 pub fn draw_stem(edit picture: Canvas, lens: Camera, shoot: Shoot, held: Rgb, loose: Rgb) {
@@ -116,15 +119,19 @@ pub fn draw_leaf(edit picture: Canvas, lens: Camera, blade: Blade, color: Rgb) {
 
 const arrows = ['↑', '↗', '→', '↘', '↓', '↙', '←', '↖']
 
-// An arrow ahead of the tip shows where it's going. Its place is finer than its shape.
-fn draw_aim(edit picture: Canvas, lens: Camera, shoot: Shoot) {
+// An arrow ahead of the tip shows where it's going. Its place is finer than its shape. It keeps out
+// of the cells of the `marked` places, which include the tip.
+fn draw_aim(edit picture: Canvas, lens: Camera, shoot: Shoot, marked: [Point]) {
   (tip, (across, up)) = (shoot.stem.tip(), space.stride(shoot.heading))
-  (tip_x, tip_y) = lens.dot_of(tip)
+  taken = marked.map(place => lens.dot_of(place)).map(((x, y)) => (x / 2, y / 4))
 
-  // It stops at the floor and the sides. If that's in the tip's own cell, it goes in the next one.
+  // It stops at the floor and the sides. If that cell is taken, it goes in the next free one.
   (x, y) = lens.dot((tip.x + 6 * across).clamp(0, space.width), max(tip.y + 6 * up, 0))
-  is_covered = (x / 2, y / 4) == (tip_x / 2, tip_y / 4)
-  aside = if not is_covered { 0 } else if tip.x < space.width / 2 { 2 } else { -2 }
+  var column = x / 2
+  while taken.has((column, y / 4)) {
+    column += if tip.x < space.width / 2 { 1 } else { -1 }
+  }
+
   arrow = if shoot.heading % 2 == 0 { shoot.heading / 2 } else { shoot.heading / 4 * 2 + 1 }
-  picture.mark(x + aside, y, arrows[arrow], white)
+  picture.mark(2 * column, y, arrows[arrow], white)
 }

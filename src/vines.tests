@@ -83,7 +83,7 @@ test "wherever the tip is and whichever way it points, nothing hides the arrow" 
   for _ in 0..space.heading_count {
     _ = vine.obey(:turn_right, Forest { center: 80 * step })
     var picture = Canvas.new(size.0, size.1, (_, _) => rgb(0)), frame = Frame.new(size)
-    draw_aim(edit picture, view, vine.steered_shoot())
+    draw_aim(edit picture, view, vine.steered_shoot(), [vine.steered_shoot().stem.tip()])
     picture.show(edit frame)
 
     // The tip's own cell is covered by its letter, and the soil by a warning.
