@@ -564,13 +564,13 @@ fn shows_steered_tip(screen: Str) -> Bool {
   screen.lines()[1..].any(line => line.contains("@") and not line.contains("green @"))
 }
 
-fn shows_standings_and_gauges(screen: Str, rows: Int) -> Bool {
+fn Sitting.shows_standings_and_gauges(self, screen: Str, rows: Int) -> Bool {
   (top, gauges) = (screen.lines()[0], screen.lines()[rows - 2])
   top.count("%") == 4
     and top.contains("Gap shuts in ")
     and gauges.starts_with(" Sugar ")
     and gauges.contains("/28")
-    and gauges.contains("◆")
+    and gauges.contains(if @vine().shoots.size == 5 { "full" } else { "◆" })
 }
 
 test "in a slightly small window, neither the welcome nor a refusal covers the @" {
@@ -579,7 +579,7 @@ test "in a slightly small window, neither the welcome nor a refusal covers the @
   var sitting = Sitting.new(columns, rows)
   screen = sitting.type_keys(keys)
   expect screen.contains(words) and shows_steered_tip(screen)
-  expect shows_standings_and_gauges(screen, rows)
+  expect sitting.shows_standings_and_gauges(screen, rows)
 }
 
 type Columns = Int where 50 <= it <= 250
@@ -588,14 +588,14 @@ type Rows = Int where 23 <= it <= 70
 fn expect_welcome_beside_tip(edit sitting: Sitting, rows: Int) {
   screen = sitting.screen()
   expect screen.contains("Race for the Gap") and screen.contains("Space starts forest")
-  expect shows_steered_tip(screen) and shows_standings_and_gauges(screen, rows)
+  expect shows_steered_tip(screen) and sitting.shows_standings_and_gauges(screen, rows)
 }
 
 // Shoot 1 can never be cut, so there's always a refusal to be had.
 fn expect_warning_beside_tip(edit sitting: Sitting, rows: Int) {
   screen = sitting.type_keys("1x")
   expect screen.contains("can't be cut")
-  expect shows_steered_tip(screen) and shows_standings_and_gauges(screen, rows)
+  expect shows_steered_tip(screen) and sitting.shows_standings_and_gauges(screen, rows)
 }
 
 test "on every screen that's only just large enough, no words cover the @, even on the floor" {
