@@ -35,6 +35,7 @@ These hold for every plant, whether it's yours or a rival's. The race moves in t
 - **Light.** A plant is fed by exactly the rays that meet one of its leaves first, and no ray is counted twice. That covers where each leaf lies as it opens, and which of two at the same height is on top. The gap's rays are evenly spaced across the open gap, and fan out from the sun. The weak rays come straight down, evenly spaced across the forest.
 - **Sugar.** A plant is never in debt, and can always afford a grip for every loose tip at once. Ten rays earn one sugar, as the screen counts it. A plant pays the exact price of each segment, leaf, grip and branch. No segment or leaf is free, and a faster pace costs more for each segment.
 - **Growth.** In a tick, a shoot grows one thing at most: a leaf if one was asked for, or else a segment if its pace says so. The steered shoot is served first, and then the others by number. Each grows as soon as there's sugar for it and for those before it, with a grip to spare for every shoot. A shoot's leaves come out on alternate sides, starting on the right, and are kept apart and away from its base. A tip turns only when it's steered, or has no room.
+- **Saving.** A shoot counts as saving just when it has asked for a leaf that it wouldn't get in a tick without light. What the warnings and the gauge make of that is only tested.
 - **Branching.** A branch costs 30, 60, 120 or 240. It's refused just when the plant has five shoots, or paying wouldn't leave a grip's price for each, counting the new one. The new shoot starts at the steered shoot's last grip on bark, or else at its base. Taking root on the floor doesn't move that place. It has no length, points straight up at a creep, and becomes the steered one. It never comes away from where it branched.
 - **Pruning.** A cut is refused just for shoot 1, or when it would leave another shoot with no older one to grow from. Otherwise the steered shoot goes, the others stay as they were and in order, and shoot 1 is steered. The plant keeps its sugar and the light that it has caught. A leaf that's cut off feeds nothing and shades nothing.
 - **Steering.** Choosing a shoot changes nothing else. Turning, the pace, a grip and a leaf change no shoot but the steered one. A shoot that's left alone keeps its pace, and never asks for a grip or a leaf. It stops lengthening while it weighs 24 or more, or while its tip is on the floor and it's heading level or downward, so it never crawls along the floor. A leaf that it was saving for still comes, even if that makes it sag.
@@ -42,6 +43,7 @@ These hold for every plant, whether it's yours or a rival's. The race moves in t
 - **Grips.** A loose shoot gets a new grip just when it touches the floor, or is steered and asks for one with bark in reach. A tip that's already holding on, even to the floor, can't grip again until it has grown. A tip that the floor turns to slide along it has taken root.
 - **Fair play.** All four start as the same seedling. A command changes no other plant. One that's refused changes nothing, and the reason that's given is true. Your commands go to your plant, and no others do. A rival gives at most five commands in twenty ticks, counting branching and changing shoots.
 - **The gap** narrows on every tick, and is shut just when the time is up. The round ends then and not before. During a pause, and after the end, no tick or command changes the race.
+- **Waiting for the terminal.** The screen's code never moves the race on while it's told that the terminal is behind. Noticing that it's behind is only tested, on simulated terminals and a real one.
 - **Shares.** A plant's share is the rays that it caught out of all that fell, to the nearest percent. Its place is one more than the number of plants that caught more. If one plant caught the most, the portrait's verdict names it. The verdict is "You won the gap!" only if you alone caught the most.
 - **No crash in the rules.** Neither a tick of a round nor a plant's command can panic while the gap is open.
 - **The scenery** that's kept between frames is just what painting it afresh would give, and the same scene is never painted twice running.
@@ -49,7 +51,7 @@ These hold for every plant, whether it's yours or a rival's. The race moves in t
 ## What's only tested
 - **The numbers in those rules:** the prices of segments, leaves and grips, the speeds of the paces, the exact weights and the limit, and that a sag is fast enough to matter.
 - **Some of their geometry:** where the sun is, that a round has no rays but those two kinds, which way each heading points, where a step lands on the floor, and which way a blocked tip turns. Whether bark is in reach is tested against a slow model.
-- **The keys and the screen:** what each key does, the clock's rate, the standings, gauges and warnings, the picture of the race with its marks, and the portrait, including the wording of a tie. That the race waits for a slow terminal is tested on simulated ones and a real one. That the race keeps time on a large terminal while a key is held is tested by slow/held_keys.py, which is run by hand.
+- **The keys and the screen:** what each key does, the clock's rate, the standings, gauges and warnings, the picture of the race with its marks, that no words cover the `@`, and the portrait, including the wording of a tie. That the race keeps time on a large terminal while a key is held is tested by slow/held_keys.py, which is run by hand.
 - **The game as a contest:** the forests and seedbeds, the rivals' choices and the balance.
 
 Indexes, arithmetic and each `require` and `where` are checked at run time where the compiler couldn't prove them safe. The proofs don't rule out a panic in making a forest, in a rival's choices or in the drawing.
