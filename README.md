@@ -8,7 +8,7 @@ A game for the terminal. A giant tree has fallen, and your vine and three rivals
 
 It needs a font with Braille characters, and looks best in true color at 80 by 24 or larger. On any screen of at least 50 columns and 23 rows, neither the welcome nor a warning covers your `@`. Below 80 columns, long lines may lose their ends.
 
-If the terminal is slow or stalls, the race waits for it, and doesn't hurry afterward. Output that's already on its way can't be helped: the race runs on until the buffers between the game and your screen are full, and you see that part late. A second of the race is about 130 KB at 80 by 24 in true color, and less with fewer colors. A local terminal's buffer holds under a second of it, but ssh or tmux may take much more.
+If the terminal is slow or stalls, the race waits for it, and doesn't hurry afterward. Output that's already on its way can't be helped: the race runs on until the buffers between the game and your screen are full, and you see that part late. A second of the race is about 150 KB at 80 by 24 in true color, and less with fewer colors. A local terminal's buffer holds under a second of it, but ssh or tmux may take much more.
 
 | Key | What it does |
 |-|-|
@@ -51,7 +51,7 @@ These hold for every plant, whether it's yours or a rival's. The race moves in t
 ## What's only tested
 - **The numbers in those rules:** the prices of segments, leaves and grips, the speeds of the paces, the exact weights and the limit, and that a sag is fast enough to matter.
 - **Some of their geometry:** where the sun is, that a round has no rays but those two kinds, which way each heading points, where a step lands on the floor, and which way a blocked tip turns. Whether bark is in reach is tested against a slow model.
-- **The keys and the screen:** what each key does, the clock's rate, the standings, gauges and warnings, the picture of the race with its marks, that no words cover the `@`, and the portrait, including the wording of a tie. That the race keeps time on a large terminal while a key is held is tested by slow/held_keys.py, which is run by hand.
+- **The keys and the screen:** what each key does, the clock's rate, the standings, gauges and warnings, the picture of the race with its marks, that the welcome and the warnings keep off the `@`, and the portrait, including the wording of a tie. That the race keeps time on a large terminal while a key is held is tested by slow/held_keys.py, which is run by hand.
 - **The game as a contest:** the forests and seedbeds, the rivals' choices and the balance.
 
 Indexes, arithmetic and each `require` and `where` are checked at run time where the compiler couldn't prove them safe. The proofs don't rule out a panic in making a forest, in a rival's choices or in the drawing.
