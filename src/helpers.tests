@@ -26,6 +26,10 @@ pub const commands: List<Command> = growing_commands + [:prune]
 // What to press at random. Pruning keeps a plant small, so some runs go without it.
 pub const key_sets: List<List<Command>> = [growing_commands, commands]
 
+pub const names = ["You", "Ivy", "Bindweed", "Fig"]
+
+pub fn rounded_percent(part: Int, whole: Int) -> F64 { (100.0 * F64(part) / F64(whole)).round() }
+
 // Plays a round with a rival's mind at the keys, to its end or for this many ticks.
 pub fn piloted(number: ForestNumber, ticks: Int = sky.round_ticks) -> App {
   var game = App.new(number), rng = random.new(number)

@@ -1,49 +1,8 @@
 import ./app { ForestNumber, Phase, player }
-import ./helpers { piloted, saved_up }
-import ./plant { Command, Plant }
+import ./helpers { names, piloted, rounded_percent, saved_up }
+import ./plant { Command }
+import ./sitting { Sitting }
 import ./space { Point }
-
-const names = ["You", "Ivy", "Bindweed", "Fig"]
-
-fn rounded_percent(part: Int, whole: Int) -> F64 { (100.0 * F64(part) / F64(whole)).round() }
-
-// A game on a screen, with no terminal.
-type Sitting {
-  game: App,
-  session: ui.Session,
-  backdrop: Backdrop = Backdrop.new(),
-  support: ColorSupport = :true_color,
-}
-
-fn Sitting.new(columns: Int = 80, rows: Int = 24) -> Sitting {
-  Sitting { game: App.new(1), session: ui.Session.new((columns, rows)) }
-}
-
-fn Sitting.vine(self) -> read Plant { @game.race.plants[player] }
-
-fn Sitting.frame(edit self) -> Frame {
-  @session.render((edit provider) => with ui.View = edit provider {
-    show(edit @game, edit @backdrop, @support, has_caught_up: true)
-  })
-}
-
-fn Sitting.screen(edit self) -> Text { @frame().text() }
-
-fn Sitting.color_of(edit self, text: Str) -> tui.Color? {
-  @frame().runs().flat_map(row => row).first_where(run => run.text.contains(text))?.style.color
-}
-
-fn Sitting.type_keys(edit self, keys: Str) -> Text {
-  @session.send_keys(keys)
-  @screen()
-}
-
-fn Sitting.wait(edit self, ticks: Int) {
-  for _ in 0..ticks {
-    @session.advance(50ms)
-    _ = @screen()
-  }
-}
 
 test "nothing grows before the start or during a pause" {
   var sitting = Sitting.new()
@@ -53,8 +12,7 @@ test "nothing grows before the start or during a pause" {
   sitting.wait(3)
   _ = sitting.type_keys("pdd")
   sitting.wait(5)
-  expect sitting.game.race.sky.now == 3
-    and sitting.game.race.plants[player].steered_shoot().heading == 0
+  expect sitting.game.race.sky.now == 3 and sitting.vine().steered_shoot().heading == 0
   _ = sitting.type_keys("p")
   sitting.wait(2)
   expect sitting.game.race.sky.now == 5
@@ -64,8 +22,8 @@ test "arrows and letters steer and set the pace, even with Caps Lock on" {
   var sitting = Sitting.new()
   keys = each("\x1b[D\x1b[D\x1b[C\x1b[A\x1b[A\x1b[B", "aadwws", "AADWWS")
   expect sitting.type_keys(" " + keys).contains("↖")
-  expect sitting.game.race.plants[player].steered_shoot().heading == 15
-    and sitting.game.race.plants[player].steered_shoot().pace is :climb
+  expect sitting.vine().steered_shoot().heading == 15
+    and sitting.vine().steered_shoot().pace is :climb
 }
 
 test "f unfolds a leaf" {
@@ -74,7 +32,7 @@ test "f unfolds a leaf" {
   sitting.wait(12)
   _ = sitting.type_keys(each("f", "l"))
   sitting.wait(1)
-  expect sitting.game.race.plants[player].steered_shoot().stem.leaves.size == 2
+  expect sitting.stem().leaves.size == 2
 }
 
 test "a slip of the finger doesn't throw a race away" {
@@ -121,7 +79,7 @@ test "every key does what it should in every phase, and nothing else" {
 
   now = game.race.sky.now
   for key in ["p", "q", "\x1b", " ", "\r", "r", "n", "a", "f", "b", "\t", "1", "x", "z"] {
-    var sitting = Sitting { ..Sitting.new(), game }
+    var sitting = Sitting.of(game)
     _ = sitting.type_keys(key)
     expect sitting.session.has_quit() == (outcome(phase, key) is :quits)
     expect (sitting.game.phase, sitting.game.number, sitting.game.race.sky.now)
@@ -174,7 +132,7 @@ test "the gauges show sugar, pace and weight" {
 
 test "the standings show each plant's own share, and pick out the leader" {
   (number, ticks, seconds) = each((2, 600, 60), (4, 1201, 30), (6, 1799, 1))
-  var sitting = Sitting { ..Sitting.new(), game: piloted(ForestNumber(number), ticks) }
+  var sitting = Sitting.of(piloted(ForestNumber(number), ticks))
   race = sitting.game.race
   shares = race.plants.map(vine => rounded_percent(vine.caught, race.rays_fallen))
   expect shares.count(share => share == shares[player]) == 1  // So a mix-up would show.
@@ -187,7 +145,9 @@ test "the standings show each plant's own share, and pick out the leader" {
   leader = race.plants.find_max_by(vine => vine.caught) else panic("no plants")
   expect sitting.frame().runs()[0].filter(run => run.style.reverse).map(run => run.text)
     == [" {labels[leader]} "]
-  for who, look in vines.Vine.all { expect sitting.color_of(labels[who]) == look.color.color() }
+  for who, look in vines.Vine.all {
+    expect sitting.style_of(labels[who]).color == look.color.color()
+  }
 }
 
 test "nobody leads before the first ray" {
@@ -196,7 +156,7 @@ test "nobody leads before the first ray" {
 }
 
 test "in mid-race, the gauges are the player's, and the income is what it goes on to catch" {
-  var sitting = Sitting { ..Sitting.new(), game: piloted(each(2, 3, 6), 500) }
+  var sitting = Sitting.of(piloted(each(2, 3, 6), 500))
   screen = sitting.screen()
   before = copy sitting.game.race.plants
   sitting.game.tick()
@@ -258,8 +218,8 @@ test "the weight gauge goes from green to yellow to red" {
   (load, color) = each((20, tui.Color.green), (21, :yellow), (28, :yellow), (29, :red))
   var sitting = Sitting.new()
   _ = sitting.type_keys(" ")
-  while sitting.game.race.plants[player].steered_shoot().stem.load() < load { sitting.game.tick() }
-  expect sitting.color_of("{load}/28") == color
+  while sitting.stem().load() < load { sitting.game.tick() }
+  expect sitting.style_of("{load}/28").color == color
 }
 
 test "with few colors or none, sunlight is shown as motes" {
@@ -294,7 +254,7 @@ test "a round ends with the portrait, which stray taps don't dismiss" {
 test "the portrait names the plant that caught the most, whichever that is" {
   var winners = Set<Int>()
   for number in 15..27 {
-    var sitting = Sitting { ..Sitting.new(), game: piloted(ForestNumber(number)) }
+    var sitting = Sitting.of(piloted(ForestNumber(number)))
     winner = sitting.game.race.plants.find_max_by(vine => vine.caught) else panic("no plants")
     ending = if winner == 0 { "!" } else { " " }
     expect sitting.screen().contains("Forest {number}: {names[winner]} won the gap{ending}")
@@ -305,7 +265,7 @@ test "the portrait names the plant that caught the most, whichever that is" {
 }
 
 test "each row of the portrait is about its own plant, and the rest fell to the floor" {
-  var sitting = Sitting { ..Sitting.new(), game: piloted(each(2, 3)) }
+  var sitting = Sitting.of(piloted(each(2, 3)))
   screen = sitting.screen()
   race = sitting.game.race
   most = race.plants.map(vine => vine.caught).max() else panic("no plants")
@@ -341,16 +301,14 @@ test "the arrow is still shown when the tip is on the floor and points down" {
   var sitting = Sitting.new()
   _ = sitting.type_keys(" dddddddd")
   sitting.wait(3 * 8)
-  expect sitting.game.race.plants[player].steered_shoot().stem.tip().y == 0
+  expect sitting.tip().y == 0
   expect sitting.screen().lines()[1..22].any(row => row.contains("↓"))
 }
 
 test "a sagging player whose tip is waiting for a leaf is told how to call it off" {
   var sitting = Sitting.new()
   _ = sitting.type_keys(" ww")
-  while not sitting.game.race.plants[player].steered_shoot().stem.is_overloaded() {
-    sitting.game.tick()
-  }
+  while not sitting.stem().is_overloaded() { sitting.game.tick() }
 
   screen = sitting.type_keys("f")
   expect screen.contains("Too heavy") and screen.contains("F calls")
@@ -360,13 +318,13 @@ test "at a creep, the player isn't told that a slower pace goes farther" {
   var sitting = Sitting.new()
   _ = sitting.type_keys(" ww")
   sitting.wait(30)
-  while sitting.game.race.plants[player].sugar >= 140 { sitting.game.tick() }
+  while sitting.vine().sugar >= 140 { sitting.game.tick() }
   screen = sitting.type_keys("ss")
   expect screen.contains("Short of sugar") and not screen.contains("slower pace")
 }
 
 test "B branches until the sugar runs out, and Tab and the digits choose a shoot" {
-  var sitting = Sitting { ..Sitting.new(), game: App.new(each(0, 1, 2)) }
+  var sitting = Sitting.of(App.new(each(0, 1, 2)))
   expect sitting.type_keys(" ").contains("Sugar 143 ")
   expect sitting.type_keys("b").contains("Sugar 113 ") and sitting.screen().contains(" 0/28")
   expect sitting.vine().steered == 1
@@ -382,7 +340,7 @@ test "B branches until the sugar runs out, and Tab and the digits choose a shoot
 }
 
 test "each of five shoots has its digit, and B says why there's no sixth" {
-  var sitting = Sitting { ..Sitting.new(), game: saved_up(4800) }
+  var sitting = Sitting.of(saved_up(4800))
   expect sitting.type_keys("bbbbb").contains("You already have five shoots.")
   expect sitting.screen().contains("Branch full")
   for number in 1..=5 {
@@ -406,7 +364,7 @@ test "a refusal is dropped once another shoot is steered" {
 }
 
 test "the welcome and the line of keys explain branching and pruning, and leave the seedling in view" {
-  var sitting = Sitting { ..Sitting.new(), game: App.new(each(0, 1, 2, 3)) }
+  var sitting = Sitting.of(App.new(each(0, 1, 2, 3)))
   lines = sitting.screen().lines().map(line => "{line}")
   expect lines.any(line => line.contains("Branch at the ◆, your last grip on bark, for 30 sugar"))
   expect lines.any(line => line.contains("Steer the next shoot, or pick one with 1 to 5"))
@@ -416,7 +374,7 @@ test "the welcome and the line of keys explain branching and pruning, and leave 
 }
 
 test "X cuts the steered shoot for free, and says why it won't cut shoot 1" (number: ForestNumber) {
-  var sitting = Sitting { ..Sitting.new(), game: App.new(number) }
+  var sitting = Sitting.of(App.new(number))
   expect sitting.type_keys(" ").contains("Sugar 143 ")
   expect sitting.type_keys("b").contains("Sugar 113 ")
   expect sitting.type_keys("pxp").contains("Branch ◆ 60") and sitting.vine().shoots.size == 2
@@ -441,7 +399,7 @@ test "X names the shoot that has to be cut first" {
 }
 
 test "once a sagging shoot is cut, its warning is gone and the gauges are shoot 1's" {
-  var sitting = Sitting { ..Sitting.new(), game: saved_up(3000) }
+  var sitting = Sitting.of(saved_up(3000))
   _ = sitting.type_keys("bw")
   while not sitting.vine().shoots[1].stem.is_overloaded() { sitting.game.tick() }
   expect sitting.type_keys("1").contains("Shoot 2 sags!")
@@ -452,7 +410,7 @@ test "once a sagging shoot is cut, its warning is gone and the gauges are shoot 
 }
 
 test "the gauges show the price of each branch, which stands out when it can be paid" {
-  var sitting = Sitting { ..Sitting.new(), game: saved_up(4700) }
+  var sitting = Sitting.of(saved_up(4700))
   for price in [30, 60, 120, 240] {
     expect sitting.screen().lines()[22].trim_end().ends_with("Branch ◆ {price}")
     run = sitting.frame().runs()[22].first_where(each => each.text.contains("◆"))
@@ -487,7 +445,7 @@ test "a mark beside the tip shows which side the next leaf comes out on" {
     sitting.wait(3 * 8)
     screen = sitting.type_keys("f")
     sitting.wait(1)
-    leaf = sitting.vine().steered_shoot().stem.leaves.last() else panic("no leaf")
+    leaf = sitting.stem().leaves.last() else panic("no leaf")
     expect leaf.opened == sitting.game.race.sky.now
     (beside_tip, in_keys) = if leaf.side is :left { ("‹@", "leaf‹") } else { ("@›", "leaf›") }
     expect screen.contains(beside_tip) and screen.contains(in_keys)
@@ -495,7 +453,7 @@ test "a mark beside the tip shows which side the next leaf comes out on" {
 }
 
 test "the pause box covers neither the standings and the clock, nor the gauges" {
-  var sitting = Sitting { ..Sitting.new(each(50, 80, 200)), game: piloted(2, 600) }
+  var sitting = Sitting.of(piloted(2, 600), each(50, 80, 200))
   (racing, paused) = (sitting.screen(), sitting.type_keys("p"))
   expect paused.contains("Paused") and paused.contains("P carry on")
   for row in [0, 22, 23] { expect paused.lines()[row] == racing.lines()[row] }
@@ -506,7 +464,7 @@ test "from 50 columns up, no share, gauge or clock is cut off" {
   for order in [Command.branch, :branch, :branch, :pick(0)] { game.command(order) }
   race = game.race
   for columns in 50..=81 {
-    var sitting = Sitting { ..Sitting.new(columns), game }
+    var sitting = Sitting.of(game, columns)
     screen = sitting.screen()
     (top, gauges) = (screen.lines()[0], screen.lines()[22])
     expect not top.contains("…") and not gauges.contains("…") and top.contains("Gap shuts in ")
@@ -520,15 +478,13 @@ test "from 50 columns up, no share, gauge or clock is cut off" {
   }
 }
 
-fn Sitting.tip(self) -> Point { @vine().steered_shoot().stem.tip() }
-
 fn Sitting.glyph_at(edit self, place: Point) -> Char {
   (x, y) = Camera.new(80, 21).dot_of(place)
   @screen().lines()[1 + y / 4].char_list()[x / 2]
 }
 
 test "after a fall, B goes back to the trunk, and the fallen shoot waits until it's steered" {
-  var sitting = Sitting { ..Sitting.new(), game: saved_up(6000) }
+  var sitting = Sitting.of(saved_up(6000))
   trunks = sitting.game.race.forest.limbs.filter(limb => limb.wood is :trunk)
   trunk = trunks.min_by(limb => limb.clearance(sitting.tip())) else panic("no trunks")
   slant = if trunk.from.x < sitting.tip().x { "aa" } else { "dd" }
@@ -617,7 +573,7 @@ test "from 50 by 23 up, no words cover the @, wherever it has got to" (
   rows: Rows,
   ticks: u8,
 ) {
-  var sitting = Sitting { ..Sitting.new(columns, rows), game: App.new(number) }
+  var sitting = Sitting.of(App.new(number), columns, rows)
   expect_welcome_beside_tip(edit sitting, rows)
   sitting.game = piloted(number, 4 * Int(ticks))
   expect_warning_beside_tip(edit sitting, rows)
@@ -645,7 +601,7 @@ test "the gauge shows no spending while the only shoot saves for a leaf" {
 }
 
 test "the arrow doesn't hide the mark at the root, on any heading" {
-  var sitting = Sitting { ..Sitting.new(), game: App.new(3) }
+  var sitting = Sitting.of(App.new(3))
   _ = sitting.type_keys(" ")
   while sitting.vine().shoots[0].stem.load() < 10 { sitting.game.tick() }
   _ = sitting.type_keys("s")
