@@ -1,9 +1,6 @@
-import random
 import ./app { ForestNumber }
-import ./helpers { commands, key_sets, saved_up }
-import ./forest { Forest }
+import ./helpers { after_dark_tick, commands, key_sets, play_at_random, root, saved_up, tell }
 import ./plant { Command }
-import ./space { Point, step }
 
 // Returns the last sentence of a warning if it names shoots that are saving, and then the rest.
 fn split_saving(advice: Str) -> (Text, Text) {
@@ -13,13 +10,8 @@ fn split_saving(advice: Str) -> (Text, Text) {
 }
 
 test "whatever is pressed, a warning's advice can be followed, and helps" {
-  (number, keys) = (ForestNumber(each(1..=8)), each(key_sets))
-  var game = App.new(number), rng = random.new(number)
-  game.resume()
-  while game.phase is :racing {
-    if rng.chance(0.1) { game.command(keys[rng.below(keys.size)]) }
-    game.tick()
-    if game.refusal() is not none { continue }
+  play_at_random(ForestNumber(each(1..=8)), each(key_sets), chance: 0.1, game => {
+    if game.refusal() is not none { return }
 
     (vine, advice) = (game.race.plants[player], warning(game)?.text else "")
     expect advice.char_count() <= 78
@@ -37,35 +29,29 @@ test "whatever is pressed, a warning's advice can be followed, and helps" {
       expect vine.steered_shoot().pace.slower.segment_price
         < vine.steered_shoot().pace.segment_price
     }
-  }
+  })
 }
 
 test "whatever is pressed, a leaf that has to wait is announced, and no other is" {
   var announced = 0
   for number in 1..=48 {
-    var game = App.new(ForestNumber(number)), rng = random.new(number)
-    game.resume()
-    while game.phase is :racing {
-      if rng.chance(0.2) { game.command(commands[rng.below(commands.size)]) }
+    play_at_random(ForestNumber(number), commands, chance: 0.2, game => {
+      if game.phase is :finished { return }
       (vine, advice) = (game.race.plants[player], warning(game)?.text else "")
       is_outranked =
         game.refusal() is not none or advice.contains("Too heavy") or advice.contains("Saving up")
       (saving, _) = split_saving(advice)
 
       // It's what the plant would do with no more light that shows whether a leaf has to wait.
-      var unlit = copy vine
-      unlit.live(0, game.race.sky.now + 1)
-      for i, shoot in unlit.shoots {
+      for i, shoot in after_dark_tick(game).shoots {
         is_due = i != vine.steered and shoot.is_budding and not is_outranked
         expect saving.contains("{i + 1}") == is_due
         announced += Int(is_due)
       }
-
-      game.tick()
-    }
+    })
   }
 
-  expect announced >= 1000
+  expect announced >= 1220
 }
 
 fn App.grow_to(edit self, weight: Int) {
@@ -107,27 +93,23 @@ test "when several shoots sag, the warning names each one that isn't steered" {
   expect warning(game)?.text == "Too heavy! Get to bark. Shoots 2, 3 sag too."
 }
 
-fn Plant.tell(edit self, orders: [Command]) {
-  for order in orders { expect @obey(order, Forest { center: 80 * step }) is none }
-}
-
 // Sprints the steered shoot to this weight, on no more light than it needs, and then rests it.
 fn Plant.grow_and_rest(edit self, weight: Int) {
-  @tell([:faster, :faster, :faster])
+  tell(edit self, [:faster, :faster, :faster])
   while @steered_shoot().stem.load() < weight {
     @live(max(@steered_shoot().price_due(is_steered: true) - @spare_sugar(), 0), 1)
   }
 
-  @tell([:slower, :slower, :slower])
+  tell(edit self, [:slower, :slower, :slower])
 }
 
 // A plant with resting shoots of these weights, and this much sugar as the screen counts it.
 fn resting_plant(weights: [Int], sugar: Int) -> Plant {
-  var vine = Plant.new(Point { x: 80 * step, y: 0 })
-  for _ in 1..weights.size { vine.tell([:slower, :branch]) }
-  vine.tell([:slower])
+  var vine = Plant.new(root)
+  for _ in 1..weights.size { tell(edit vine, [:slower, :branch]) }
+  tell(edit vine, [:slower])
   for i, weight in weights {
-    vine.tell([:pick(i)])
+    tell(edit vine, [:pick(i)])
     vine.grow_and_rest(weight)
   }
 
@@ -137,59 +119,54 @@ fn resting_plant(weights: [Int], sugar: Int) -> Plant {
 
 test "a shoot that's saving for a leaf is named once it's left, until the leaf is called off" {
   var vine = resting_plant([26, 0], sugar: 20)
-  vine.tell([:pick(0), :leaf])
+  tell(edit vine, [:pick(0), :leaf])
   expect plant_warning(vine)?.text == "Saving up for a leaf. F calls it off."
-  vine.tell([:pick(1)])
+  tell(edit vine, [:pick(1)])
   expect plant_warning(vine) == Run { text: "Shoot 1 is saving for a leaf.", style: caution }
-  vine.tell([:pick(0), :leaf, :pick(1)])
+  tell(edit vine, [:pick(0), :leaf, :pick(1)])
   expect plant_warning(vine) is none
 }
 
 test "shoots that are saving take the place of Short of sugar, and yield to the steered one's leaf" {
   var vine = resting_plant([10, 3, 3], sugar: 20)
-  vine.tell([:pick(1), :faster, :faster, :faster])
+  tell(edit vine, [:pick(1), :faster, :faster, :faster])
   expect plant_warning(vine)?.text == "Short of sugar. A slower pace goes farther on less."
-  vine.tell([:pick(0), :leaf, :pick(2), :leaf, :pick(1)])
+  tell(edit vine, [:pick(0), :leaf, :pick(2), :leaf, :pick(1)])
   expect plant_warning(vine)?.text == "Shoots 1, 3 are saving for leaves."
-  vine.tell([:leaf])
+  tell(edit vine, [:leaf])
   expect plant_warning(vine)?.text == "Saving up for a leaf. F calls it off."
 }
 
 test "a shoot that's saving is named after one that sags" {
   var vine = resting_plant([10, 0, 29], sugar: 20)
-  vine.tell([:pick(0), :leaf, :pick(1), :faster, :faster, :faster])
+  tell(edit vine, [:pick(0), :leaf, :pick(1), :faster, :faster, :faster])
   expect plant_warning(vine)?.text == "Shoot 3 sags! Shoot 1 is saving for a leaf."
 }
 
 test "with sugar for only one of two leaves, the shoot that's served later is saving" {
   var vine = resting_plant([10, 0, 3], sugar: 43)
-  vine.tell([:pick(0), :leaf, :pick(2), :leaf, :pick(1)])
+  tell(edit vine, [:pick(0), :leaf, :pick(2), :leaf, :pick(1)])
   expect plant_warning(vine)?.text == "Shoot 3 is saving for a leaf."
 }
 
 test "the gauge leaves out a shoot that's saving, and counts the others even if they can't be paid" {
   var vine = resting_plant([7, 12], sugar: 12)
-  vine.tell([:pick(0), :faster, :pick(1), :faster, :faster, :faster])
+  tell(edit vine, [:pick(0), :faster, :pick(1), :faster, :faster, :faster])
   for (orders, reading) in [
     (List<Command>(), "-125/s"),
     ([:leaf], "-10/s"),
     ([:leaf], "-125/s"),
     ([:leaf, :pick(0)], "-10/s"),
   ] {
-    vine.tell(orders)
+    tell(edit vine, orders)
     expect pace_gauge(vine, has_room: true).last()?.text.trim_end() == reading
   }
 }
 
 test "whatever is pressed, the gauge counts just the shoots whose tips are on the move" {
-  (number, keys) = (ForestNumber(each(1..=8)), each(key_sets))
-  var game = App.new(number), rng = random.new(number)
-  game.resume()
-  while game.phase is :racing {
-    if rng.chance(0.2) { game.command(keys[rng.below(keys.size)]) }
-    vine = game.race.plants[player]
-    var unlit = copy vine
-    unlit.live(0, game.race.sky.now + 1)
+  play_at_random(ForestNumber(each(1..=8)), each(key_sets), chance: 0.2, game => {
+    if game.phase is :finished { return }
+    (vine, unlit) = (game.race.plants[player], after_dark_tick(game))
 
     // A tip that's on the move counts the ticks to its next segment, whether or not that's paid
     // for. One that only stops for a tick, to unfold a leaf that it can pay for, isn't saving.
@@ -204,6 +181,5 @@ test "whatever is pressed, the gauge counts just the shoots whose tips are on th
     }
 
     expect upkeep(vine) == expected
-    game.tick()
-  }
+  })
 }

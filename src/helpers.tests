@@ -1,9 +1,11 @@
 import random
 import extra/tui { Frame, Style }
 import ./app { App, ForestNumber, player }
-import ./plant { Command }
+import ./forest { Forest, Limb }
+import ./plant { Command, Plant }
 import ./rival { Rival }
 import ./sky
+import ./space { Point, roof, step }
 
 const growing_commands: List<Command> = [
   :turn_left,
@@ -30,6 +32,28 @@ pub const names = ["You", "Ivy", "Bindweed", "Fig"]
 
 pub fn rounded_percent(part: Int, whole: Int) -> F64 { (100.0 * F64(part) / F64(whole)).round() }
 
+pub const root = Point { x: 80 * step, y: 0 }
+pub const clearing = Forest { center: 80 * step }
+
+// A trunk stands right behind the root.
+pub const grove = Forest {
+  center: 80 * step,
+  limbs: [
+    Limb {
+      wood: :trunk,
+      from: root,
+      to: Point { x: root.x, y: roof },
+      from_radius: step,
+      to_radius: step,
+    },
+  ],
+}
+
+// Gives a plant in the grove these commands, none of which may be refused.
+pub fn tell(edit vine: Plant, orders: [Command]) {
+  for order in orders { expect vine.obey(order, grove) is none }
+}
+
 // Plays a round with a rival's mind at the keys, to its end or for this many ticks.
 pub fn piloted(number: ForestNumber, ticks: Int = sky.round_ticks) -> App {
   var game = App.new(number), rng = random.new(number)
@@ -41,6 +65,36 @@ pub fn piloted(number: ForestNumber, ticks: Int = sky.round_ticks) -> App {
   }
 
   game
+}
+
+// Plays a round in which one of the keys is pressed at random, with this chance in each tick. It
+// calls `check` at the start, and after every press and every tick.
+pub fn play_at_random(
+  number: ForestNumber,
+  keys: [Command],
+  chance: F64,
+  ticks: Int = sky.round_ticks,
+  check: fn(App),
+) {
+  var game = App.new(number), rng = random.new(number)
+  game.resume()
+  check(game)
+  for _ in 0..ticks {
+    if rng.chance(chance) {
+      game.command(keys[rng.below(keys.size)])
+      check(game)
+    }
+
+    game.tick()
+    check(game)
+  }
+}
+
+// The player's plant as it would be after a tick without light.
+pub fn after_dark_tick(game: App) -> Plant {
+  var vine = copy game.race.plants[player]
+  vine.live(0, game.race.sky.now + 1)
+  vine
 }
 
 // A race in which the player's seedling has rested until it has this much sugar, with time to

@@ -1,31 +1,9 @@
 import random
-import ./forest { Limb }
-import ./helpers
+import ./helpers { clearing, grove, root, tell }
 import ./space { step }
-
-const root = Point { x: 80 * step, y: 0 }
-const clearing = Forest { center: 80 * step }
-
-// A trunk stands right behind the seedling.
-const grove = Forest {
-  center: 80 * step,
-  limbs: [
-    Limb {
-      wood: :trunk,
-      from: root,
-      to: Point { x: root.x, y: space.roof },
-      from_radius: step,
-      to_radius: step,
-    },
-  ],
-}
 
 fn Plant.wait(edit self, ticks: Int, rays: Size = 0) {
   for _ in 0..ticks { @live(rays, 1) }
-}
-
-fn Plant.tell(edit self, commands: [Command]) {
-  for command in commands { expect @obey(command, grove) is none }
 }
 
 // The same plant, as if it had caught plenty of light and had just this much sugar left.
@@ -35,7 +13,7 @@ fn Plant.lengths(self) -> List<Int> { @shoots.map(each => each.stem.nodes.size -
 
 fn told(commands: [Command]) -> Plant {
   var plant = Plant.new(root)
-  plant.tell(commands)
+  tell(edit plant, commands)
   plant
 }
 
@@ -125,7 +103,7 @@ test "a vine that's steered down to the floor takes root, and isn't too heavy as
 test "a seedling can pay for two new shoots, which start at its root" {
   var plant = told([:turn_left, :faster])
   for (steered, sugar) in [(1, 1130), (2, 530)] {
-    plant.tell([:branch])
+    tell(edit plant, [:branch])
     sprout = plant.steered_shoot()
     expect plant.sugar == sugar and plant.steered == steered and plant.shoots.size == steered + 1
     expect sprout.stem.nodes == [root] and sprout.stem.load() == 0
@@ -144,9 +122,9 @@ test "a branch leaves a grip's price for every shoot, counting the new one" {
 
 test "480 sugar is just enough for five shoots, and nothing buys a sixth" {
   var plant = Plant.new(root).with_sugar(4800), poor = Plant.new(root).with_sugar(4799)
-  plant.tell([:branch; 4])
+  tell(edit plant, [:branch; 4])
   expect plant.sugar == 300 and plant.shoots.size == 5
-  poor.tell([:branch; 3])
+  tell(edit poor, [:branch; 3])
   expect poor.obey(:branch, grove) == :too_poor_to_branch(2700) and poor.shoots.size == 4
 
   plant = plant.with_sugar(each(300, 10_000))
@@ -167,7 +145,7 @@ test "a steered shoot that's saving for a leaf holds up the others" {
   (sugar, leaves, left) = each((369, 0, 369), (370, 1, 120))
   var plant = told([:branch])
   plant.wait(4 * 8 - 1)
-  plant.tell([:leaf, :slower])
+  tell(edit plant, [:leaf, :slower])
   plant = plant.with_sugar(sugar)
   plant.wait(1)
   expect plant.shoots[1].stem.leaves.size == leaves and plant.sugar == left
@@ -190,28 +168,28 @@ test "the other shoots are served by number, and a dear one holds up a cheap one
 test "after a fall, a branch starts at the last grip on bark" {
   var plant = Plant.new(root)
   plant.wait(7 * 8)
-  plant.tell([:grip, :turn_right, :turn_right, :turn_right, :turn_right])
+  tell(edit plant, [:grip, :turn_right, :turn_right, :turn_right, :turn_right])
   while plant.shoots[0].stem.tip().y > 0 { plant.wait(1, rays: 20) }
   expect plant.shoots[0].stem.load() == 0
 
   // The second has no grip of its own to branch from, so the third starts at its base.
-  plant.tell([:branch])
+  tell(edit plant, [:branch])
   plant.wait(16, rays: 20)
-  plant.tell([:branch])
+  tell(edit plant, [:branch])
   expect plant.shoots[each(1, 2)].stem.nodes[0] == Point { x: root.x, y: 10 * step }
 }
 
 test "a new shoot's first leaf is three segments out, on the right, whatever its parent's was" {
   var plant = Plant.new(root)
   plant.wait(3 * 8)
-  if each(false, true) { plant.tell([:leaf]) }
+  if each(false, true) { tell(edit plant, [:leaf]) }
   plant.wait(1)
-  plant.tell([:branch])
+  tell(edit plant, [:branch])
   plant.wait(2 * 8, rays: 20)
   expect plant.obey(:leaf, grove) == :leaf_too_near_base
   for ticks in [8, 1 + 3 * 8] {
     plant.wait(ticks, rays: 20)
-    plant.tell([:leaf])
+    tell(edit plant, [:leaf])
   }
 
   plant.wait(1)
@@ -222,9 +200,9 @@ test "a new shoot's first leaf is three segments out, on the right, whatever its
 test "a command acts on the steered shoot alone" {
   var plant = told([:branch, :branch]).with_sugar(1000)
   plant.wait(3 * 8)
-  plant.tell([:pick(1)])
+  tell(edit plant, [:pick(1)])
   before = copy plant.shoots
-  plant.tell([each(Command.turn_left, :turn_right, :faster, :slower, :grip, :leaf)])
+  tell(edit plant, [each(Command.turn_left, :turn_right, :faster, :slower, :grip, :leaf)])
   expect [0, 1, 2].map(i => plant.shoots[i] == before[i]) == [true, false, true]
 }
 
@@ -234,7 +212,7 @@ test "with only a grip's price for each of two loose tips, neither grows and bot
   plant = plant.with_sugar(120)
   plant.wait(100)
   expect plant.lengths() == [4, 1]
-  plant.tell([:grip, :next_shoot, :grip])
+  tell(edit plant, [:grip, :next_shoot, :grip])
   expect plant.sugar == 0 and plant.shoots.all(shoot => shoot.stem.load() == 0)
 }
 
@@ -244,7 +222,7 @@ test "a shoot that's left alone waits at a weight of 24, and grows on when it's 
   expect plant.shoots[0].stem.load() == 24 and plant.sugar == 450
   expect plant.shoots[0].stem.tip() == Point { x: root.x, y: 20 * step }
 
-  plant.tell([:pick(0)])
+  tell(edit plant, [:pick(0)])
   plant.wait(5 * 8)
   expect plant.shoots[0].stem.load() == 29 and plant.shoots[0].stem.tip().y == 25 * step
   plant.wait(1)
@@ -254,7 +232,7 @@ test "a shoot that's left alone waits at a weight of 24, and grows on when it's 
 test "a shoot that's waiting holds up no other" {
   var plant = told([:faster, :faster, :branch, :slower])
   plant.wait(17 * 2, rays: 100)
-  plant.tell([:branch, :pick(1)])
+  tell(edit plant, [:branch, :pick(1)])
   plant = plant.with_sugar(3 * grip_price + 40)
   plant.wait(8)
   expect plant.lengths() == [20, 0, 1]
@@ -263,8 +241,8 @@ test "a shoot that's waiting holds up no other" {
 test "left alone on the floor, a shoot waits unless it points up" {
   heading = each(0..space.heading_count)
   var plant = told([:slower, :branch])
-  for _ in 0..heading { plant.tell([:turn_right]) }
-  plant.tell([:pick(0)])
+  for _ in 0..heading { tell(edit plant, [:turn_right]) }
+  tell(edit plant, [:pick(0)])
   plant.wait(400)
   segments = if heading is 0..=3 | 13..=15 { 24 } else { 0 }
   expect plant.lengths() == [3, segments] and plant.sugar == 1130 - 40 * segments
@@ -273,7 +251,7 @@ test "left alone on the floor, a shoot waits unless it points up" {
 
 test "a shoot that's left heading down grows as far as the floor, and no farther" {
   var plant = told([:turn_right; 8])
-  plant.tell([:branch, :slower])
+  tell(edit plant, [:branch, :slower])
   plant.wait(400)
   expect plant.lengths() == [6, 0] and plant.shoots[0].stem.tip() == root
 }
@@ -281,7 +259,7 @@ test "a shoot that's left heading down grows as far as the floor, and no farther
 test "a shoot that falls after it's left waits where it lands" {
   var plant = told([:grip, :turn_right, :turn_right, :turn_right, :turn_right])
   while not plant.shoots[0].stem.is_overloaded() { plant.wait(1, rays: 20) }
-  plant.tell([:branch, :slower])
+  tell(edit plant, [:branch, :slower])
   plant.wait(400, rays: 20)
   expect plant.lengths() == [3 + 29, 0] and plant.shoots[0].stem.load() == 0
 }
@@ -289,12 +267,12 @@ test "a shoot that falls after it's left waits where it lands" {
 test "a shoot that's waiting on the floor holds up no other, but still gets its leaf" {
   var plant = told([:turn_right; 8])
   plant.wait(3 * 8)
-  plant.tell([:faster, :faster, :branch, :branch, :slower])
+  tell(edit plant, [:faster, :faster, :branch, :branch, :slower])
   plant = plant.with_sugar(3 * grip_price + 40)
   plant.wait(8)
   expect plant.lengths() == [6, 1, 0]
 
-  plant.tell([:pick(0), :leaf, :pick(2)])
+  tell(edit plant, [:pick(0), :leaf, :pick(2)])
   plant.wait(1, rays: 250)
   expect plant.shoots[0].stem.leaves.size == 2
 }
@@ -304,7 +282,7 @@ test "a leaf that a shoot was saving for comes after it's left, whatever it weig
   var plant = told([:branch, :slower, :pick(0)])
   plant.wait((weight - 7) * 8)
   plant = plant.with_sugar(200)
-  plant.tell([:leaf, :pick(1)])
+  tell(edit plant, [:leaf, :pick(1)])
   plant.wait(16, rays: 10)
   expect plant.shoots[0].stem.load() == weight
   plant.wait(1, rays: 10)
@@ -314,13 +292,13 @@ test "a leaf that a shoot was saving for comes after it's left, whatever it weig
 test "of two shoots from one grip, only the one that's too heavy sags" {
   var plant = told([:grip, :branch, :pick(0)])
   for (number, weight) in [(1, 28), (0, 29)] {
-    plant.tell([:pick(number)])
+    tell(edit plant, [:pick(number)])
     while plant.shoots[number].stem.load() < weight { plant.wait(1, rays: 20) }
-    plant.tell([:slower])
+    tell(edit plant, [:slower])
   }
 
   before = copy plant.shoots
-  plant.tell([:pick(each(0, 1))])
+  tell(edit plant, [:pick(each(0, 1))])
   plant.wait(50)
   expect plant.shoots[0].stem.tip().y < before[0].stem.tip().y and plant.shoots[1] == before[1]
   expect plant.shoots[0].stem.nodes[3] == plant.shoots[1].stem.nodes[0]
@@ -333,7 +311,7 @@ test "a cut is free, and the next branch costs what the cut shoot did" {
 
   before = plant
   expect plant.obey(:prune, grove) == :first_shoot and plant == before
-  plant.tell([:branch])
+  tell(edit plant, [:branch])
   expect plant.sugar == 830 and plant.steered == 1
 }
 
@@ -346,17 +324,17 @@ test "shoot 1 can't be cut, even when there are others" {
 test "the shoots after a cut move down one number, just as they were" {
   var plant = Plant.new(root).with_sugar(10_000)
   for order in [Command.turn_left, :turn_right, :faster, :slower] {
-    plant.tell([:pick(0), :grip, :branch, order])
+    tell(edit plant, [:pick(0), :grip, :branch, order])
     plant.wait(8)
   }
 
   plant = plant.with_sugar(3000)
   before = copy plant.shoots
-  plant.tell([:pick(2), :prune])
+  tell(edit plant, [:pick(2), :prune])
   expect plant.steered == 0 and plant.shoots == [0, 1, 3, 4].map(i => before[i])
-  plant.tell([:pick(4)])
+  tell(edit plant, [:pick(4)])
   expect plant.steered == 0
-  plant.tell([:branch])
+  tell(edit plant, [:branch])
   expect plant.sugar == 600 and plant.steered == 4
 }
 
@@ -364,11 +342,11 @@ test "a cut frees the sugar kept for its grip, and the leaf that it was saving f
   var plant = told([:branch])
   plant.wait(3 * 8)
   plant = plant.with_sugar(120)
-  plant.tell([:leaf])
+  tell(edit plant, [:leaf])
   plant.wait(100)
   expect plant.lengths() == [6, 3]
 
-  plant.tell([:prune])
+  tell(edit plant, [:prune])
   plant.wait(100)
   expect plant.lengths() == [7] and plant.sugar == 80 and plant.leaf_count() == 1
 }
@@ -376,13 +354,13 @@ test "a cut frees the sugar kept for its grip, and the leaf that it was saving f
 test "a shoot that another grows from can't be cut until that one is" {
   var plant = told([:slower, :branch, :turn_right]).with_sugar(10_000)
   plant.wait(2 * 8)
-  plant.tell([:grip])
-  if each(false, true) { plant.tell([:pick(0), :branch, :pick(1)]) }
-  plant.tell([:branch, :pick(1)])
+  tell(edit plant, [:grip])
+  if each(false, true) { tell(edit plant, [:pick(0), :branch, :pick(1)]) }
+  tell(edit plant, [:branch, :pick(1)])
 
   (before, child) = (plant, plant.shoots.size - 1)
   expect plant.obey(:prune, grove) == :would_strand(child) and plant == before
-  plant.tell([:pick(child), :prune, :pick(1), :prune])
+  tell(edit plant, [:pick(child), :prune, :pick(1), :prune])
   expect plant.shoots.size == child - 1
 }
 
@@ -390,10 +368,10 @@ test "two shoots from one fork don't hold each other up, and either can be cut" 
   // Shoot 3 begins at shoot 2's grip, and shoot 4 at shoot 3's base.
   var plant = told([:slower, :branch, :turn_right]).with_sugar(10_000)
   plant.wait(2 * 8)
-  plant.tell([:grip, :branch, :branch, :pick(1)])
+  tell(edit plant, [:grip, :branch, :branch, :pick(1)])
   expect plant.obey(:prune, grove) == :would_strand(2)
 
-  plant.tell([:pick(each(2, 3)), :prune, :pick(1)])
+  tell(edit plant, [:pick(each(2, 3)), :prune, :pick(1)])
   expect plant.obey(:prune, grove) == :would_strand(2)
 }
 
@@ -402,9 +380,9 @@ test "a shoot can't be left on a loose stem that happens to pass through its bas
   has_gripped = each(false, true)
   var plant = told([:slower, :branch]).with_sugar(10_000)
   plant.wait(2 * 8)
-  plant.tell([:grip, :branch])
-  if has_gripped { plant.tell([:pick(0), :grip]) }
-  plant.tell([:pick(1)])
+  tell(edit plant, [:grip, :branch])
+  if has_gripped { tell(edit plant, [:pick(0), :grip]) }
+  tell(edit plant, [:pick(1)])
   expect plant.obey(:prune, grove) == if has_gripped { none } else { :would_strand(2) }
 }
 

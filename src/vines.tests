@@ -1,8 +1,6 @@
-import random
 import extra/tui { Frame }
 import ./app { App, ForestNumber }
-import ./forest { Forest }
-import ./helpers { Cells, key_sets, piloted, saved_up }
+import ./helpers { Cells, key_sets, piloted, play_at_random, saved_up, tell }
 import ./plant { Command }
 import ./space { step }
 
@@ -74,14 +72,14 @@ test "wherever the tip is and whichever way it points, nothing hides the arrow" 
   var vine = Plant.new(space.Point { x: each(0, 2, 80, 158, 160) * step, y: each(0, 69) * step })
 
   // It may first go down to the floor.
-  for _ in 0..8 { _ = vine.obey(:turn_right, Forest { center: 80 * step }) }
+  tell(edit vine, [:turn_right; 8])
   for _ in 0..8 * each(0, 2, 3) { vine.live(0, 1) }
 
   size = each((40, 10), (80, 21), (200, 52))
   view = Camera.new(size.0, size.1)
   (x, y) = view.dot_of(vine.steered_shoot().stem.tip())
   for _ in 0..space.heading_count {
-    _ = vine.obey(:turn_right, Forest { center: 80 * step })
+    tell(edit vine, [:turn_right])
     var picture = Canvas.new(size.0, size.1, (_, _) => rgb(0)), frame = Frame.new(size)
     draw_aim(edit picture, view, vine.steered_shoot(), [vine.steered_shoot().stem.tip()])
     picture.show(edit frame)
@@ -150,16 +148,13 @@ fn expect_marks_in_view(race: Round, size: (Int, Int)) {
 }
 
 test "whatever is pressed, the @, the arrow and the fork's mark are in view on every heading" {
-  (number, keys, size) = (ForestNumber(each(1..=4)), each(key_sets), each((50, 20), (80, 21)))
-  var game = App.new(number), rng = random.new(number)
-  game.resume()
-  for tick in 0..600 {
-    if rng.chance(0.1) { game.command(keys[rng.below(keys.size)]) }
-    game.tick()
-    if tick % 20 != 0 { continue }
+  size = each((50, 20), (80, 21))
+  play_at_random(ForestNumber(each(1..=4)), each(key_sets), chance: 0.1, ticks: 600, game => {
+    if game.race.sky.now % 20 != 1 { return }
+    var turning = copy game
     for _ in 0..space.heading_count {
-      game.command(:turn_right)
-      expect_marks_in_view(game.race, size)
+      turning.command(:turn_right)
+      expect_marks_in_view(turning.race, size)
     }
-  }
+  })
 }
