@@ -3,6 +3,15 @@
 // Each layer has its own kind of character, so the picture can be read without color too.
 import extra/tui { Color, Frame, Style }
 
+// The size of a cell, in dots.
+pub const cell_width = 2
+pub const cell_height = 4
+
+// Returns the column and row of the cell that holds this dot.
+pub fn cell_of(dot: (Int, Int)) -> (Int, Int) {
+  (dot.0.floor_div(cell_width), dot.1.floor_div(cell_height))
+}
+
 pub data Rgb { red: u8, green: u8, blue: u8 }
 
 pub fn rgb(hex: u32) -> Rgb {
@@ -41,15 +50,16 @@ pub fn Canvas.new(columns: Size, rows: Size, air: fn(Int, Int) -> Rgb) -> Canvas
   Canvas { columns, rows, cells }
 }
 
-// Returns the position of the cell that holds this dot.
+// Returns the position in `cells` of the cell that holds this dot.
 fn Canvas.cell_at(self, x: Int, y: Int) -> Size? {
-  if 0 <= x < 2 * @columns and 0 <= y < 4 * @rows { y / 4 * @columns + x / 2 } else { none }
+  if not (0 <= x < cell_width * @columns and 0 <= y < cell_height * @rows) { return none }
+  y / cell_height * @columns + x / cell_width
 }
 
 // Fills the quarter of a cell that holds this dot.
 pub fn Canvas.fill(edit self, x: Int, y: Int, color: Rgb) {
   at = @cell_at(x, y) else return
-  @cells[at].quarters[y % 4 / 2 * 2 + x % 2] = color
+  @cells[at].quarters[y % cell_height / 2 * 2 + x % cell_width] = color
   @cells[at].mark = none
 }
 
@@ -59,7 +69,7 @@ const dot_bits: [u8; 8] = [0x01, 0x08, 0x02, 0x10, 0x04, 0x20, 0x40, 0x80]
 // All the dots in a cell take the color of the last one.
 pub fn Canvas.dot(edit self, x: Int, y: Int, color: Rgb) {
   edit cell = @cells[@cell_at(x, y) else return]
-  cell.dots |= dot_bits[y % 4 * 2 + x % 2]
+  cell.dots |= dot_bits[y % cell_height * cell_width + x % cell_width]
   cell.ink = color
   cell.mark = none
 }
@@ -76,9 +86,9 @@ pub fn Canvas.line(edit self, from: (Int, Int), to: (Int, Int), color: Rgb) {
   }
 }
 
-// Covers the cell that holds this dot with a character.
-pub fn Canvas.mark(edit self, x: Int, y: Int, glyph: Char, color: Rgb) {
-  edit cell = @cells[@cell_at(x, y) else return]
+// Covers the cell in this column and row with a character.
+pub fn Canvas.mark(edit self, place: (Int, Int), glyph: Char, color: Rgb) {
+  edit cell = @cells[@cell_at(cell_width * place.0, cell_height * place.1) else return]
   cell.mark = glyph
   cell.ink = color
 }

@@ -11,6 +11,12 @@ fn Canvas.text(self) -> Text {
 
 expect black.mix(rgb(0x204060), 0.5) == rgb(0x102030) and black.mix(white, 7.0) == white
 
+test cell_of {
+  (1, 3)   => (0, 0)
+  (2, 4)   => (1, 1)
+  (-1, -1) => (-1, -1)
+}
+
 test "a line is drawn in Braille, and is cut off at the edges" {
   var picture = blank()
   picture.line((-2, -2), (9, 9), white)
@@ -30,7 +36,7 @@ test "dots and marks stand in front of what's solid, and keep its color behind t
   var picture = blank()
   for (x, y) in [(0, 0), (1, 0)] { picture.fill(x, y, rgb(0x808080)) }
   picture.dot(0, 0, white)
-  picture.mark(2, 0, '@', white)
+  picture.mark((1, 0), '@', white)
   expect picture.text() == "⠁@"
   expect picture.cells[0].look() == ('⠁', white, rgb(0x808080))
 }

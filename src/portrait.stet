@@ -105,8 +105,7 @@ fn draw_tangle(edit frame: Frame, race: Round, edit backdrop: Backdrop, tints: P
 fn draw_flowers(edit picture: Canvas, lens: Camera, vine: Plant) {
   for shoot in vine.shoots {
     for leaf in shoot.stem.leaves {
-      (x, y) = lens.dot_of(shoot.stem.nodes[leaf.node])
-      picture.mark(x, y, '✿', petal)
+      picture.mark(lens.cell_of(shoot.stem.nodes[leaf.node]), '✿', petal)
     }
   }
 }

@@ -1,7 +1,7 @@
 // Paints all that isn't a vine: the light in the air, the trees, the roof and the soil.
 import random
 import ./camera { Camera }
-import ./canvas { Canvas, Rgb }
+import ./canvas { Canvas, Rgb, cell_height, cell_width }
 import ./forest { Forest, Limb }
 import ./light { Blade, Ray }
 import ./palette { Palette }
@@ -51,7 +51,7 @@ fn paint(scene: Scene) -> Canvas {
   lens = Camera.new(columns, rows)
   glow = sunbeams(scene, lens)
   var picture = Canvas.new(columns, rows, (column, row) => {
-    (x, y) = lens.place(F64(2 * column + 1), F64(4 * row + 2))
+    (x, y) = lens.place((F64(column) + 0.5) * F64(cell_width), (F64(row) + 0.5) * F64(cell_height))
     if y > roof and (x - scene.sky.center).abs() < scene.sky.gap_radius() + 6 * step {
       colors.sunlight.mix(colors.sky, 0.2 + F64(y - roof) / F64(8 * step))
     } else {
@@ -84,12 +84,12 @@ fn sunbeams(scene: Scene, lens: Camera) -> List<F64> {
           (F64(2 * step), 0.05)
         }
 
-        middle = (lens.left + F64(ray.x_at(y)) * lens.across) / 2.0
+        middle = (lens.left + F64(ray.x_at(y)) * lens.across) / F64(cell_width)
         row_start = half_row / 2 * columns
         brighten(
           edit glow[row_start..row_start + columns],
           middle,
-          breadth * lens.across / 2.0,
+          breadth * lens.across / F64(cell_width),
           strength / 2.0,
         )
       }
@@ -115,7 +115,7 @@ fn brighten(edit row: [F64], middle: F64, breadth: F64, strength: F64) {
 fn paint_motes(edit picture: Canvas, glow: [F64], color: Rgb) {
   for i, light in glow {
     (column, row) = (i % picture.columns, i / picture.columns)
-    if light > 0.2 and (column + row) % 2 == 0 { picture.mark(2 * column, 4 * row, '·', color) }
+    if light > 0.2 and (column + row) % 2 == 0 { picture.mark((column, row), '·', color) }
   }
 }
 
@@ -126,11 +126,11 @@ fn paint_limb(edit picture: Canvas, lens: Camera, limb: Limb, glow: [F64], color
   (right, bottom) =
     lens.dot(max(limb.from.x, limb.to.x) + margin, min(limb.from.y, limb.to.y) - margin)
   for half_row in max(top / 2, 0)..min(bottom / 2 + 1, 2 * picture.rows) {
-    for dot_x in max(left, 0)..min(right + 1, 2 * picture.columns) {
+    for dot_x in max(left, 0)..min(right + 1, cell_width * picture.columns) {
       (x, y) = lens.place(F64(dot_x) + 0.5, F64(2 * half_row + 1))
       if limb.clearance(space.Point.nearest(x, y)) > step / 4 { continue }
 
-      lit = glow[half_row / 2 * picture.columns + dot_x / 2]
+      lit = glow[half_row / 2 * picture.columns + dot_x / cell_width]
       grain = wood.mix(colors.shade, 0.3 * colors.texture() * speckle(dot_x / 2, half_row / 5))
       picture.fill(dot_x, 2 * half_row, grain.mix(colors.sunlight, 0.15 * colors.texture() * lit))
     }
@@ -140,7 +140,7 @@ fn paint_limb(edit picture: Canvas, lens: Camera, limb: Limb, glow: [F64], color
 // Paints the soil, the roof, and thickets at the sides if the picture is wider than the forest.
 fn paint_surroundings(edit picture: Canvas, lens: Camera, gap: Sky, colors: Palette) {
   for half_row in 0..2 * picture.rows {
-    for dot_x in 0..2 * picture.columns {
+    for dot_x in 0..cell_width * picture.columns {
       (x, y) = lens.place(F64(dot_x) + 0.5, F64(2 * half_row + 1))
       rough = colors.texture() * speckle(dot_x / 3, half_row / 2)
 

@@ -87,13 +87,13 @@ fn press(edit game: App, typed: Key) -> Bool {
 // How many of its rows the picture fills. A warning takes the last, so if there's too little soil
 // to keep the floor out of that one, the picture does without it.
 fn picture_rows(columns: Size, rows: Size) -> Size {
-  if Camera.new(columns, rows).dot(0, 0).1 / 4 == rows - 1 { rows - 1 } else { rows }
+  if Camera.new(columns, rows).cell(0, 0).1 == rows - 1 { rows - 1 } else { rows }
 }
 
 // The row of the picture that has the @.
 fn tip_row(game: App, columns: Size, rows: Size) -> Int {
   lens = Camera.new(columns, picture_rows(columns, rows))
-  lens.dot_of(game.race.plants[player].steered_shoot().stem.tip()).1 / 4
+  lens.cell_of(game.race.plants[player].steered_shoot().stem.tip()).1
 }
 
 fn draw_race(edit frame: Frame, game: App, edit backdrop: Backdrop, tints: Palette) {

@@ -63,26 +63,24 @@ pub fn draw_live(edit picture: Canvas, lens: Camera, race: Round) {
 fn draw_tips(edit picture: Canvas, lens: Camera, vine: Plant, look: Vine) {
   color = look.color.mix(white, 0.6)
   for i, shoot in reverse vine.shoots {
-    (x, y) = lens.dot_of(shoot.stem.tip())
-    picture.mark(x, y, if look is :player { shoot_numbers[i] } else { look.tip }, color)
+    glyph = if look is :player { shoot_numbers[i] } else { look.tip }
+    picture.mark(lens.cell_of(shoot.stem.tip()), glyph, color)
   }
 
-  (x, y) = lens.dot_of(vine.steered_shoot().stem.tip())
-  picture.mark(x, y, look.tip, color)
+  picture.mark(lens.cell_of(vine.steered_shoot().stem.tip()), look.tip, color)
 }
 
 // Shows the player what the keys would do.
 fn draw_hints(edit picture: Canvas, lens: Camera, race: Round) {
   vine = race.plants[Int(Vine.player)]
   shoot = vine.steered_shoot()
-  (tip_x, tip_y) = lens.dot_of(shoot.stem.tip())
+  (column, row) = lens.cell_of(shoot.stem.tip())
   side = shoot.stem.next_side()
-  picture.mark(tip_x + if side is :left { -2 } else { 2 }, tip_y, bud_mark(side), white)
+  picture.mark((column + if side is :left { -1 } else { 1 }, row), bud_mark(side), white)
 
   var marked = race.plants.flat_map(each => each.shoots.map(other => other.stem.tip()))
   if vine.branch_price() is not none {
-    (x, y) = lens.dot_of(shoot.stem.fork())
-    picture.mark(x, y, fork_mark, white)
+    picture.mark(lens.cell_of(shoot.stem.fork()), fork_mark, white)
     marked.push(shoot.stem.fork())
   }
 
@@ -123,15 +121,14 @@ const arrows = ['↑', '↗', '→', '↘', '↓', '↙', '←', '↖']
 // of the cells of the `marked` places, which include the tip.
 fn draw_aim(edit picture: Canvas, lens: Camera, shoot: Shoot, marked: [Point]) {
   (tip, (across, up)) = (shoot.stem.tip(), space.stride(shoot.heading))
-  taken = marked.map(place => lens.dot_of(place)).map(((x, y)) => (x / 2, y / 4))
+  taken = marked.map(place => lens.cell_of(place))
 
   // It stops at the floor and the sides. If that cell is taken, it goes in the next free one.
-  (x, y) = lens.dot((tip.x + 6 * across).clamp(0, space.width), max(tip.y + 6 * up, 0))
-  var column = x / 2
-  while taken.has((column, y / 4)) {
-    column += if tip.x < space.width / 2 { 1 } else { -1 }
+  var cell = lens.cell((tip.x + 6 * across).clamp(0, space.width), max(tip.y + 6 * up, 0))
+  while taken.has(cell) {
+    cell.0 += if tip.x < space.width / 2 { 1 } else { -1 }
   }
 
   arrow = if shoot.heading % 2 == 0 { shoot.heading / 2 } else { shoot.heading / 4 * 2 + 1 }
-  picture.mark(2 * column, y, arrows[arrow], white)
+  picture.mark(cell, arrows[arrow], white)
 }
