@@ -1,5 +1,4 @@
 import random
-import extra/tui { Frame, Style }
 import ./app { App, ForestNumber, player }
 import ./forest { Forest, Limb }
 import ./plant { Command, Plant }
@@ -29,6 +28,8 @@ pub const commands: List<Command> = growing_commands + [:prune]
 pub const key_sets: List<List<Command>> = [growing_commands, commands]
 
 pub const names = ["You", "Ivy", "Bindweed", "Fig"]
+
+pub const arrow_glyphs = "↑↗→↘↓↙←↖"
 
 pub fn rounded_percent(part: Int, whole: Int) -> F64 { (100.0 * F64(part) / F64(whole)).round() }
 
@@ -111,22 +112,4 @@ pub fn saved_up(sugar: Int) -> App {
   }
 
   panic("no seedling saved that much")
-}
-
-pub data Glimpse { glyph: Char, style: Style }
-
-// What's on a screen, cell by cell.
-pub type Cells { rows: List<List<Glimpse>> }
-
-pub fn Cells.new(frame: Frame) -> Cells {
-  rows = frame.runs().map(row => row.flat_map(run => {
-    run.text.char_list().map(glyph => Glimpse { glyph, style: run.style })
-  }))
-
-  Cells { rows }
-}
-
-// The cell that holds this dot of a picture.
-pub fn Cells.at(self, dot: (Int, Int)) -> Glimpse {
-  @rows[dot.1 / 4].get(dot.0 / 2) else Glimpse { glyph: ' ', style: Style {} }
 }

@@ -1,24 +1,22 @@
-import extra/tui { Frame }
-import ./helpers { Cells, commands, piloted }
+import colors { ColorSupport }
+import ./helpers { commands, piloted }
+import ./snapshot { Snapshot, large }
 import ./space { Point }
 
-const wide_lens = Camera.new(320, 84)
-
-fn painted(race: Round) -> Cells {
-  var frame = Frame.new((320, 84))
-  paint(Scene.new(race, 320, 84, palette.daylight(:true_color))).show(edit frame)
-  Cells.new(frame)
+fn painted(race: Round, support: ColorSupport = :true_color) -> Snapshot {
+  scene = Scene.new(race, large.0, large.1, palette.daylight(support))
+  Snapshot.of_frame(large, (edit frame) => paint(scene).show(edit frame))
 }
 
 test "a leaf casts a shadow" {
   var rng = random.new(1)
   var race = Round.new(edit rng)
   for _ in 0..150 { race.tick() }
-  race_lens = Camera.new(160, 42)
-  glow = sunbeams(Scene.new(race, 160, 42, palette.daylight(:true_color)), race_lens)
+  lens = Camera.new(160, 42)
+  glow = sunbeams(Scene.new(race, 160, 42, palette.daylight(:true_color)), lens)
   for blade in race.blades() {
-    (x, y) = race_lens.dot((blade.left + blade.right) / 2, blade.y)
-    expect glow[(y / 4 - 1) * 160 + x / 2] > 0.2 and glow[(y / 4 + 1) * 160 + x / 2] < 0.1
+    (column, row) = lens.cell((blade.left + blade.right) / 2, blade.y)
+    expect glow[(row - 1) * 160 + column] > 0.2 and glow[(row + 1) * 160 + column] < 0.1
   }
 }
 
@@ -28,7 +26,7 @@ test "wood is painted where it can be gripped, and nowhere else" {
   for x in 1..160 {
     for y in 1..66 {
       point = Point { x: x * step, y: y * step }
-      glyph = cells.at(wide_lens.dot_of(point)).glyph
+      glyph = cells.at(point).glyph
 
       // The very edge of the bark is finer than a quarter of a cell can show.
       if race.forest.limbs.any(limb => limb.clearance(point) <= -step / 20) { expect glyph != ' ' }
@@ -42,7 +40,7 @@ test "the hole in the roof is as wide as the gap" {
   cells = painted(race)
   for x in 0..160 {
     past_edge = (x * step - race.sky.center).abs() - race.sky.gap_radius()
-    glyph = cells.at(wide_lens.dot(x * step, roof + step)).glyph
+    glyph = cells.in_cell(cells.lens.cell(x * step, roof + step)).glyph
     if past_edge > step { expect glyph == '░' }
 
     // A trunk may lean into the gap.
@@ -60,16 +58,15 @@ test "no command makes the scenery need painting again" {
 
 test "in 256 colors wood is brown, and no scenery is red like a sagging stem" {
   race = piloted(1, 0).race
-  var frame = Frame.new((320, 84))
-  paint(Scene.new(race, 320, 84, palette.daylight(:ansi256))).show(edit frame)
-  for run in frame.runs().flat_map(row => row) {
-    for color in [run.style.color, run.style.background] {
+  cells = painted(race, :ansi256)
+  for cell in cells.rows.flat_map(row => row) {
+    for color in [cell.style.color, cell.style.background] {
       if color is :rgb(red, green, _) { expect 3 * Int(green) >= 2 * Int(red) }
     }
   }
 
   for limb in race.forest.limbs.filter(each => each.wood is not :bough) {
     (middle, _) = limb.section(limb.length() / 4)
-    expect Cells.new(frame).at(wide_lens.dot_of(middle)).style.background == :rgb(0x87, 0x5f, 0)
+    expect cells.at(middle).style.background == :rgb(0x87, 0x5f, 0)
   }
 }

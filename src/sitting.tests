@@ -5,6 +5,7 @@ import extra/tui { Frame, Style }
 import ./app { App, player }
 import ./plant { Plant }
 import ./scenery { Backdrop }
+import ./snapshot { Snapshot }
 import ./space { Point }
 import ./stem { Stem }
 import ./view
@@ -39,6 +40,9 @@ pub fn Sitting.frame(edit self) -> Frame {
 }
 
 pub fn Sitting.screen(edit self) -> Text { @frame().text() }
+
+// The picture of the race, between the standings and the gauges.
+pub fn Sitting.picture(edit self) -> Snapshot { Snapshot.new(@frame(), above: 1, below: 2) }
 
 // The style in which this text is first shown.
 pub fn Sitting.style_of(edit self, text: Str) -> Style {

@@ -1,5 +1,5 @@
 import ./app { ForestNumber, Phase, player }
-import ./helpers { names, piloted, rounded_percent, saved_up }
+import ./helpers { arrow_glyphs, names, piloted, rounded_percent, saved_up }
 import ./plant { Command }
 import ./sitting { Sitting }
 import ./space { Point }
@@ -302,7 +302,7 @@ test "the arrow is still shown when the tip is on the floor and points down" {
   _ = sitting.type_keys(" dddddddd")
   sitting.wait(3 * 8)
   expect sitting.tip().y == 0
-  expect sitting.screen().lines()[1..22].any(row => row.contains("↓"))
+  expect sitting.picture().find("↓").size == 1
 }
 
 test "a sagging player whose tip is waiting for a leaf is told how to call it off" {
@@ -478,11 +478,6 @@ test "from 50 columns up, no share, gauge or clock is cut off" {
   }
 }
 
-fn Sitting.glyph_at(edit self, place: Point) -> Char {
-  (x, y) = Camera.new(80, 21).dot_of(place)
-  @screen().lines()[1 + y / 4].char_list()[x / 2]
-}
-
 test "after a fall, B goes back to the trunk, and the fallen shoot waits until it's steered" {
   var sitting = Sitting.of(saved_up(6000))
   trunks = sitting.game.race.forest.limbs.filter(limb => limb.wood is :trunk)
@@ -494,7 +489,9 @@ test "after a fall, B goes back to the trunk, and the fallen shoot waits until i
   expect sitting.type_keys(" " + slant).contains(" 0/28")
   while sitting.tip().y > 0 { sitting.game.tick() }
   expect sitting.screen().contains("climb  -32/s") and sitting.screen().contains(" 0/28")
-  expect sitting.glyph_at(grip) == '◆' and sitting.screen().count("◆") == 2  // One is the gauge's.
+
+  // One is the gauge's.
+  expect sitting.picture().at(grip).glyph == '◆' and sitting.screen().count("◆") == 2
 
   (landed, fallen) = (sitting.tip(), copy sitting.vine().shoots[0])
   expect sitting.type_keys("b").contains("creep  -10/s") and sitting.tip() == grip
@@ -607,8 +604,9 @@ test "the arrow doesn't hide the mark at the root, on any heading" {
   _ = sitting.type_keys("s")
   root = sitting.vine().shoots[0].stem.nodes[0]
   for _ in 0..16 {
-    picture = sitting.type_keys("d").lines()[1..22].join("\n")
-    expect sitting.glyph_at(root) == '◆' and sitting.glyph_at(sitting.tip()) == '@'
-    expect picture.char_list().any(glyph => "↑↗→↘↓↙←↖".char_list().has(glyph))
+    _ = sitting.type_keys("d")
+    picture = sitting.picture()
+    expect picture.at(root).glyph == '◆' and picture.at(sitting.tip()).glyph == '@'
+    expect picture.find(arrow_glyphs).size == 1
   }
 }

@@ -1,36 +1,28 @@
-import extra/tui { Frame }
 import ./app { App, ForestNumber }
-import ./helpers { Cells, key_sets, piloted, play_at_random, saved_up, tell }
+import ./helpers { arrow_glyphs, key_sets, piloted, play_at_random, saved_up, tell }
 import ./plant { Command }
+import ./snapshot { Snapshot, large }
 import ./space { step }
 
-// This is large enough that things seldom share a cell.
-const columns = 320
-const rows = 84
-const lens = Camera.new(columns, rows)
-
-fn drawn(draw: fn(edit Canvas)) -> Cells {
-  var picture = Canvas.new(columns, rows, (_, _) => rgb(0)), frame = Frame.new((columns, rows))
-  draw(edit picture)
-  picture.show(edit frame)
-  Cells.new(frame)
+fn live(race: Round, size: (Size, Size) = large) -> Snapshot {
+  Snapshot.of_canvas(size, (edit picture, lens) => draw_live(edit picture, lens, race))
 }
-
-fn live(race: Round) -> Cells { drawn((edit picture) => draw_live(edit picture, lens, race)) }
 
 test "each tip is marked with its own plant's letter" {
   race = piloted(each(1, 2), 400).race
   cells = live(race)
-  expect race.plants.map(vine => cells.at(lens.dot_of(vine.steered_shoot().stem.tip())).glyph)
+  expect race.plants.map(vine => cells.at(vine.steered_shoot().stem.tip()).glyph)
     == ['@', 'I', 'B', 'F']
 }
 
 test "a leaf is drawn just as wide as the strip that catches the light" {
   blade = Blade { plant: 0, left: 40 * step, right: each(41, 47) * step, y: 30 * step, opened: 0 }
-  cells = drawn((edit picture) => draw_leaf(edit picture, lens, blade, white))
-  ((left, y), (right, _)) = (lens.dot(blade.left, blade.y), lens.dot(blade.right, blade.y))
-  for column in 0..columns {
-    expect (cells.at((2 * column, y)).glyph != ' ') == (left / 2 <= column <= right / 2)
+  cells =
+    Snapshot.of_canvas(large, (edit picture, lens) => draw_leaf(edit picture, lens, blade, white))
+  (left, row) = cells.lens.cell(blade.left, blade.y)
+  (right, _) = cells.lens.cell(blade.right, blade.y)
+  for column in 0..large.0 {
+    expect (cells.in_cell((column, row)).glyph != ' ') == (left <= column <= right)
   }
 }
 
@@ -45,7 +37,7 @@ test "a leaf has its plant's color, which is dull unless light from the gap reac
       (other.y - blade.y).abs() < 3 * step and other.left - step < middle < other.right + step
     })
 
-    cell = cells.at(lens.dot(middle, blade.y))
+    cell = cells.on_leaf(blade)
     if neighbors > 1 or cell.style.bold { continue }
 
     color = Vine.all[blade.plant].color
@@ -64,8 +56,8 @@ test "the player's stem turns yellow near its limit, and red as it sags" {
   while game.race.plants[0].steered_shoot().stem.load() < load { game.tick() }
 
   (nodes, cells) = (game.race.plants[0].steered_shoot().stem.nodes, live(game.race))
-  expect nodes[1..].all(node => cells.at(lens.dot_of(node)).glyph != ' ')
-  expect cells.at(lens.dot_of(nodes[nodes.size - 3])).style.color == color.color()
+  expect nodes[1..].all(node => cells.at(node).glyph != ' ')
+  expect cells.at(nodes[nodes.size - 3]).style.color == color.color()
 }
 
 test "wherever the tip is and whichever way it points, nothing hides the arrow" {
@@ -76,17 +68,16 @@ test "wherever the tip is and whichever way it points, nothing hides the arrow" 
   for _ in 0..8 * each(0, 2, 3) { vine.live(0, 1) }
 
   size = each((40, 10), (80, 21), (200, 52))
-  view = Camera.new(size.0, size.1)
-  (x, y) = view.dot_of(vine.steered_shoot().stem.tip())
+  tip = vine.steered_shoot().stem.tip()
   for _ in 0..space.heading_count {
     tell(edit vine, [:turn_right])
-    var picture = Canvas.new(size.0, size.1, (_, _) => rgb(0)), frame = Frame.new(size)
-    draw_aim(edit picture, view, vine.steered_shoot(), [vine.steered_shoot().stem.tip()])
-    picture.show(edit frame)
+    cells = Snapshot.of_canvas(size, (edit picture, lens) => {
+      draw_aim(edit picture, lens, vine.steered_shoot(), [tip])
+    })
 
     // The tip's own cell is covered by its letter, and the soil by a warning.
-    expect Cells.new(frame).at((x, y)).glyph == ' '
-    expect frame.text().lines().first_items(view.dot(0, 0).1 / 4 + 1).any(row => not row.is_blank())
+    expect cells.at(tip).glyph == ' '
+    expect cells.find(arrow_glyphs).any(((_, row)) => row <= cells.lens.cell(0, 0).1)
   }
 }
 
@@ -103,20 +94,18 @@ test "the steered tip is the @, and the player's others show their numbers" {
   (steered, expected) = each((0, "@2345"), (2, "12@45"), (4, "1234@"))
   game.command(:pick(steered))
   cells = live(game.race)
-  expect game.race.plants[0].shoots.map(shoot => cells.at(lens.dot_of(shoot.stem.tip())).glyph)
+  expect game.race.plants[0].shoots.map(shoot => cells.at(shoot.stem.tip()).glyph)
     == expected.char_list()
 
   // There's no sixth shoot, so there's no place to mark.
-  expect game.race.plants[0].shoots.all(shoot => {
-    cells.at(lens.dot_of(shoot.stem.fork())).glyph != fork_mark
-  })
+  expect game.race.plants[0].shoots.all(shoot => { cells.at(shoot.stem.fork()).glyph != fork_mark })
 }
 
 test "the @ is in front of tips that are in the same place" {
   var game = App.new(1)
   game.resume()
   for order in [Command.branch, :branch, :pick(each(1, 2))] { game.command(order) }
-  expect live(game.race).at(lens.dot_of(game.race.plants[0].shoots[1].stem.tip())).glyph == '@'
+  expect live(game.race).at(game.race.plants[0].shoots[1].stem.tip()).glyph == '@'
 }
 
 test "the mark is just where B then branches" {
@@ -128,23 +117,18 @@ test "the mark is just where B then branches" {
   cells = live(game.race)
   game.command(:branch)
   base = game.race.plants[0].shoots[1].stem.nodes[0]
-  expect cells.at(lens.dot_of(base)).glyph == '◆' and (base.y > 0) == has_gripped
+  expect cells.at(base).glyph == '◆' and (base.y > 0) == has_gripped
 }
 
-fn expect_marks_in_view(race: Round, size: (Int, Int)) {
-  view = Camera.new(size.0, size.1)
-  var picture = Canvas.new(size.0, size.1, (_, _) => rgb(0)), frame = Frame.new(size)
-  draw_live(edit picture, view, race)
-  picture.show(edit frame)
-
-  (vine, cells) = (race.plants[0], Cells.new(frame))
+fn expect_marks_in_view(race: Round, size: (Size, Size)) {
+  (vine, cells) = (race.plants[0], live(race, size))
   stem = vine.steered_shoot().stem
-  expect cells.at(view.dot_of(stem.tip())).glyph == '@'
+  expect cells.at(stem.tip()).glyph == '@'
 
   // Only a tip may take the place of the fork's mark.
-  at_fork = cells.at(view.dot_of(stem.fork())).glyph
+  at_fork = cells.at(stem.fork()).glyph
   expect vine.shoots.size == 5 or "◆@12345IBF".char_list().has(at_fork)
-  expect frame.text().char_list().count(glyph => arrows.has(glyph)) == 1
+  expect cells.find(arrow_glyphs).size == 1
 }
 
 test "whatever is pressed, the @, the arrow and the fork's mark are in view on every heading" {
