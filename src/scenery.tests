@@ -1,5 +1,6 @@
 import colors { ColorSupport }
 import ./helpers { commands, piloted }
+import ./sitting { Sitting }
 import ./snapshot { Snapshot, large }
 import ./space { Point }
 
@@ -18,6 +19,13 @@ test "a leaf casts a shadow" {
     (column, row) = lens.cell((blade.left + blade.right) / 2, blade.y)
     expect glow[(row - 1) * 160 + column] > 0.2 and glow[(row + 1) * 160 + column] < 0.1
   }
+}
+
+test "with few colors or none, sunlight is shown as motes" {
+  var sitting = Sitting.new()
+  sitting.support = each(ColorSupport.all)
+  expect sitting.type_keys(" ").contains("· · · ·")
+    == (sitting.support is not :true_color | :ansi256)
 }
 
 test "wood is painted where it can be gripped, and nowhere else" {

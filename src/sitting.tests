@@ -63,3 +63,9 @@ pub fn Sitting.wait(edit self, ticks: Int) {
     _ = @screen()
   }
 }
+
+// Starts the race, and lets it run to its end with no more keys.
+pub fn Sitting.sit_out(edit self) {
+  _ = @type_keys(" ")
+  while @game.phase is :racing { @game.tick() }
+}

@@ -222,87 +222,12 @@ test "the weight gauge goes from green to yellow to red" {
   expect sitting.style_of("{load}/28").color == color
 }
 
-test "with few colors or none, sunlight is shown as motes" {
-  var sitting = Sitting.new()
-  sitting.support = each(ColorSupport.all)
-  expect sitting.type_keys(" ").contains("· · · ·")
-    == (sitting.support is not :true_color | :ansi256)
-}
-
-test "a round ends with the portrait, which stray taps don't dismiss" {
-  var sitting = Sitting.new()
-  sitting.support = each(:true_color, :ansi256, :no_color)
-  _ = sitting.type_keys(" ")
-  while sitting.game.phase is :racing { sitting.game.tick() }
-  screen = sitting.type_keys(" fwasdbx\t12345\r")
-  expect screen.contains("won the gap") and screen.contains("✿") and not screen.contains("…")
-
-  // Each plant's row has its own count of rays, and that count's share of all the rays.
-  race = sitting.game.race
-  rows = screen.lines().filter(line => line.contains("of the sun"))
-  for i, who in [0, 1, 2, 3].sorted_by(each => -race.plants[each].caught) {
-    caught = race.plants[who].caught
-    share = rounded_percent(caught, race.rays_fallen)
-    expect rows[i].contains("{i + 1}. {vines.Vine.all[who].title} ")
-    expect rows[i].contains(" {share}% of the sun")
-      and rows[i].contains(" {caught.with_commas()} rays")
-  }
-
-  expect sitting.type_keys("n").contains("Space starts forest 2.")
-}
-
-test "the portrait names the plant that caught the most, whichever that is" {
-  var winners = Set<Int>()
-  for number in 15..27 {
-    var sitting = Sitting.of(piloted(ForestNumber(number)))
-    winner = sitting.game.race.plants.find_max_by(vine => vine.caught) else panic("no plants")
-    ending = if winner == 0 { "!" } else { " " }
-    expect sitting.screen().contains("Forest {number}: {names[winner]} won the gap{ending}")
-    winners.add(winner)
-  }
-
-  expect winners.size == 4
-}
-
-test "each row of the portrait is about its own plant, and the rest fell to the floor" {
-  var sitting = Sitting.of(piloted(each(2, 3)))
-  screen = sitting.screen()
-  race = sitting.game.race
-  most = race.plants.map(vine => vine.caught).max() else panic("no plants")
-  for who, vine in race.plants {
-    row = screen.lines().first_where(line => line.contains(". {names[who]} ")) else panic("no row")
-    expect row.count("█") == 22 * vine.caught / most
-    expect row.contains(" {vine.caught.with_commas()} rays")
-    expect row.contains(" {vine.leaf_count()} lea")
-  }
-
-  lost = race.rays_fallen - race.plants.sum(vine => vine.caught)
-  expect screen.contains(" {rounded_percent(lost, race.rays_fallen)}% fell to the floor")
-}
-
-test "the portrait can be drawn at any size" {
-  (columns, rows) = (each(0, 3, 300), each(0, 8, 90))
-  var sitting = Sitting.new(columns, rows)
-  sitting.game.resume()
-  while sitting.game.phase is :racing { sitting.game.tick() }
-  screen = sitting.screen()
-  expect screen.contains("of the sun") == (columns == 300 and rows > 0)
-}
-
 test "the player is told why the tip has stalled" {
   var sitting = Sitting.new()
   _ = sitting.type_keys(" ww")
   sitting.wait(30)
   expect sitting.screen().contains("Short of sugar")
   expect not sitting.type_keys("sss").contains("Short of sugar")
-}
-
-test "the arrow is still shown when the tip is on the floor and points down" {
-  var sitting = Sitting.new()
-  _ = sitting.type_keys(" dddddddd")
-  sitting.wait(3 * 8)
-  expect sitting.tip().y == 0
-  expect sitting.picture().find("↓").size == 1
 }
 
 test "a sagging player whose tip is waiting for a leaf is told how to call it off" {
@@ -436,20 +361,6 @@ test "the pace, weight and BARK are the steered shoot's, and the spending is the
   while sitting.vine().shoots[0].stem.load() < 24 { sitting.game.tick() }
   expect sitting.screen().contains("rest   -0/s")
     and sitting.type_keys("1").contains("climb  -32/s")
-}
-
-test "a mark beside the tip shows which side the next leaf comes out on" {
-  var sitting = Sitting.new()
-  _ = sitting.type_keys(" " + each("", "b"))
-  for _ in 0..3 {
-    sitting.wait(3 * 8)
-    screen = sitting.type_keys("f")
-    sitting.wait(1)
-    leaf = sitting.stem().leaves.last() else panic("no leaf")
-    expect leaf.opened == sitting.game.race.sky.now
-    (beside_tip, in_keys) = if leaf.side is :left { ("‹@", "leaf‹") } else { ("@›", "leaf›") }
-    expect screen.contains(beside_tip) and screen.contains(in_keys)
-  }
 }
 
 test "the pause box covers neither the standings and the clock, nor the gauges" {
@@ -595,18 +506,4 @@ test "the gauge shows no spending while the only shoot saves for a leaf" {
   sitting.wait(30)
   expect sitting.screen().contains("sprint -115/s")
   expect sitting.type_keys("f").contains("sprint -0/s")
-}
-
-test "the arrow doesn't hide the mark at the root, on any heading" {
-  var sitting = Sitting.of(App.new(3))
-  _ = sitting.type_keys(" ")
-  while sitting.vine().shoots[0].stem.load() < 10 { sitting.game.tick() }
-  _ = sitting.type_keys("s")
-  root = sitting.vine().shoots[0].stem.nodes[0]
-  for _ in 0..16 {
-    _ = sitting.type_keys("d")
-    picture = sitting.picture()
-    expect picture.at(root).glyph == '◆' and picture.at(sitting.tip()).glyph == '@'
-    expect picture.find(arrow_glyphs).size == 1
-  }
 }

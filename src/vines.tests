@@ -1,6 +1,8 @@
+import random
 import ./app { App, ForestNumber }
 import ./helpers { arrow_glyphs, key_sets, piloted, play_at_random, saved_up, tell }
 import ./plant { Command }
+import ./sitting { Sitting }
 import ./snapshot { Snapshot, large }
 import ./space { step }
 
@@ -60,6 +62,18 @@ test "the player's stem turns yellow near its limit, and red as it sags" {
   expect cells.at(nodes[nodes.size - 3]).style.color == color.color()
 }
 
+test "a rival's stem keeps its own color near its limit, and turns red as it sags" {
+  (who, load) = (each(1..4), each(21..=29))
+  var rng = random.new(1)
+  var race = Round.new(edit rng)
+  _ = race.command(0, :slower)  // The player's stem stays light, so that a mix-up would show.
+  while race.plants[who].steered_shoot().stem.load() < load { race.tick() }
+
+  nodes = race.plants[who].steered_shoot().stem.nodes
+  color = if load == 29 { alarm } else { Vine.all[who].color }
+  expect live(race).at(nodes[nodes.size - 3]).style.color == color.color()
+}
+
 test "wherever the tip is and whichever way it points, nothing hides the arrow" {
   var vine = Plant.new(space.Point { x: each(0, 2, 80, 158, 160) * step, y: each(0, 69) * step })
 
@@ -78,6 +92,28 @@ test "wherever the tip is and whichever way it points, nothing hides the arrow" 
     // The tip's own cell is covered by its letter, and the soil by a warning.
     expect cells.at(tip).glyph == ' '
     expect cells.find(arrow_glyphs).any(((_, row)) => row <= cells.lens.cell(0, 0).1)
+  }
+}
+
+test "the arrow is still shown when the tip is on the floor and points down" {
+  var sitting = Sitting.new()
+  _ = sitting.type_keys(" dddddddd")
+  sitting.wait(3 * 8)
+  expect sitting.tip().y == 0
+  expect sitting.picture().find("↓").size == 1
+}
+
+test "the arrow doesn't hide the mark at the root, on any heading" {
+  var sitting = Sitting.of(App.new(3))
+  _ = sitting.type_keys(" ")
+  while sitting.vine().shoots[0].stem.load() < 10 { sitting.game.tick() }
+  _ = sitting.type_keys("s")
+  root = sitting.vine().shoots[0].stem.nodes[0]
+  for _ in 0..16 {
+    _ = sitting.type_keys("d")
+    picture = sitting.picture()
+    expect picture.at(root).glyph == '◆' and picture.at(sitting.tip()).glyph == '@'
+    expect picture.find(arrow_glyphs).size == 1
   }
 }
 
@@ -118,6 +154,20 @@ test "the mark is just where B then branches" {
   game.command(:branch)
   base = game.race.plants[0].shoots[1].stem.nodes[0]
   expect cells.at(base).glyph == '◆' and (base.y > 0) == has_gripped
+}
+
+test "a mark beside the tip shows which side the next leaf comes out on" {
+  var sitting = Sitting.new()
+  _ = sitting.type_keys(" " + each("", "b"))
+  for _ in 0..3 {
+    sitting.wait(3 * 8)
+    screen = sitting.type_keys("f")
+    sitting.wait(1)
+    leaf = sitting.stem().leaves.last() else panic("no leaf")
+    expect leaf.opened == sitting.game.race.sky.now
+    (beside_tip, in_keys) = if leaf.side is :left { ("‹@", "leaf‹") } else { ("@›", "leaf›") }
+    expect screen.contains(beside_tip) and screen.contains(in_keys)
+  }
 }
 
 fn expect_marks_in_view(race: Round, size: (Size, Size)) {
