@@ -1,10 +1,10 @@
 // A sitting at the game: the round that's on, and what the player can do to it.
 import random
+import ./cast { player }
 import ./plant { Command, Refusal }
-import ./rival { Rival, Temper }
+import ./rival { Rival }
 import ./round { Round }
 import ./sky { Tick }
-import ./vines { Vine }
 
 // A forest's number is all that's needed to grow it again.
 pub type ForestNumber = u32
@@ -20,20 +20,17 @@ pub type App {
 }
   // The round ends when the gap shuts, and not before.
   claim (@phase is :finished) == @race.is_over()
-  // Each vine but the player's has one mind.
+  // Each plant but the player's has one mind.
   claim @race.plants.size == 4 and @rivals.size == 3
   claim every i, mind in @rivals { mind.who == i + 1 }
 
-pub const player = Int(Vine.player)
-
 const refusal_ticks = 30
-
-const cast: [(Vine, Temper); 3] = [(:ivy, :steady), (:bindweed, :hasty), (:fig, :greedy)]
 
 pub fn App.new(number: ForestNumber) -> App {
   var rng = random.new(number)
   race = Round.new(edit rng)
-  rivals = cast.map(((vine, temper)) => Rival.new(Int(vine), temper, race.forest, edit rng))
+  rivals =
+    cast.rivals.map(((racer, temper)) => Rival.new(Int(racer), temper, race.forest, edit rng))
   App { number, race, rivals }
 }
 

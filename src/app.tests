@@ -1,3 +1,4 @@
+import ./cast { Racer }
 import ./helpers { commands, piloted }
 
 test "a player who plays as well as a rival wins about as often" {
@@ -18,7 +19,7 @@ test "Bindweed takes on more than it can bear, far more often than Ivy does" {
     }
   }
 
-  expect sagged_ticks[Int(Vine.bindweed)] > 3 * sagged_ticks[Int(Vine.ivy)]
+  expect sagged_ticks[Int(Racer.bindweed)] > 3 * sagged_ticks[Int(Racer.ivy)]
 }
 
 test "the same forest and the same keys give the same race" {
@@ -52,9 +53,9 @@ test "a rival that lands at its weight limit, far from bark, carries on" {
   var game = App.new(1753)
   game.resume()
   for _ in 0..300 { game.tick() }
-  length = game.race.plants[Int(Vine.bindweed)].shoots.sum(shoot => shoot.stem.nodes.size)
+  length = game.race.plants[Int(Racer.bindweed)].shoots.sum(shoot => shoot.stem.nodes.size)
   for _ in 0..600 { game.tick() }
-  expect game.race.plants[Int(Vine.bindweed)].shoots.sum(shoot => shoot.stem.nodes.size) > length
+  expect game.race.plants[Int(Racer.bindweed)].shoots.sum(shoot => shoot.stem.nodes.size) > length
 }
 
 test "every rival puts leaves on new shoots, and they catch more than the 48% of single stems" {

@@ -1,13 +1,14 @@
 // The words and gauges around the picture of the race.
 import extra/term_ui as ui
 import extra/tui { Run, Style }
-import ./app { App, player }
+import ./app { App }
+import ./cast { Racer, player }
 import ./plant { Plant, Refusal }
 import ./round { Round }
 import ./shoot { leaf_price, waiting_weight }
 import ./sky
 import ./stem { leaf_weight, weight_limit }
-import ./vines { Vine }
+import ./vines { look_of }
 
 // The screen counts sugar in tens, to keep its numbers short and steady.
 const sugar_unit = 10
@@ -29,10 +30,11 @@ pub fn standings(race: Round) {
 
 fn standings_row(race: Round, has_room: Bool) {
   var runs = List<Run>()
-  for who, vine in Vine.all {
+  for who, racer in Racer.all {
+    look = look_of(who)
     is_leading = race.place(who) == 1 and race.plants[who].caught > 0
-    style = Style { color: vine.color.color(), bold: is_leading, reverse: is_leading }
-    name = if has_room { "{vine.tip} {vine.title}" } else { "{vine.tip}" }
+    style = Style { color: look.color.color(), bold: is_leading, reverse: is_leading }
+    name = if has_room { "{look.tip} {racer.title}" } else { "{look.tip}" }
     runs.push(Run { text: " {name} {"{race.share(who)}".pad_start(2)}% ", style })
   }
 
@@ -258,7 +260,7 @@ fn welcome_panel(game: App) {
   ui.panel("Race for the Gap", padding: (2, 0), () => {
     ui.label("A giant has fallen. Catch the most sun before the gap shuts.")
     ui.label("You are the green @ on the floor.", style: Style {
-      color: Vine.player.color.color(),
+      color: look_of(player).color.color(),
       bold: true,
     })
 

@@ -1,5 +1,6 @@
 import random
-import ./app { App, ForestNumber, player }
+import ./app { App, ForestNumber }
+import ./cast { player }
 import ./forest { Forest, Limb }
 import ./plant { Command, Plant }
 import ./rival { Rival }

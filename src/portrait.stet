@@ -2,14 +2,15 @@
 import colors { ColorSupport }
 import extra/term_ui as ui
 import extra/tui { Frame, Run, Style }
-import ./app { App, player }
+import ./app { App }
 import ./camera { Camera }
 import ./canvas { Canvas, rgb }
+import ./cast { player, title_of }
 import ./palette { Palette }
 import ./plant { Plant }
 import ./round { Round }
 import ./scenery { Backdrop, Scene }
-import ./vines { Vine }
+import ./vines { look_of }
 
 const petal = rgb(0xe02848)
 
@@ -52,8 +53,8 @@ fn verdict(race: Round) -> Text {
   winners = race.winners()
   match winners {
     [only] if only == player => "You won the gap!"
-    [only] => "{Vine.all[only].title} won the gap"
-    else => "{winners.map(who => Vine.all[who].title).join(" and ")} shared the gap"
+    [only] => "{title_of(only)} won the gap"
+    else => "{winners.map(who => title_of(who)).join(" and ")} shared the gap"
   }
 }
 
@@ -68,12 +69,12 @@ const bar_cells = 22
 
 // The winner's bar is full, and the others are in proportion.
 fn share_row(race: Round, who: Size) -> List<Run> {
-  (vine, look) = (race.plants[who], Vine.all[who])
+  (vine, look) = (race.plants[who], look_of(who))
   most = race.plants.map(each => each.caught).max() else panic("a round has plants")
   bar = "█".repeat(vine.caught * bar_cells / max(most, 1))
   [
     Run {
-      text: "{race.place(who)}. {look.title.pad_end(9)}{bar.pad_end(bar_cells)}{"{race.share(who)}% of the sun".pad_start(16)}",
+      text: "{race.place(who)}. {title_of(who).pad_end(9)}{bar.pad_end(bar_cells)}{"{race.share(who)}% of the sun".pad_start(16)}",
       style: Style { color: look.color.color(), bold: who == player },
     },
     Run {
@@ -88,7 +89,7 @@ fn draw_tangle(edit frame: Frame, race: Round, edit backdrop: Backdrop, tints: P
   lens = Camera.new(frame.columns, frame.rows)
   var picture = backdrop.picture_of(Scene.new(race, frame.columns, frame.rows, tints))
   for who in by_place(race).reversed() {
-    ink = if tints.has_backgrounds { Vine.all[who].ink } else { Vine.all[who].color }
+    ink = if tints.has_backgrounds { look_of(who).ink } else { look_of(who).color }
     for shoot in race.plants[who].shoots { vines.draw_stem(edit picture, lens, shoot, ink, ink) }
     for blade in race.blades() {
       if blade.plant == who { vines.draw_leaf(edit picture, lens, blade, ink) }

@@ -132,7 +132,7 @@ test "each vine and its leaves are drawn where they grew, in that plant's own in
 
   // In a tangle, some of each vine is hidden behind the others.
   for who, vine in race.plants {
-    ink = Vine.all[who].ink.color()
+    ink = look_of(who).ink.color()
     nodes = vine.shoots.flat_map(shoot => shoot.stem.nodes.map(node => cells.at(node)))
     leaves = race.blades().filter(blade => blade.plant == who).map(blade => cells.on_leaf(blade))
     for seen in [nodes, leaves] {
@@ -149,8 +149,8 @@ test "with 16 colors, each vine is drawn in the color that it had in the race, a
   // The rows of shares have the vines' colors too, but only the tangle is in Braille.
   lines = sitting.picture().rows.flat_map(row => row).filter(cell => cell.glyph is '⠁'..='⣿')
   colors = lines.map(cell => cell.style.color)
-  expect Vine.all.all(look => colors.has(look.color.color()))
-  expect colors.all(color => Vine.all.any(look => look.color.color() == color))
+  in_race = List.filled_by(4, who => look_of(who).color.color())
+  expect in_race.all(color => colors.has(color)) and colors.all(color => in_race.has(color))
 }
 
 test "the portrait draws every shoot, and counts the leaves of them all, until one is cut" {
@@ -164,7 +164,7 @@ test "the portrait draws every shoot, and counts the leaves of them all, until o
   var backdrop = Backdrop.new()
   whole = tangle(game.race, edit backdrop)
   for shoot in game.race.plants[player].shoots {
-    expect whole.at(shoot.stem.nodes[7]).style.color == Vine.player.ink.color()
+    expect whole.at(shoot.stem.nodes[7]).style.color == look_of(player).ink.color()
   }
 
   expect share_row(game.race, player)[1].text.ends_with(" 2 leaves")
@@ -174,7 +174,7 @@ test "the portrait draws every shoot, and counts the leaves of them all, until o
   pruned = tangle(game.race, edit backdrop)
   for place in cut.nodes[5..] + [Point { x: leaf.right, y: leaf.y }] {
     cell = pruned.at(place)
-    expect cell.style.color != Vine.player.ink.color() and cell.glyph != '✿'
+    expect cell.style.color != look_of(player).ink.color() and cell.glyph != '✿'
   }
 
   expect share_row(game.race, player)[1].text.ends_with(" 1 leaf")

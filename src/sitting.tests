@@ -2,7 +2,8 @@
 import colors { ColorSupport }
 import extra/term_ui as ui
 import extra/tui { Frame, Style }
-import ./app { App, player }
+import ./app { App }
+import ./cast { player }
 import ./plant { Plant }
 import ./scenery { Backdrop }
 import ./snapshot { Snapshot }

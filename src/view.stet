@@ -2,8 +2,9 @@
 import colors { ColorSupport }
 import extra/term_ui as ui
 import extra/tui { Frame, Key }
-import ./app { App, player }
+import ./app { App }
 import ./camera { Camera }
+import ./cast { player }
 import ./dashboard
 import ./palette { Palette }
 import ./plant { Command }

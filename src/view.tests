@@ -1,4 +1,4 @@
-import ./app { ForestNumber, Phase, player }
+import ./app { ForestNumber, Phase }
 import ./helpers { arrow_glyphs, names, piloted, rounded_percent, saved_up }
 import ./plant { Command }
 import ./sitting { Sitting }
@@ -145,8 +145,8 @@ test "the standings show each plant's own share, and pick out the leader" {
   leader = race.plants.find_max_by(vine => vine.caught) else panic("no plants")
   expect sitting.frame().runs()[0].filter(run => run.style.reverse).map(run => run.text)
     == [" {labels[leader]} "]
-  for who, look in vines.Vine.all {
-    expect sitting.style_of(labels[who]).color == look.color.color()
+  for who, label in labels {
+    expect sitting.style_of(label).color == vines.look_of(who).color.color()
   }
 }
 
@@ -379,9 +379,9 @@ test "from 50 columns up, no share, gauge or clock is cut off" {
     screen = sitting.screen()
     (top, gauges) = (screen.lines()[0], screen.lines()[22])
     expect not top.contains("…") and not gauges.contains("…") and top.contains("Gap shuts in ")
-    for who, look in vines.Vine.all {
-      name = if columns < 66 { "" } else { " {look.title}" }
-      expect top.contains("{look.tip}{name} {"{race.share(who)}".pad_start(2)}%")
+    for who in 0..4 {
+      name = if columns < 66 { "" } else { " {names[who]}" }
+      expect top.contains("{vines.look_of(who).tip}{name} {"{race.share(who)}".pad_start(2)}%")
     }
 
     expect gauges.contains("Sugar {sitting.vine().sugar / 10} ") and gauges.contains(" rest ")

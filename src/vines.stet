@@ -1,6 +1,7 @@
 // Draws the vines, and says how each one looks.
 import ./camera { Camera }
 import ./canvas { Canvas, Rgb, rgb }
+import ./cast { Racer, player }
 import ./light { Blade }
 import ./plant { Plant }
 import ./round { Round }
@@ -8,12 +9,16 @@ import ./shoot { Shoot }
 import ./space { Point }
 import ./stem { Side }
 
-// In the order of a round's plants. `ink` is for drawing on paper.
-pub table Vine | title: Str | tip: Char | color: Rgb    | ink: Rgb {
-  player       | "You"      | '@'       | rgb(0x8cff5a) | rgb(0x14780a)
-  ivy          | "Ivy"      | 'I'       | rgb(0x5ac8ff) | rgb(0x145ab4)
-  bindweed     | "Bindweed" | 'B'       | rgb(0xff8cd2) | rgb(0xa0288c)
-  fig          | "Fig"      | 'F'       | rgb(0xffaa46) | rgb(0xbe5a00)
+// How a racer's vine is drawn. `ink` is for drawing on paper.
+pub data Look { tip: Char, color: Rgb, ink: Rgb }
+
+pub fn look_of(who: Size) -> Look { looks(Racer.all[who]) }
+
+table looks(racer: Racer) -> Look {
+  :player   => Look { tip: '@', color: rgb(0x8cff5a), ink: rgb(0x14780a) }
+  :ivy      => Look { tip: 'I', color: rgb(0x5ac8ff), ink: rgb(0x145ab4) }
+  :bindweed => Look { tip: 'B', color: rgb(0xff8cd2), ink: rgb(0xa0288c) }
+  :fig      => Look { tip: 'F', color: rgb(0xffaa46), ink: rgb(0xbe5a00) }
 }
 
 const alarm = rgb(0xff4040)
@@ -38,11 +43,11 @@ pub fn is_straining(shoot: Shoot) -> Bool { 4 * shoot.stem.load() >= 3 * stem.we
 // is red.
 pub fn draw_live(edit picture: Canvas, lens: Camera, race: Round) {
   // The player comes last, so as to be in front.
-  for who, each in reverse race.plants {
-    color = Vine.all[who].color
+  for who, vine in reverse race.plants {
+    color = look_of(who).color
     held = color.mix(gloom, 0.35)
-    for shoot in each.shoots {
-      is_warned = who == Int(Vine.player) and is_straining(shoot)
+    for shoot in vine.shoots {
+      is_warned = who == player and is_straining(shoot)
       loose = if shoot.stem.is_overloaded() { alarm } else if is_warned { strain } else { color }
       draw_stem(edit picture, lens, shoot, held, loose)
     }
@@ -51,19 +56,20 @@ pub fn draw_live(edit picture: Canvas, lens: Camera, race: Round) {
   blades = race.blades()
   lit = Set.of(race.sky.gap_rays().filter_map(ray => ray.first_blade(blades)))
   for i, blade in reverse blades {
-    color = Vine.all[blade.plant].color
+    color = look_of(blade.plant).color
     draw_leaf(edit picture, lens, blade, if lit.has(i) { color } else { color.mix(gloom, 0.55) })
   }
 
   draw_hints(edit picture, lens, race)
-  for who, each in reverse race.plants { draw_tips(edit picture, lens, each, Vine.all[who]) }
+  for who, vine in reverse race.plants { draw_tips(edit picture, lens, vine, who) }
 }
 
 // The steered tip comes last, so as to be in front.
-fn draw_tips(edit picture: Canvas, lens: Camera, vine: Plant, look: Vine) {
+fn draw_tips(edit picture: Canvas, lens: Camera, vine: Plant, who: Size) {
+  look = look_of(who)
   color = look.color.mix(white, 0.6)
   for i, shoot in reverse vine.shoots {
-    glyph = if look is :player { shoot_numbers[i] } else { look.tip }
+    glyph = if who == player { shoot_numbers[i] } else { look.tip }
     picture.mark(lens.cell_of(shoot.stem.tip()), glyph, color)
   }
 
@@ -72,7 +78,7 @@ fn draw_tips(edit picture: Canvas, lens: Camera, vine: Plant, look: Vine) {
 
 // Shows the player what the keys would do.
 fn draw_hints(edit picture: Canvas, lens: Camera, race: Round) {
-  vine = race.plants[Int(Vine.player)]
+  vine = race.plants[player]
   shoot = vine.steered_shoot()
   (column, row) = lens.cell_of(shoot.stem.tip())
   side = shoot.stem.next_side()

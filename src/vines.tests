@@ -42,7 +42,7 @@ test "a leaf has its plant's color, which is dull unless light from the gap reac
     cell = cells.on_leaf(blade)
     if neighbors > 1 or cell.style.bold { continue }
 
-    color = Vine.all[blade.plant].color
+    color = look_of(blade.plant).color
     is_lit = race.sky.gap_rays().any(ray => ray.first_blade(blades) == some(i))
     expect cell.style.color == (if is_lit { color } else { color.mix(gloom, 0.55) }).color()
     if is_lit { lit += 1 } else { dull += 1 }
@@ -52,7 +52,7 @@ test "a leaf has its plant's color, which is dull unless light from the gap reac
 }
 
 test "the player's stem turns yellow near its limit, and red as it sags" {
-  (load, color) = each((20, Vine.player.color), (21, strain), (28, strain), (29, alarm))
+  (load, color) = each((20, look_of(player).color), (21, strain), (28, strain), (29, alarm))
   var game = App.new(1)
   game.resume()
   while game.race.plants[0].steered_shoot().stem.load() < load { game.tick() }
@@ -70,7 +70,7 @@ test "a rival's stem keeps its own color near its limit, and turns red as it sag
   while race.plants[who].steered_shoot().stem.load() < load { race.tick() }
 
   nodes = race.plants[who].steered_shoot().stem.nodes
-  color = if load == 29 { alarm } else { Vine.all[who].color }
+  color = if load == 29 { alarm } else { look_of(who).color }
   expect live(race).at(nodes[nodes.size - 3]).style.color == color.color()
 }
 
