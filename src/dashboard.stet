@@ -80,7 +80,7 @@ fn rate(sugar_each_second: Int, has_room: Bool) -> Text {
 
 fn weight_gauge(race: Round, has_room: Bool) -> List<Run> {
   shoot = race.plants[player].steered_shoot()
-  load = shoot.stem.load()
+  weight = shoot.stem.weight()
   style = if shoot.stem.is_overloaded() {
     danger
   } else if vines.is_straining(shoot) {
@@ -89,11 +89,11 @@ fn weight_gauge(race: Round, has_room: Bool) -> List<Run> {
     Style { color: :green }
   }
 
-  meter = if has_room { "{bar(load, weight_limit, 7)} " } else { "" }
+  meter = if has_room { "{bar(weight, weight_limit, 7)} " } else { "" }
   has_bark = race.forest.is_in_reach(shoot.stem.tip())
   [
     Run { text: if has_room { "Weight " } else { "Wt " }, style: muted },
-    Run { text: meter + "{load}/{weight_limit}".pad_end(6), style },
+    Run { text: meter + "{weight}/{weight_limit}".pad_end(6), style },
     Run { text: if has_bark { "BARK " } else { "     " }, style: strong },
   ]
 }

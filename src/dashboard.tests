@@ -55,7 +55,9 @@ test "whatever is pressed, a leaf that has to wait is announced, and no other is
 }
 
 fn App.grow_to(edit self, weight: Int) {
-  while @race.plants[player].steered_shoot().stem.load() < weight and @phase is :racing { @tick() }
+  while @race.plants[player].steered_shoot().stem.weight() < weight and @phase is :racing {
+    @tick()
+  }
 }
 
 test "a warning gives the number of a shoot that sags while another is steered" {
@@ -96,7 +98,7 @@ test "when several shoots sag, the warning names each one that isn't steered" {
 // Sprints the steered shoot to this weight, on no more light than it needs, and then rests it.
 fn Plant.grow_and_rest(edit self, weight: Int) {
   tell(edit self, [:faster, :faster, :faster])
-  while @steered_shoot().stem.load() < weight {
+  while @steered_shoot().stem.weight() < weight {
     @live(max(@steered_shoot().price_due(is_steered: true) - @spare_sugar(), 0), 1)
   }
 

@@ -379,7 +379,7 @@ pub fn Plant.live(edit self, rays: Size, now: Size) {
   claim every i, each in @shoots {
     i == @steered
       or each.stem.nodes.size == (old @shoots)[i].stem.nodes.size
-      or each.stem.weight() <= 24
+      or each.stem.weight_beyond_grip() <= 24
   }
 
   // Nor does it crawl along the floor.
@@ -436,7 +436,7 @@ pub fn Plant.live(edit self, rays: Size, now: Size) {
     invariant every j in 0..i {
       j == @steered
         or @shoots[j].stem.nodes.size == before.shoots[j].stem.nodes.size
-        or @shoots[j].stem.weight() <= 24
+        or @shoots[j].stem.weight_beyond_grip() <= 24
     }
 
     invariant every j in 0..i {

@@ -44,8 +44,8 @@ test "in the dark it stalls with enough left to grip, and light starts it again"
 
 test "a grip needs bark, and isn't paid for twice" {
   var plant = Plant.new(root)
-  expect plant.obey(:grip, clearing) == :no_bark and plant.steered_shoot().stem.load() == 7
-  expect plant.obey(:grip, grove) is none and plant.steered_shoot().stem.load() == 0
+  expect plant.obey(:grip, clearing) == :no_bark and plant.steered_shoot().stem.weight() == 7
+  expect plant.obey(:grip, grove) is none and plant.steered_shoot().stem.weight() == 0
   expect plant.obey(:grip, grove) == :already_gripping and plant.sugar == 1430 - 60
 }
 
@@ -95,7 +95,7 @@ test "a vine that's steered down to the floor takes root, and isn't too heavy as
   plant.wait(6 * 8, rays: 20)
   expect plant.steered_shoot().heading == 4
   for _ in 0..30 {
-    expect plant.steered_shoot().stem.load() == 0
+    expect plant.steered_shoot().stem.weight() == 0
     plant.wait(8, rays: 20)
   }
 }
@@ -106,7 +106,7 @@ test "a seedling can pay for two new shoots, which start at its root" {
     tell(edit plant, [:branch])
     sprout = plant.steered_shoot()
     expect plant.sugar == sugar and plant.steered == steered and plant.shoots.size == steered + 1
-    expect sprout.stem.nodes == [root] and sprout.stem.load() == 0
+    expect sprout.stem.nodes == [root] and sprout.stem.weight() == 0
     expect sprout.heading == 0 and sprout.pace is :creep
   }
 
@@ -170,7 +170,7 @@ test "after a fall, a branch starts at the last grip on bark" {
   plant.wait(7 * 8)
   tell(edit plant, [:grip, :turn_right, :turn_right, :turn_right, :turn_right])
   while plant.shoots[0].stem.tip().y > 0 { plant.wait(1, rays: 20) }
-  expect plant.shoots[0].stem.load() == 0
+  expect plant.shoots[0].stem.weight() == 0
 
   // The second has no grip of its own to branch from, so the third starts at its base.
   tell(edit plant, [:branch])
@@ -213,18 +213,18 @@ test "with only a grip's price for each of two loose tips, neither grows and bot
   plant.wait(100)
   expect plant.lengths() == [4, 1]
   tell(edit plant, [:grip, :next_shoot, :grip])
-  expect plant.sugar == 0 and plant.shoots.all(shoot => shoot.stem.load() == 0)
+  expect plant.sugar == 0 and plant.shoots.all(shoot => shoot.stem.weight() == 0)
 }
 
 test "a shoot that's left alone waits at a weight of 24, and grows on when it's steered" {
   var plant = told([:branch, :slower])
   plant.wait(17 * 8 + each(0, 1, 2000))
-  expect plant.shoots[0].stem.load() == 24 and plant.sugar == 450
+  expect plant.shoots[0].stem.weight() == 24 and plant.sugar == 450
   expect plant.shoots[0].stem.tip() == Point { x: root.x, y: 20 * step }
 
   tell(edit plant, [:pick(0)])
   plant.wait(5 * 8)
-  expect plant.shoots[0].stem.load() == 29 and plant.shoots[0].stem.tip().y == 25 * step
+  expect plant.shoots[0].stem.weight() == 29 and plant.shoots[0].stem.tip().y == 25 * step
   plant.wait(1)
   expect plant.shoots[0].stem.tip().y < 25 * step
 }
@@ -261,7 +261,7 @@ test "a shoot that falls after it's left waits where it lands" {
   while not plant.shoots[0].stem.is_overloaded() { plant.wait(1, rays: 20) }
   tell(edit plant, [:branch, :slower])
   plant.wait(400, rays: 20)
-  expect plant.lengths() == [3 + 29, 0] and plant.shoots[0].stem.load() == 0
+  expect plant.lengths() == [3 + 29, 0] and plant.shoots[0].stem.weight() == 0
 }
 
 test "a shoot that's waiting on the floor holds up no other, but still gets its leaf" {
@@ -284,16 +284,16 @@ test "a leaf that a shoot was saving for comes after it's left, whatever it weig
   plant = plant.with_sugar(200)
   tell(edit plant, [:leaf, :pick(1)])
   plant.wait(16, rays: 10)
-  expect plant.shoots[0].stem.load() == weight
+  expect plant.shoots[0].stem.weight() == weight
   plant.wait(1, rays: 10)
-  expect plant.shoots[0].stem.load() == weight + 4 and not plant.shoots[0].is_budding
+  expect plant.shoots[0].stem.weight() == weight + 4 and not plant.shoots[0].is_budding
 }
 
 test "of two shoots from one grip, only the one that's too heavy sags" {
   var plant = told([:grip, :branch, :pick(0)])
   for (number, weight) in [(1, 28), (0, 29)] {
     tell(edit plant, [:pick(number)])
-    while plant.shoots[number].stem.load() < weight { plant.wait(1, rays: 20) }
+    while plant.shoots[number].stem.weight() < weight { plant.wait(1, rays: 20) }
     tell(edit plant, [:slower])
   }
 
@@ -411,7 +411,7 @@ test "whatever is pressed, each shoot stays on its fork, can grip, and is safe t
     expect plant.sugar >= 60 * plant.shoots.count(shoot => shoot.stem.loose_length() > 0)
     for i, shoot in plant.shoots {
       if i != plant.steered and plant.lengths()[i] > lengths[i] {
-        expect shoot.stem.load() <= 24 and shoot.stem.nodes.last_items(2).any(node => node.y > 0)
+        expect shoot.stem.weight() <= 24 and shoot.stem.nodes.last_items(2).any(node => node.y > 0)
       }
     }
   }

@@ -18,7 +18,7 @@ import ./sky
 import ./space { Heading, Point, step }
 import ./stem { Side, Stem, leaf_weight, weight_limit }
 
-// `daring` is the load that it's willing to plan for, and `least_gain` is the fewest rays that it
+// `daring` is the weight that it's willing to plan for, and `least_gain` is the fewest rays that it
 // will unfold a leaf for. It sprints when it has more than `sprint_sugar`.
 pub table Temper | daring: Int      | least_gain: Int | sprint_sugar: Int {
   steady         | weight_limit - 4 | 2               | 4000
@@ -43,7 +43,7 @@ const branch_margin = 1200
 
 // The places that a shoot has still to visit, in this order. If the plant has no such shoot, the
 // trip starts with a branch.
-data Trip { shoot: Size = 0, leaf_at: Point? = none, grip_at: Point? = none }
+data Trip { shoot_index: Size = 0, leaf_at: Point? = none, grip_at: Point? = none }
 
 fn Trip.is_done(self) -> Bool { @leaf_at is none and @grip_at is none }
 
@@ -53,7 +53,7 @@ pub type Rival {
   holds: List<Point>,
   rng: Rng,
   trip: Trip = Trip {},
-  // The shoot that's climbing.
+  // The index of the shoot that's climbing.
   leader: Size = 0,
 }
 
@@ -93,7 +93,7 @@ pub fn Rival.decide(edit self, race: Round) -> Command? {
   if shoot.stem.is_overloaded() { return @recover(race) }
   if shoot.is_budding { return none }
   if @trip.is_done() { @trip = @plan(race) }
-  if @trip.shoot != vine.steered { return @change_shoots(vine) }
+  if @trip.shoot_index != vine.steered { return @change_shoots(vine) }
   if @trip.grip_at is not none { @leader = vine.steered }
 
   if @trip.leaf_at is some(spot) {
@@ -112,7 +112,7 @@ pub fn Rival.decide(edit self, race: Round) -> Command? {
 fn Rival.change_shoots(edit self, vine: Plant) -> Command? {
   leaving = vine.steered_shoot()
   if leaving.pace is not :rest and not leaving.is_waiting(is_steered: false) { return :slower }
-  if @trip.shoot < vine.shoots.size { return :pick(@trip.shoot) }
+  if @trip.shoot_index < vine.shoots.size { return :pick(@trip.shoot_index) }
   if vine.branch_refusal() is none { return :branch }
   @trip = Trip {}
   none
@@ -182,14 +182,14 @@ fn Rival.plan(edit self, race: Round) -> Trip {
     stems.push(Stem.new(vine.steered_shoot().stem.fork()))
   }
 
-  var best = Trip { shoot: vine.steered }, best_score = Int.min_value()
+  var best = Trip { shoot_index: vine.steered }, best_score = Int.min_value()
   if race.sky.now < last_push {
-    best = Trip { shoot: @leader, grip_at: @nearest_hold(stems[@leader].tip()) }
+    best = Trip { shoot_index: @leader, grip_at: @nearest_hold(stems[@leader].tip()) }
   }
 
-  for shoot, stem in stems {
-    (trip, worth) = @best_trip(race, blades, shoot, stem) else continue
-    score = if shoot == vine.steered { worth } else { worth - change_worth }
+  for shoot_index, stem in stems {
+    (trip, worth) = @best_trip(race, blades, shoot_index, stem) else continue
+    score = if shoot_index == vine.steered { worth } else { worth - change_worth }
     if score > best_score { (best, best_score) = (trip, score) }
   }
 
@@ -201,16 +201,16 @@ fn Rival.best_trip(
   edit self,
   race: Round,
   blades: [Blade],
-  shoot: Size,
+  shoot_index: Size,
   stem: Stem,
 ) -> (Trip, Int)? {
   vine = race.plants[@who]
   tip = stem.tip()
-  range = (@temper.daring - stem.load()) * step
+  range = (@temper.daring - stem.weight()) * step
   holds = @holds.filter(hold => hold.distance(tip) <= range)
 
   // A trip that ends away from bark leaves the climb to go on from where the leader is.
-  may_stay_out = shoot != @leader or race.sky.now >= last_push
+  may_stay_out = shoot_index != @leader or race.sky.now >= last_push
   lead = vine.shoots[@leader].stem.tip()
 
   // A plant that's short of light would give up more height for a ray.
@@ -221,14 +221,14 @@ fn Rival.best_trip(
   for attempt in 0..trips_considered {
     hold = @rng.choice(holds) else break
     trip = match attempt % 4 {
-      0 => Trip { shoot, grip_at: hold }
-      1 | 2 if may_stay_out => Trip { shoot, leaf_at: @spot_near(tip, tip, range) }
-      else => Trip { shoot, leaf_at: @spot_near(tip, hold, range / 2), grip_at: hold }
+      0 => Trip { shoot_index, grip_at: hold }
+      1 | 2 if may_stay_out => Trip { shoot_index, leaf_at: @spot_near(tip, tip, range) }
+      else => Trip { shoot_index, leaf_at: @spot_near(tip, hold, range / 2), grip_at: hold }
     }
 
     // With no grip to come, there's no sense in going past the limit.
     most = if trip.grip_at is none { min(@temper.daring, weight_limit) } else { @temper.daring }
-    if not trip.is_within(tip, most - stem.load()) { continue }
+    if not trip.is_within(tip, most - stem.weight()) { continue }
 
     var score = promise(race, vine, trip.grip_at else lead)
     if trip.leaf_at is some(spot) {

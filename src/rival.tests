@@ -135,8 +135,8 @@ test "before the last push, a rival with sugar never gives up, whatever its stem
   var rng = random.new(each(0..4))
   var race = Round.new(edit rng)
   var mind = Rival.new(1, each(Temper.all), race.forest, edit rng)
-  load = each(7, 18, 22, 24, 26, 28)
-  while race.plants[1].steered_shoot().stem.load() < load { race.tick() }
+  weight = each(7, 18, 22, 24, 26, 28)
+  while race.plants[1].steered_shoot().stem.weight() < weight { race.tick() }
   _ = race.command(1, :slower)
 
   before = race.plants[1].shoots.map(shoot => shoot.stem)
@@ -158,7 +158,7 @@ test "a rival stops a shoot before it leaves it, and never changes shoots in vai
       _ = race.command(1, order)
       if order is :branch | :pick(_) {
         expect race.plants[1].steered != steered and not leaving.stem.is_overloaded()
-        expect leaving.pace is :rest or leaving.stem.load() >= 24
+        expect leaving.pace is :rest or leaving.stem.weight() >= 24
         changes += 1
       }
     }

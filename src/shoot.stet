@@ -94,7 +94,7 @@ pub fn Shoot.toggle_bud(edit self) {
 
 // It's been left alone, and has grown as far as it safely can, or could only crawl along the floor.
 pub fn Shoot.is_waiting(self, is_steered: Bool) -> Bool {
-  not is_steered and (@stem.load() >= waiting_weight or @is_grounded())
+  not is_steered and (@stem.weight() >= waiting_weight or @is_grounded())
 }
 
 // Its tip is on the floor, and it's heading level or downward.
@@ -122,7 +122,7 @@ spec fn counts_tick(shoot: Shoot, is_steered: Bool) -> Bool {
 
   not shoot.is_budding
     and shoot.pace is not :rest
-    and (is_steered or (shoot.stem.weight() < 24 and not would_crawl))
+    and (is_steered or (shoot.stem.weight_beyond_grip() < 24 and not would_crawl))
 }
 
 spec fn is_due_segment(shoot: Shoot, is_steered: Bool) -> Bool {
@@ -238,7 +238,7 @@ pub fn Shoot.live(edit self, is_steered: Bool, is_paid: Bool, now: Size) {
   }
 
   // Left alone, it never lengthens to a weight over 24.
-  claim is_steered or @stem.nodes.size == old @stem.nodes.size or @stem.weight() <= 24
+  claim is_steered or @stem.nodes.size == old @stem.nodes.size or @stem.weight_beyond_grip() <= 24
 
   // Left alone, it never crawls, whichever way it was pointing.
   claim is_steered or not has_crawled(old self, self)

@@ -43,13 +43,14 @@ pub fn Stem.holds(self, place: Point) -> Bool { @nodes[..@last_grip + 1].has(pla
 pub fn Stem.loose_length(self) -> Int { @nodes.size - 1 - @last_grip }
 
 // The weight of the stem and the leaves beyond the last grip.
-pub fn Stem.load(self) -> Int {
+pub fn Stem.weight(self) -> Int {
+  claim result == @weight_beyond_grip()
   claim result < @nodes.size + leaf_weight * @leaves.size
 
   @loose_length() + leaf_weight * @leaves.count(leaf => leaf.node > @last_grip)
 }
 
-pub fn Stem.is_overloaded(self) -> Bool { @load() > weight_limit }
+pub fn Stem.is_overloaded(self) -> Bool { @weight() > weight_limit }
 
 pub fn Stem.extend(edit self, to: Point) {
   proved require is_within_step(@tip(), to)
@@ -64,7 +65,7 @@ pub fn Stem.next_side(self) -> Side {
 
 pub fn Stem.add_leaf(edit self, now: Size) {
   // A leaf adds weight, unless it's at the grip.
-  claim if @loose_length() > 0 { @load() > old @load() } else { @load() == old @load() }
+  claim if @loose_length() > 0 { @weight() > old @weight() } else { @weight() == old @weight() }
 
   @leaves.push(Leaf { node: @nodes.size - 1, side: @next_side(), opened: now })
 }
@@ -89,8 +90,8 @@ pub fn Stem.take_root(edit self) {
   }
 }
 
-// What the rules count as a stem's weight: all that's beyond its last grip.
-pub spec fn Stem.weight(self) -> Int {
+// What the rules count as a stem's weight. Claims use this, to keep them apart from the code.
+pub spec fn Stem.weight_beyond_grip(self) -> Int {
   (@nodes.size - 1 - @last_grip) + leaf_weight * @leaves.count(leaf => leaf.node > @last_grip)
 }
 
@@ -101,7 +102,7 @@ pub spec fn follows_sag_rule(before: Stem, after: [Point]) -> Bool {
   after.size > tip
     and (every i in 0..before.last_grip + 1 { after[i] == before.nodes[i] })
     and (every i in 0..tip + 1 { after[i].y <= before.nodes[i].y })
-    and if before.weight() <= weight_limit {
+    and if before.weight_beyond_grip() <= weight_limit {
       every i in 0..tip + 1 { after[i] == before.nodes[i] }
     } else {
       (after[tip].y < before.nodes[tip].y or is_lowest(before.nodes, before.last_grip, tip))
@@ -134,14 +135,14 @@ spec fn is_lowest(nodes: [Point], grip: Int, node: Int) -> Bool {
 }
 
 // Lets an overloaded stem sink for one tick. Each loose segment swings toward the floor, faster if
-// the load is heavier or the segment is farther out, which bends the stem into an arch.
+// the stem is heavier or the segment is farther out, which bends the stem into an arch.
 pub fn Stem.sag(edit self) {
   claim follows_sag_rule(old self, @nodes)
   claim @nodes.size == old @nodes.size and @leaves == old @leaves
   claim @last_grip == old @last_grip and @grips == old @grips
   claim @last_bark_grip == old @last_bark_grip
 
-  excess = @load() - weight_limit
+  excess = @weight() - weight_limit
   if excess <= 0 { return }
 
   spec before = @nodes

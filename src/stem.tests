@@ -29,9 +29,9 @@ test "a stem at the limit holds, and one more segment makes it sag" {
 test "a leaf weighs as much as four segments, unless it's behind the grip" {
   var stem = grown(4, 25)
   stem.add_leaf(0)
-  expect stem.load() == 29 and stem.sagged(1).tip().y < perch.y
+  expect stem.weight() == 29 and stem.sagged(1).tip().y < perch.y
   stem.grip()
-  expect stem.load() == 0 and stem.sagged(50).nodes == stem.nodes
+  expect stem.weight() == 0 and stem.sagged(50).nodes == stem.nodes
 }
 
 test "a heavier stem sinks faster" {

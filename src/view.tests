@@ -166,7 +166,7 @@ test "in mid-race, the gauges are the player's, and the income is what it goes o
   vine = before[player]
   expect screen.contains(" Sugar {"{vine.sugar / 10}".pad_end(5)}+{2 * rays[player]}/s ")
   expect screen.contains(" {vine.steered_shoot().pace.name} ")
-    and screen.contains(" {vine.steered_shoot().stem.load()}/28")
+    and screen.contains(" {vine.steered_shoot().stem.weight()}/28")
 }
 
 test "Space grips just when the gauges say BARK, and says why if it can't" {
@@ -215,11 +215,11 @@ test "the player is warned as the stem starts to sag" {
 }
 
 test "the weight gauge goes from green to yellow to red" {
-  (load, color) = each((20, tui.Color.green), (21, :yellow), (28, :yellow), (29, :red))
+  (weight, color) = each((20, tui.Color.green), (21, :yellow), (28, :yellow), (29, :red))
   var sitting = Sitting.new()
   _ = sitting.type_keys(" ")
-  while sitting.stem().load() < load { sitting.game.tick() }
-  expect sitting.style_of("{load}/28").color == color
+  while sitting.stem().weight() < weight { sitting.game.tick() }
+  expect sitting.style_of("{weight}/28").color == color
 }
 
 test "the player is told why the tip has stalled" {
@@ -358,7 +358,7 @@ test "the pace, weight and BARK are the steered shoot's, and the spending is the
 
   // A shoot that's waiting spends nothing.
   _ = sitting.type_keys("2")
-  while sitting.vine().shoots[0].stem.load() < 24 { sitting.game.tick() }
+  while sitting.vine().shoots[0].stem.weight() < 24 { sitting.game.tick() }
   expect sitting.screen().contains("rest   -0/s")
     and sitting.type_keys("1").contains("climb  -32/s")
 }
@@ -419,7 +419,7 @@ test "a shoot that's left at the root points up, so it creeps up to a weight of 
   expect sitting.type_keys(" b1s").contains("rest   -10/s")
   for _ in 0..24 * 8 + each(0, 200) { sitting.game.tick() }
   stem = copy sitting.vine().shoots[1].stem
-  expect stem.load() == 24 and stem.tip() == Point { x: stem.nodes[0].x, y: 24 * space.step }
+  expect stem.weight() == 24 and stem.tip() == Point { x: stem.nodes[0].x, y: 24 * space.step }
   expect sitting.screen().contains("rest   -0/s")
 }
 
@@ -490,7 +490,7 @@ test "from 50 by 23 up, no words cover the @, wherever it has got to" (
 test "the player is told of a leaf that a shoot is saving for, from leaving it until it comes" {
   var sitting = Sitting.new()
   _ = sitting.type_keys(" b1ww")
-  while sitting.vine().shoots[0].stem.load() < 26 { sitting.game.tick() }
+  while sitting.vine().shoots[0].stem.weight() < 26 { sitting.game.tick() }
   _ = sitting.type_keys("f2s")
   while sitting.vine().leaf_count() == 1 {
     expect sitting.screen().contains("Shoot 1 is saving for a leaf.")

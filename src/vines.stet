@@ -37,7 +37,7 @@ pub table bud_mark(side: Side) -> Char {
 }
 
 // The stem is close enough to the limit that the player should be looking for bark.
-pub fn is_straining(shoot: Shoot) -> Bool { 4 * shoot.stem.load() >= 3 * stem.weight_limit }
+pub fn is_straining(shoot: Shoot) -> Bool { 4 * shoot.stem.weight() >= 3 * stem.weight_limit }
 
 // Draws the race as it's being run. Leaves that the gap doesn't light are dull, and a sagging stem
 // is red.

@@ -52,10 +52,10 @@ test "a leaf has its plant's color, which is dull unless light from the gap reac
 }
 
 test "the player's stem turns yellow near its limit, and red as it sags" {
-  (load, color) = each((20, look_of(player).color), (21, strain), (28, strain), (29, alarm))
+  (weight, color) = each((20, look_of(player).color), (21, strain), (28, strain), (29, alarm))
   var game = App.new(1)
   game.resume()
-  while game.race.plants[0].steered_shoot().stem.load() < load { game.tick() }
+  while game.race.plants[0].steered_shoot().stem.weight() < weight { game.tick() }
 
   (nodes, cells) = (game.race.plants[0].steered_shoot().stem.nodes, live(game.race))
   expect nodes[1..].all(node => cells.at(node).glyph != ' ')
@@ -63,14 +63,14 @@ test "the player's stem turns yellow near its limit, and red as it sags" {
 }
 
 test "a rival's stem keeps its own color near its limit, and turns red as it sags" {
-  (who, load) = (each(1..4), each(21..=29))
+  (who, weight) = (each(1..4), each(21..=29))
   var rng = random.new(1)
   var race = Round.new(edit rng)
   _ = race.command(0, :slower)  // The player's stem stays light, so that a mix-up would show.
-  while race.plants[who].steered_shoot().stem.load() < load { race.tick() }
+  while race.plants[who].steered_shoot().stem.weight() < weight { race.tick() }
 
   nodes = race.plants[who].steered_shoot().stem.nodes
-  color = if load == 29 { alarm } else { look_of(who).color }
+  color = if weight == 29 { alarm } else { look_of(who).color }
   expect live(race).at(nodes[nodes.size - 3]).style.color == color.color()
 }
 
@@ -106,7 +106,7 @@ test "the arrow is still shown when the tip is on the floor and points down" {
 test "the arrow doesn't hide the mark at the root, on any heading" {
   var sitting = Sitting.of(App.new(3))
   _ = sitting.type_keys(" ")
-  while sitting.vine().shoots[0].stem.load() < 10 { sitting.game.tick() }
+  while sitting.vine().shoots[0].stem.weight() < 10 { sitting.game.tick() }
   _ = sitting.type_keys("s")
   root = sitting.vine().shoots[0].stem.nodes[0]
   for _ in 0..16 {
