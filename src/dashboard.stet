@@ -3,20 +3,14 @@ import extra/term_ui as ui
 import extra/tui { Run, Style }
 import ./app { App }
 import ./cast { Racer, player }
-import ./plant { Plant, Refusal }
+import ./lettering { caution, danger, muted, shown_sugar, strong }
+import ./plant { Plant }
 import ./round { Round }
 import ./shoot { leaf_price, waiting_weight }
 import ./sky
 import ./stem { leaf_weight, weight_limit }
 import ./vines { look_of }
-
-// The screen counts sugar in tens, to keep its numbers short and steady.
-const sugar_unit = 10
-
-const muted = Style { dim: true }
-const strong = Style { bold: true }
-const caution = Style { color: :yellow, bold: true }
-const danger = Style { color: :red, bold: true }
+import ./warning
 
 // On a screen that's narrower than these, a row leaves out words and bars to keep its numbers.
 const full_standings_columns = 66
@@ -58,7 +52,7 @@ fn sugar_gauge(race: Round, has_room: Bool) -> List<Run> {
   income = race.sunlight()[player] * sky.ticks_per_second
   [
     Run { text: " Sugar ", style: muted },
-    Run { text: "{race.plants[player].sugar / sugar_unit}".pad_end(5), style: strong },
+    Run { text: "{shown_sugar(race.plants[player].sugar)}".pad_end(5), style: strong },
     Run { text: "+{rate(income, has_room)}", style: if income == 0 { danger } else { Style {} } },
   ]
 }
@@ -74,7 +68,7 @@ fn pace_gauge(vine: Plant, has_room: Bool) -> List<Run> {
 }
 
 fn rate(sugar_each_second: Int, has_room: Bool) -> Text {
-  amount = sugar_each_second / sugar_unit
+  amount = shown_sugar(sugar_each_second)
   if has_room { "{amount}/s".pad_end(6) } else { "{amount}".pad_end(4) }
 }
 
@@ -100,7 +94,7 @@ fn weight_gauge(race: Round, has_room: Bool) -> List<Run> {
 
 // The price stands out when B would work.
 fn branch_gauge(vine: Plant, has_room: Bool) -> List<Run> {
-  price = vine.branch_price().map(sugar => "{vines.fork_mark} {sugar / sugar_unit}") else "full"
+  price = vine.branch_price().map(sugar => "{vines.fork_mark} {shown_sugar(sugar)}") else "full"
   [
     Run { text: if has_room { "Branch " } else { "" }, style: muted },
     Run { text: price, style: if vine.branch_refusal() is none { strong } else { muted } },
@@ -123,89 +117,6 @@ fn upkeep(vine: Plant) -> Int {
 fn bar(amount: Int, full: Int, cells: Size) -> Text {
   filled = min(amount, full) * cells / full
   "█".repeat(filled) + "·".repeat(cells - filled)
-}
-
-fn explain(refusal: Refusal) -> Text {
-  match refusal {
-    :no_bark => "There's no bark in reach. Steer onto a trunk or a bough."
-    :already_gripping => "You're already holding on here."
-    :leaf_too_close => "That's too close to your last leaf. Grow a little first."
-    :leaf_too_near_base => "That's too close to this shoot's base. Grow a little first."
-    :too_many_shoots => "You already have five shoots."
-    :too_poor_to_branch(needed) =>
-      "You need {needed / sugar_unit} sugar to branch and still afford a grip for each shoot."
-    :first_shoot => "This is shoot 1, which can't be cut."
-    :would_strand(other) => "Shoot {other + 1} grows from this one. Cut shoot {other + 1} first."
-  }
-}
-
-// What the player most needs to know now, if anything.
-fn warning(game: App) -> Run? {
-  if game.refusal() is some(refusal) { return Run { text: explain(refusal), style: caution } }
-  plant_warning(game.race.plants[player])
-}
-
-fn plant_warning(vine: Plant) -> Run? {
-  others = sagging_others(vine)
-  if vine.steered_shoot().stem.is_overloaded() {
-    first = if vine.is_saving(vine.steered) { "F calls off the leaf. " } else { "" }
-    advice = if others is some(news) {
-      "Get to bark. {news} too."
-    } else {
-      "Get to bark, and grip it with Space."
-    }
-
-    return Run { text: "Too heavy! {first}{advice}", style: danger }
-  }
-
-  // A shoot can hang overloaded for good, so this mustn't crowd out what the steered one needs.
-  advice = sugar_advice(vine)
-  if others is some(news) {
-    return Run { text: "{news}! {advice else "Tab changes shoots."}", style: danger }
-  }
-
-  Run { text: try advice, style: caution }
-}
-
-// Says which shoots are sagging while they're left alone, as in "Shoots 1, 3 sag".
-fn sagging_others(vine: Plant) -> Text? {
-  name_others(vine, "sags", "sag", i => vine.shoots[i].stem.is_overloaded())
-}
-
-// Names the shoots that are left alone and meet the test. What follows depends on how many do.
-fn name_others(vine: Plant, one: Str, several: Str, is_named: fn(Size) -> Bool) -> Text? {
-  var numbers = List<Text>()
-  for i in 0..vine.shoots.size {
-    if i != vine.steered and is_named(i) { numbers.push("{i + 1}") }
-  }
-
-  match numbers {
-    [] => none
-    [only] => "Shoot {only} {one}"
-    else => "Shoots {numbers.join(", ")} {several}"
-  }
-}
-
-fn sugar_advice(vine: Plant) -> Text? {
-  shoot = vine.steered_shoot()
-  if vine.is_saving(vine.steered) { return "Saving up for a leaf. F calls it off." }
-
-  saving =
-    name_others(vine, "is saving for a leaf.", "are saving for leaves.", i => vine.is_saving(i))
-  if saving is not none { return saving }
-
-  // This leaves a margin, or it would flicker as each segment is paid for.
-  if shoot.pace is not :rest and not vine.can_afford(2 * shoot.pace.segment_price) {
-    advice = if shoot.pace is :creep {
-      "Your leaves need more light."
-    } else {
-      "A slower pace goes farther on less."
-    }
-
-    return "Short of sugar. {advice}"
-  }
-
-  none
 }
 
 // The side of the next leaf is here too, since the mark beside the tip can be covered.
@@ -232,7 +143,7 @@ fn hint(key: Str, meaning: Str) -> List<Run> {
 // A warning is written below the floor, so that it hides neither the race nor the keys. If it's too
 // long for the screen, it loses its end and not its start.
 pub fn draw_warning(edit frame: tui.Frame, game: App) {
-  notice = warning(game) else return
+  notice = warning.for_player(game) else return
   text = " {notice.text} "
   frame.put(max(frame.columns - text.char_count(), 0) / 2, frame.rows - 1, text, notice.style)
 }
@@ -268,17 +179,17 @@ fn welcome_panel(game: App) {
     instruction("↑ ↓", "Set the pace. Speed burns sugar.")
     instruction(
       "F",
-      "Unfold a leaf, for {leaf_price / sugar_unit} sugar. It earns until it's shaded.",
+      "Unfold a leaf, for {shown_sugar(leaf_price)} sugar. It earns until it's shaded.",
     )
     instruction("", "The ‹ or › beside your tip shows which side it'll be on.")
     instruction(
       "Space",
-      "Grip bark, for {plant.grip_price / sugar_unit} sugar. Stem weighs 1 and a leaf {leaf_weight},",
+      "Grip bark, for {shown_sugar(plant.grip_price)} sugar. Stem weighs 1 and a leaf {leaf_weight},",
     )
     instruction("", "and more than {weight_limit} beyond your last grip will sag.")
     instruction(
       "B",
-      "Branch at the {vines.fork_mark}, your last grip on bark, for {plant.branch_prices[0] / sugar_unit} sugar.",
+      "Branch at the {vines.fork_mark}, your last grip on bark, for {shown_sugar(plant.branch_prices[0])} sugar.",
     )
     instruction("", "The price doubles with each shoot you have, up to {plant.most_shoots}.")
     instruction("Tab", "Steer the next shoot, or pick one with 1 to {plant.most_shoots}. The")

@@ -56,6 +56,30 @@ pub fn tell(edit vine: Plant, orders: [Command]) {
   for order in orders { expect vine.obey(order, grove) is none }
 }
 
+// Sprints the steered shoot to this weight, on no more light than it needs, and then rests it.
+fn grow_and_rest(edit vine: Plant, weight: Int) {
+  tell(edit vine, [:faster, :faster, :faster])
+  while vine.steered_shoot().stem.weight() < weight {
+    vine.live(max(vine.steered_shoot().price_due(is_steered: true) - vine.spare_sugar(), 0), 1)
+  }
+
+  tell(edit vine, [:slower, :slower, :slower])
+}
+
+// A plant with resting shoots of these weights, and this much sugar as the screen counts it.
+pub fn resting_plant(weights: [Int], sugar: Int) -> Plant {
+  var vine = Plant.new(root)
+  for _ in 1..weights.size { tell(edit vine, [:slower, :branch]) }
+  tell(edit vine, [:slower])
+  for i, weight in weights {
+    tell(edit vine, [:pick(i)])
+    grow_and_rest(edit vine, weight)
+  }
+
+  vine.live(10 * sugar - vine.sugar, 1)
+  vine
+}
+
 // Plays a round with a rival's mind at the keys, to its end or for this many ticks.
 pub fn piloted(number: ForestNumber, ticks: Int = sky.round_ticks) -> App {
   var game = App.new(number), rng = random.new(number)

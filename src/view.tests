@@ -182,70 +182,12 @@ test "Space grips just when the gauges say BARK, and says why if it can't" {
   expect sitting.type_keys(" ").contains("no bark in reach") and sitting.screen().contains(" 10/28")
 }
 
-test "the player is told that a leaf is being saved up for, until it's called off" {
-  var sitting = Sitting.new()
-  _ = sitting.type_keys(" ww")
-  sitting.wait(30)
-  expect sitting.type_keys("f").contains("Saving up for a leaf")
-  expect not sitting.type_keys("f").contains("Saving up for a leaf")
-}
-
-test "a refusal is explained for a moment" {
-  var sitting = Sitting.new()
-  expect sitting.type_keys(" f").contains("too close to your last leaf")
-  sitting.wait(29)
-  expect sitting.screen().contains("too close")
-  sitting.wait(1)
-  expect not sitting.screen().contains("too close")
-}
-
-test "a refusal outlasts a turn, but not a grip that works" {
-  var sitting = Sitting.new()
-  expect sitting.type_keys(" fd").contains("too close")
-  expect not sitting.type_keys(" ").contains("too close")
-}
-
-test "the player is warned as the stem starts to sag" {
-  var sitting = Sitting.new()
-  _ = sitting.type_keys(" w")
-  sitting.wait(21 * 4)
-  expect sitting.screen().contains("28/28") and not sitting.screen().contains("Too heavy")
-  sitting.wait(4)
-  expect sitting.screen().contains("29/28") and sitting.screen().contains("Too heavy")
-}
-
 test "the weight gauge goes from green to yellow to red" {
   (weight, color) = each((20, tui.Color.green), (21, :yellow), (28, :yellow), (29, :red))
   var sitting = Sitting.new()
   _ = sitting.type_keys(" ")
   while sitting.stem().weight() < weight { sitting.game.tick() }
   expect sitting.style_of("{weight}/28").color == color
-}
-
-test "the player is told why the tip has stalled" {
-  var sitting = Sitting.new()
-  _ = sitting.type_keys(" ww")
-  sitting.wait(30)
-  expect sitting.screen().contains("Short of sugar")
-  expect not sitting.type_keys("sss").contains("Short of sugar")
-}
-
-test "a sagging player whose tip is waiting for a leaf is told how to call it off" {
-  var sitting = Sitting.new()
-  _ = sitting.type_keys(" ww")
-  while not sitting.stem().is_overloaded() { sitting.game.tick() }
-
-  screen = sitting.type_keys("f")
-  expect screen.contains("Too heavy") and screen.contains("F calls")
-}
-
-test "at a creep, the player isn't told that a slower pace goes farther" {
-  var sitting = Sitting.new()
-  _ = sitting.type_keys(" ww")
-  sitting.wait(30)
-  while sitting.vine().sugar >= 140 { sitting.game.tick() }
-  screen = sitting.type_keys("ss")
-  expect screen.contains("Short of sugar") and not screen.contains("slower pace")
 }
 
 test "B branches until the sugar runs out, and Tab and the digits choose a shoot" {
@@ -282,12 +224,6 @@ test "B, X, Tab and the digits do nothing before the start or during a pause" {
   expect sitting.vine() == before and sitting.game.refusal() is none
 }
 
-test "a refusal is dropped once another shoot is steered" {
-  var sitting = Sitting.new()
-  expect sitting.type_keys(" bf52").contains("too close to this shoot's base")
-  expect not sitting.type_keys(each("\t", "1", "b")).contains("too close")
-}
-
 test "the welcome and the line of keys explain branching and pruning, and leave the seedling in view" {
   var sitting = Sitting.of(App.new(each(0, 1, 2, 3)))
   lines = sitting.screen().lines().map(line => "{line}")
@@ -321,17 +257,6 @@ test "X names the shoot that has to be cut first" {
   expect sitting.type_keys(" b2x").contains("Shoot 3 grows from this one. Cut shoot 3 first.")
   expect sitting.vine().shoots.size == 3
   expect not sitting.type_keys("3x2x").contains("grows from") and sitting.vine().shoots.size == 1
-}
-
-test "once a sagging shoot is cut, its warning is gone and the gauges are shoot 1's" {
-  var sitting = Sitting.of(saved_up(3000))
-  _ = sitting.type_keys("bw")
-  while not sitting.vine().shoots[1].stem.is_overloaded() { sitting.game.tick() }
-  expect sitting.type_keys("1").contains("Shoot 2 sags!")
-
-  screen = sitting.type_keys("2x")
-  expect not screen.contains("sag") and not screen.contains("Too heavy")
-  expect screen.contains("rest   -0/s") and screen.contains(" 7/28")
 }
 
 test "the gauges show the price of each branch, which stands out when it can be paid" {
@@ -485,19 +410,6 @@ test "from 50 by 23 up, no words cover the @, wherever it has got to" (
   expect_welcome_beside_tip(edit sitting, rows)
   sitting.game = piloted(number, 4 * Int(ticks))
   expect_warning_beside_tip(edit sitting, rows)
-}
-
-test "the player is told of a leaf that a shoot is saving for, from leaving it until it comes" {
-  var sitting = Sitting.new()
-  _ = sitting.type_keys(" b1ww")
-  while sitting.vine().shoots[0].stem.weight() < 26 { sitting.game.tick() }
-  _ = sitting.type_keys("f2s")
-  while sitting.vine().leaf_count() == 1 {
-    expect sitting.screen().contains("Shoot 1 is saving for a leaf.")
-    sitting.game.tick()
-  }
-
-  expect sitting.screen().contains("Shoot 1 sags! Tab changes shoots.")
 }
 
 test "the gauge shows no spending while the only shoot saves for a leaf" {
