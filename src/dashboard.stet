@@ -63,7 +63,7 @@ fn pace_gauge(vine: Plant, has_room: Bool) -> List<Run> {
   [
     Run { text: if has_room { "Pace " } else { "" }, style: muted },
     Run { text: "{marks}{pace.name.pad_end(7)}", style: strong },
-    Run { text: "-{rate(upkeep(vine), has_room)}" },
+    Run { text: "-{rate(vine.upkeep(), has_room)}" },
   ]
 }
 
@@ -99,19 +99,6 @@ fn branch_gauge(vine: Plant, has_room: Bool) -> List<Run> {
     Run { text: if has_room { "Branch " } else { "" }, style: muted },
     Run { text: price, style: if vine.branch_refusal() is none { strong } else { muted } },
   ]
-}
-
-// The sugar that it takes to keep up the pace of every moving tip for a second, whether or not the
-// plant has that much.
-fn upkeep(vine: Plant) -> Int {
-  var total = 0
-  for i, shoot in vine.shoots {
-    is_waiting = shoot.is_waiting(is_steered: i == vine.steered)
-    if shoot.pace is :rest or is_waiting or vine.is_saving(i) { continue }
-    total += shoot.pace.segment_price * sky.ticks_per_second / shoot.pace.ticks_per_segment
-  }
-
-  total
 }
 
 fn bar(amount: Int, full: Int, cells: Size) -> Text {

@@ -328,6 +328,17 @@ pub fn Plant.is_saving(self, number: Size) -> Bool {
   @shoots[number].is_budding and not @can_afford(queued)
 }
 
+// The sugar that it takes to keep up the pace of its shoots for a second, whether or not it has
+// that much. A shoot that's saving for a leaf stands still, so it's left out.
+pub fn Plant.upkeep(self) -> Int {
+  var total = 0
+  for i, each in @shoots {
+    if not @is_saving(i) { total += each.upkeep(is_steered: i == @steered) }
+  }
+
+  total
+}
+
 // **The rule of sharing.** The steered shoot is served first, and then the others by number. A
 // shoot is paid for if there's enough for it and all that are due before it, and a grip for each.
 spec fn is_served(vine: Plant, number: Int, rays: Int) -> Bool {

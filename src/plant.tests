@@ -1,5 +1,7 @@
 import random
-import ./helpers { clearing, grove, root, tell }
+import ./app { ForestNumber }
+import ./cast { player }
+import ./helpers { after_dark_tick, clearing, grove, key_sets, play_at_random, root, tell }
 import ./space { step }
 
 fn Plant.wait(edit self, ticks: Int, rays: Size = 0) {
@@ -390,7 +392,7 @@ test "whatever is pressed, each shoot stays on its fork, can grip, and is safe t
   seed: u32,
 ) {
   var plant = Plant.new(root), rng = random.new(seed), forks: List<Point> = [root]
-  commands = each(helpers.key_sets)
+  commands = each(key_sets)
   for _ in 0..600 {
     command = commands[rng.below(commands.size)]
     (steered, parent) = (plant.steered, copy plant.steered_shoot().stem)
@@ -415,4 +417,25 @@ test "whatever is pressed, each shoot stays on its fork, can grip, and is safe t
       }
     }
   }
+}
+
+test "whatever is pressed, the upkeep counts just the shoots whose tips are on the move" {
+  play_at_random(ForestNumber(each(1..=8)), each(key_sets), chance: 0.2, game => {
+    if game.phase is :finished { return }
+    (vine, unlit) = (game.race.plants[player], after_dark_tick(game))
+
+    // A tip that's on the move counts the ticks to its next segment, whether or not that's paid
+    // for. One that only stops for a tick, to unfold a leaf that it can pay for, isn't saving.
+    var expected = 0
+    for i, before in vine.shoots {
+      after = unlit.shoots[i]
+      has_unfolded = after.stem.leaves.size > before.stem.leaves.size
+      if after.ticks_waited != before.ticks_waited
+          or (has_unfolded and not before.is_waiting(is_steered: i == vine.steered)) {
+        expected += [0, 100, 325, 1150][Int(before.pace)]
+      }
+    }
+
+    expect vine.upkeep() == expected
+  })
 }

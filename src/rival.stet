@@ -110,8 +110,7 @@ pub fn Rival.decide(edit self, race: Round) -> Command? {
 
 // It first stops the shoot that it's leaving, which would otherwise grow on at the plant's expense.
 fn Rival.change_shoots(edit self, vine: Plant) -> Command? {
-  leaving = vine.steered_shoot()
-  if leaving.pace is not :rest and not leaving.is_waiting(is_steered: false) { return :slower }
+  if vine.steered_shoot().is_under_way(is_steered: false) { return :slower }
   if @trip.shoot_index < vine.shoots.size { return :pick(@trip.shoot_index) }
   if vine.branch_refusal() is none { return :branch }
   @trip = Trip {}

@@ -103,9 +103,20 @@ fn Shoot.is_grounded(self) -> Bool {
   @stem.tip().y == 0 and up <= 0
 }
 
-// Its tip is on the move, as far as there's sugar for it.
+// It's neither resting nor waiting, so it will go on growing at its plant's expense.
+pub fn Shoot.is_under_way(self, is_steered: Bool) -> Bool {
+  @pace is not :rest and not @is_waiting(is_steered)
+}
+
+// Its tip is on the move, as far as there's sugar for it. It stops while a leaf is to come.
 fn Shoot.is_lengthening(self, is_steered: Bool) -> Bool {
-  not @is_budding and @pace is not :rest and not @is_waiting(is_steered)
+  not @is_budding and @is_under_way(is_steered)
+}
+
+// The sugar that its pace costs in a second.
+pub fn Shoot.upkeep(self, is_steered: Bool) -> Int {
+  if not @is_under_way(is_steered) { return 0 }
+  @pace.segment_price * sky.ticks_per_second / @pace.ticks_per_segment
 }
 
 // The price of what it's due to grow in this tick, or 0 if nothing is due.
