@@ -6,11 +6,13 @@ import ./app { App }
 import ./camera { Camera }
 import ./cast { player }
 import ./dashboard
+import ./gauges
 import ./palette { Palette }
 import ./plant { Command }
 import ./portrait
 import ./scenery { Backdrop, Scene }
 import ./sky
+import ./standings
 import ./vines
 
 // This runs again after every key or timer, so the state only changes inside a handler.
@@ -31,7 +33,7 @@ pub fn show(edit game: App, edit backdrop: Backdrop, support: ColorSupport, has_
   if is_beat and has_caught_up { game.tick() }
   if game.phase is :finished { return portrait.show(game, edit backdrop, support) }
 
-  dashboard.standings(game.race)
+  standings.show(game.race)
   if game.phase is :paused { dashboard.pause_notice() }
   ui.with_size((columns, rows) => {
     if game.phase is :ready {
@@ -41,7 +43,7 @@ pub fn show(edit game: App, edit backdrop: Backdrop, support: ColorSupport, has_
     ui.canvas((edit frame) => draw_race(edit frame, game, edit backdrop, palette.daylight(support)))
   })
 
-  dashboard.gauges(game.race)
+  gauges.show(game.race)
   dashboard.keys(game.race)
 }
 

@@ -123,52 +123,6 @@ test "the welcome says how to play, and goes away" {
   expect sitting.type_keys("p").contains("Paused")
 }
 
-test "the gauges show sugar, pace and weight" {
-  var sitting = Sitting.new()
-  screen = sitting.type_keys(" w")
-  expect screen.contains("Sugar 143 ") and screen.contains("▸▸  climb  -32/s")
-  expect screen.contains("Weight █······ 7/28")
-}
-
-test "the standings show each plant's own share, and pick out the leader" {
-  (number, ticks, seconds) = each((2, 600, 60), (4, 1201, 30), (6, 1799, 1))
-  var sitting = Sitting.of(piloted(ForestNumber(number), ticks))
-  race = sitting.game.race
-  shares = race.plants.map(vine => rounded_percent(vine.caught, race.rays_fallen))
-  expect shares.count(share => share == shares[player]) == 1  // So a mix-up would show.
-
-  top = sitting.screen().lines()[0]
-  labels =
-    List.filled_by(4, who => "{"@IBF"[who..who + 1]} {names[who]} {"{shares[who]}".pad_start(2)}%")
-  expect top.starts_with(" {labels.join("  ")} ") and top.contains("Gap shuts in {seconds}s")
-
-  leader = race.plants.find_max_by(vine => vine.caught) else panic("no plants")
-  expect sitting.frame().runs()[0].filter(run => run.style.reverse).map(run => run.text)
-    == [" {labels[leader]} "]
-  for who, label in labels {
-    expect sitting.style_of(label).color == vines.look_of(who).color.color()
-  }
-}
-
-test "nobody leads before the first ray" {
-  var sitting = Sitting.new()
-  expect not sitting.frame().runs()[0].any(run => run.style.reverse)
-}
-
-test "in mid-race, the gauges are the player's, and the income is what it goes on to catch" {
-  var sitting = Sitting.of(piloted(each(2, 3, 6), 500))
-  screen = sitting.screen()
-  before = copy sitting.game.race.plants
-  sitting.game.tick()
-  rays = List.filled_by(4, who => sitting.game.race.plants[who].caught - before[who].caught)
-  expect rays.count(each => each == rays[player]) == 1  // So a mix-up would show.
-
-  vine = before[player]
-  expect screen.contains(" Sugar {"{vine.sugar / 10}".pad_end(5)}+{2 * rays[player]}/s ")
-  expect screen.contains(" {vine.steered_shoot().pace.name} ")
-    and screen.contains(" {vine.steered_shoot().stem.weight()}/28")
-}
-
 test "Space grips just when the gauges say BARK, and says why if it can't" {
   var sitting = Sitting.new()
 
@@ -180,14 +134,6 @@ test "Space grips just when the gauges say BARK, and says why if it can't" {
   sitting.wait(10 * 8)
   expect not sitting.screen().contains("BARK")
   expect sitting.type_keys(" ").contains("no bark in reach") and sitting.screen().contains(" 10/28")
-}
-
-test "the weight gauge goes from green to yellow to red" {
-  (weight, color) = each((20, tui.Color.green), (21, :yellow), (28, :yellow), (29, :red))
-  var sitting = Sitting.new()
-  _ = sitting.type_keys(" ")
-  while sitting.stem().weight() < weight { sitting.game.tick() }
-  expect sitting.style_of("{weight}/28").color == color
 }
 
 test "B branches until the sugar runs out, and Tab and the digits choose a shoot" {
@@ -259,35 +205,6 @@ test "X names the shoot that has to be cut first" {
   expect not sitting.type_keys("3x2x").contains("grows from") and sitting.vine().shoots.size == 1
 }
 
-test "the gauges show the price of each branch, which stands out when it can be paid" {
-  var sitting = Sitting.of(saved_up(4700))
-  for price in [30, 60, 120, 240] {
-    expect sitting.screen().lines()[22].trim_end().ends_with("Branch ◆ {price}")
-    run = sitting.frame().runs()[22].first_where(each => each.text.contains("◆"))
-      else panic("no price")
-    had = sitting.vine().shoots.size
-    is_bold = run.style.bold
-    _ = sitting.type_keys("b")
-    expect is_bold == (price < 240) and is_bold == (sitting.vine().shoots.size > had)
-  }
-}
-
-test "the pace, weight and BARK are the steered shoot's, and the spending is the whole plant's" {
-  var sitting = Sitting.new()
-  expect sitting.type_keys(" wb").contains("creep  -42/s")
-  expect sitting.type_keys("s").contains("rest   -32/s")
-  sitting.wait(10 * 4)
-  expect sitting.screen().contains(" 0/28") and sitting.screen().contains("BARK")
-  first = sitting.type_keys("1")
-  expect first.contains("climb  -32/s") and first.contains(" 17/28") and not first.contains("BARK")
-
-  // A shoot that's waiting spends nothing.
-  _ = sitting.type_keys("2")
-  while sitting.vine().shoots[0].stem.weight() < 24 { sitting.game.tick() }
-  expect sitting.screen().contains("rest   -0/s")
-    and sitting.type_keys("1").contains("climb  -32/s")
-}
-
 test "the pause box covers neither the standings and the clock, nor the gauges" {
   var sitting = Sitting.of(piloted(2, 600), each(50, 80, 200))
   (racing, paused) = (sitting.screen(), sitting.type_keys("p"))
@@ -337,15 +254,6 @@ test "after a fall, B goes back to the trunk, and the fallen shoot waits until i
   expect sitting.type_keys("1").contains("climb  -42/s")
   sitting.wait(3 * 4)
   expect sitting.tip().y == 0 and sitting.tip().distance(landed) == 3 * space.step
-}
-
-test "a shoot that's left at the root points up, so it creeps up to a weight of 24" {
-  var sitting = Sitting.new()
-  expect sitting.type_keys(" b1s").contains("rest   -10/s")
-  for _ in 0..24 * 8 + each(0, 200) { sitting.game.tick() }
-  stem = copy sitting.vine().shoots[1].stem
-  expect stem.weight() == 24 and stem.tip() == Point { x: stem.nodes[0].x, y: 24 * space.step }
-  expect sitting.screen().contains("rest   -0/s")
 }
 
 // The standings and the welcome have an @ of their own.
@@ -410,12 +318,4 @@ test "from 50 by 23 up, no words cover the @, wherever it has got to" (
   expect_welcome_beside_tip(edit sitting, rows)
   sitting.game = piloted(number, 4 * Int(ticks))
   expect_warning_beside_tip(edit sitting, rows)
-}
-
-test "the gauge shows no spending while the only shoot saves for a leaf" {
-  var sitting = Sitting.new()
-  _ = sitting.type_keys(" ww")
-  sitting.wait(30)
-  expect sitting.screen().contains("sprint -115/s")
-  expect sitting.type_keys("f").contains("sprint -0/s")
 }
