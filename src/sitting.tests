@@ -4,6 +4,7 @@ import extra/term_ui as ui
 import extra/tui { Frame, Style }
 import ./app { App }
 import ./cast { player }
+import ./layout
 import ./plant { Plant }
 import ./scenery { Backdrop }
 import ./snapshot { Snapshot }
@@ -42,8 +43,10 @@ pub fn Sitting.frame(edit self) -> Frame {
 
 pub fn Sitting.screen(edit self) -> Text { @frame().text() }
 
-// The picture of the race, between the standings and the gauges.
-pub fn Sitting.picture(edit self) -> Snapshot { Snapshot.new(@frame(), above: 1, below: 2) }
+// The picture of the race, on a screen where it fills the stage, as it does at 80 by 24.
+pub fn Sitting.picture(edit self) -> Snapshot {
+  Snapshot.new(@frame(), layout.rows_above, layout.rows_below)
+}
 
 // The style in which this text is first shown.
 pub fn Sitting.style_of(edit self, text: Str) -> Style {

@@ -1,19 +1,14 @@
-// What the screen shows, and what each key does.
+// What each key does, when the race ticks, and which screen is shown.
 import colors { ColorSupport }
 import extra/term_ui as ui
-import extra/tui { Frame, Key }
+import extra/tui { Key }
 import ./app { App }
-import ./camera { Camera }
-import ./cast { player }
-import ./dashboard
-import ./gauges
-import ./palette { Palette }
+import ./layout
+import ./palette
 import ./plant { Command }
 import ./portrait
-import ./scenery { Backdrop, Scene }
+import ./scenery { Backdrop }
 import ./sky
-import ./standings
-import ./vines
 
 // This runs again after every key or timer, so the state only changes inside a handler.
 // `has_caught_up` says whether the terminal has taken every frame so far.
@@ -31,20 +26,11 @@ pub fn show(edit game: App, edit backdrop: Backdrop, support: ColorSupport, has_
   // A beat that finds the terminal behind is dropped, so the race never has to catch up.
   is_beat = game.phase is :racing and ui.every("tick", 1s / sky.ticks_per_second)
   if is_beat and has_caught_up { game.tick() }
-  if game.phase is :finished { return portrait.show(game, edit backdrop, support) }
-
-  standings.show(game.race)
-  if game.phase is :paused { dashboard.pause_notice() }
-  ui.with_size((columns, rows) => {
-    if game.phase is :ready {
-      dashboard.welcome(game, columns, rows, tip_row(game, columns, rows))
-    }
-
-    ui.canvas((edit frame) => draw_race(edit frame, game, edit backdrop, palette.daylight(support)))
-  })
-
-  gauges.show(game.race)
-  dashboard.keys(game.race)
+  if game.phase is :finished {
+    portrait.show(game, edit backdrop, support)
+  } else {
+    layout.show(game, edit backdrop, palette.daylight(support))
+  }
 }
 
 table command_for(key: Key) -> Command? {
@@ -85,24 +71,4 @@ fn press(edit game: App, typed: Key) -> Bool {
   }
 
   true
-}
-
-// How many of its rows the picture fills. A warning takes the last, so if there's too little soil
-// to keep the floor out of that one, the picture does without it.
-fn picture_rows(columns: Size, rows: Size) -> Size {
-  if Camera.new(columns, rows).cell(0, 0).1 == rows - 1 { rows - 1 } else { rows }
-}
-
-// The row of the picture that has the @.
-fn tip_row(game: App, columns: Size, rows: Size) -> Int {
-  lens = Camera.new(columns, picture_rows(columns, rows))
-  lens.cell_of(game.race.plants[player].steered_shoot().stem.tip()).1
-}
-
-fn draw_race(edit frame: Frame, game: App, edit backdrop: Backdrop, tints: Palette) {
-  (columns, rows) = (frame.columns, picture_rows(frame.columns, frame.rows))
-  var picture = backdrop.picture_of(Scene.new(game.race, columns, rows, tints))
-  vines.draw_live(edit picture, Camera.new(columns, rows), game.race)
-  picture.show(edit frame, tints.has_backgrounds)
-  dashboard.draw_warning(edit frame, game)
 }

@@ -1,59 +1,7 @@
 import ./app { ForestNumber, Phase }
-import ./helpers { arrow_glyphs, names, piloted, rounded_percent, saved_up }
-import ./plant { Command }
+import ./helpers { piloted, saved_up }
 import ./sitting { Sitting }
-import ./space { Point }
-
-test "nothing grows before the start or during a pause" {
-  var sitting = Sitting.new()
-  expect sitting.screen().contains("@")
-  sitting.wait(5)
-  _ = sitting.type_keys(" ")
-  sitting.wait(3)
-  _ = sitting.type_keys("pdd")
-  sitting.wait(5)
-  expect sitting.game.race.sky.now == 3 and sitting.vine().steered_shoot().heading == 0
-  _ = sitting.type_keys("p")
-  sitting.wait(2)
-  expect sitting.game.race.sky.now == 5
-}
-
-test "arrows and letters steer and set the pace, even with Caps Lock on" {
-  var sitting = Sitting.new()
-  keys = each("\x1b[D\x1b[D\x1b[C\x1b[A\x1b[A\x1b[B", "aadwws", "AADWWS")
-  expect sitting.type_keys(" " + keys).contains("↖")
-  expect sitting.vine().steered_shoot().heading == 15
-    and sitting.vine().steered_shoot().pace is :climb
-}
-
-test "f unfolds a leaf" {
-  var sitting = Sitting.new()
-  _ = sitting.type_keys(" w")
-  sitting.wait(12)
-  _ = sitting.type_keys(each("f", "l"))
-  sitting.wait(1)
-  expect sitting.stem().leaves.size == 2
-}
-
-test "a slip of the finger doesn't throw a race away" {
-  var sitting = Sitting.new()
-  _ = sitting.type_keys(" ")
-  sitting.wait(2)
-  _ = sitting.type_keys("rn")
-  expect sitting.game.race.sky.now == 2
-  _ = sitting.type_keys("q")
-  expect sitting.game.phase is :paused and not sitting.session.has_quit()
-  _ = sitting.type_keys("r")
-  expect sitting.game.race.sky.now == 0 and sitting.game.number == 1
-  _ = sitting.type_keys("n")
-  expect sitting.game.number == 2
-}
-
-test "Esc pauses, however quickly another key follows it" {
-  var sitting = Sitting.new()
-  _ = sitting.type_keys(" \x1b" + each("d", " ", "q", "\x1b", "\x1b[D"))
-  expect sitting.game.phase is :paused and not sitting.session.has_quit()
-}
+import ./space
 
 type Outcome = nothing | starts | pauses | quits | restarts | next_forest
 
@@ -93,6 +41,48 @@ test "every key does what it should in every phase, and nothing else" {
   }
 }
 
+test "nothing grows before the start or during a pause" {
+  var sitting = Sitting.new()
+  expect sitting.screen().contains("@")
+  sitting.wait(5)
+  _ = sitting.type_keys(" ")
+  sitting.wait(3)
+  _ = sitting.type_keys("pdd")
+  sitting.wait(5)
+  expect sitting.game.race.sky.now == 3 and sitting.vine().steered_shoot().heading == 0
+  _ = sitting.type_keys("p")
+  sitting.wait(2)
+  expect sitting.game.race.sky.now == 5
+}
+
+test "B, X, Tab and the digits do nothing before the start or during a pause" {
+  var sitting = Sitting.new()
+  _ = sitting.type_keys(each("", " bp"))
+  before = copy sitting.vine()
+  _ = sitting.type_keys(each("b", "x", "\t", "1"))
+  expect sitting.vine() == before and sitting.game.refusal() is none
+}
+
+test "a slip of the finger doesn't throw a race away" {
+  var sitting = Sitting.new()
+  _ = sitting.type_keys(" ")
+  sitting.wait(2)
+  _ = sitting.type_keys("rn")
+  expect sitting.game.race.sky.now == 2
+  _ = sitting.type_keys("q")
+  expect sitting.game.phase is :paused and not sitting.session.has_quit()
+  _ = sitting.type_keys("r")
+  expect sitting.game.race.sky.now == 0 and sitting.game.number == 1
+  _ = sitting.type_keys("n")
+  expect sitting.game.number == 2
+}
+
+test "Esc pauses, however quickly another key follows it" {
+  var sitting = Sitting.new()
+  _ = sitting.type_keys(" \x1b" + each("d", " ", "q", "\x1b", "\x1b[D"))
+  expect sitting.game.phase is :paused and not sitting.session.has_quit()
+}
+
 test "the race goes at twenty ticks a second" {
   var sitting = Sitting.new(20, 6)
   _ = sitting.type_keys(" ")
@@ -104,23 +94,21 @@ test "the race goes at twenty ticks a second" {
   expect sitting.game.race.sky.now == 20
 }
 
-test "a screen of any size can be drawn" {
-  var sitting = Sitting.new(each(0, 1, 7, 80, 300), each(0, 1, 4, 24, 90))
-  sitting.support = each(:true_color, :no_color)
-  _ = sitting.screen()
-  _ = sitting.type_keys(" ")
-  sitting.wait(2)
-  expect sitting.game.race.sky.now == 2
+test "arrows and letters steer and set the pace, even with Caps Lock on" {
+  var sitting = Sitting.new()
+  keys = each("\x1b[D\x1b[D\x1b[C\x1b[A\x1b[A\x1b[B", "aadwws", "AADWWS")
+  expect sitting.type_keys(" " + keys).contains("↖")
+  expect sitting.vine().steered_shoot().heading == 15
+    and sitting.vine().steered_shoot().pace is :climb
 }
 
-test "the welcome says how to play, and goes away" {
+test "f unfolds a leaf" {
   var sitting = Sitting.new()
-  welcome = sitting.screen()
-  expect welcome.contains("Space starts forest 1.") and not welcome.contains("…")
-  expect welcome.contains("leaf, for 25 sugar") and welcome.contains("bark, for 6 sugar")
-  racing = sitting.type_keys(" ")
-  expect not racing.contains("Race for the Gap") and racing.contains("Gap shuts in 90s")
-  expect sitting.type_keys("p").contains("Paused")
+  _ = sitting.type_keys(" w")
+  sitting.wait(12)
+  _ = sitting.type_keys(each("f", "l"))
+  sitting.wait(1)
+  expect sitting.stem().leaves.size == 2
 }
 
 test "Space grips just when the gauges say BARK, and says why if it can't" {
@@ -162,24 +150,6 @@ test "each of five shoots has its digit, and B says why there's no sixth" {
   }
 }
 
-test "B, X, Tab and the digits do nothing before the start or during a pause" {
-  var sitting = Sitting.new()
-  _ = sitting.type_keys(each("", " bp"))
-  before = copy sitting.vine()
-  _ = sitting.type_keys(each("b", "x", "\t", "1"))
-  expect sitting.vine() == before and sitting.game.refusal() is none
-}
-
-test "the welcome and the line of keys explain branching and pruning, and leave the seedling in view" {
-  var sitting = Sitting.of(App.new(each(0, 1, 2, 3)))
-  lines = sitting.screen().lines().map(line => "{line}")
-  expect lines.any(line => line.contains("Branch at the ◆, your last grip on bark, for 30 sugar"))
-  expect lines.any(line => line.contains("Steer the next shoot, or pick one with 1 to 5"))
-  expect lines.any(line => line.contains("X      Cut off the steered shoot, for free"))
-  expect lines[23].contains("B branch X cut Tab/1-5 pick") and lines[23].ends_with("QQ quit")
-  expect lines[20].contains("@")
-}
-
 test "X cuts the steered shoot for free, and says why it won't cut shoot 1" (number: ForestNumber) {
   var sitting = Sitting.of(App.new(number))
   expect sitting.type_keys(" ").contains("Sugar 143 ")
@@ -205,32 +175,6 @@ test "X names the shoot that has to be cut first" {
   expect not sitting.type_keys("3x2x").contains("grows from") and sitting.vine().shoots.size == 1
 }
 
-test "the pause box covers neither the standings and the clock, nor the gauges" {
-  var sitting = Sitting.of(piloted(2, 600), each(50, 80, 200))
-  (racing, paused) = (sitting.screen(), sitting.type_keys("p"))
-  expect paused.contains("Paused") and paused.contains("P carry on")
-  for row in [0, 22, 23] { expect paused.lines()[row] == racing.lines()[row] }
-}
-
-test "from 50 columns up, no share, gauge or clock is cut off" {
-  var game = saved_up(2400)
-  for order in [Command.branch, :branch, :branch, :pick(0)] { game.command(order) }
-  race = game.race
-  for columns in 50..=81 {
-    var sitting = Sitting.of(game, columns)
-    screen = sitting.screen()
-    (top, gauges) = (screen.lines()[0], screen.lines()[22])
-    expect not top.contains("…") and not gauges.contains("…") and top.contains("Gap shuts in ")
-    for who in 0..4 {
-      name = if columns < 66 { "" } else { " {names[who]}" }
-      expect top.contains("{vines.look_of(who).tip}{name} {"{race.share(who)}".pad_start(2)}%")
-    }
-
-    expect gauges.contains("Sugar {sitting.vine().sugar / 10} ") and gauges.contains(" rest ")
-    expect gauges.contains(" 7/28") and gauges.trim_end().ends_with("◆ 240")
-  }
-}
-
 test "after a fall, B goes back to the trunk, and the fallen shoot waits until it's steered" {
   var sitting = Sitting.of(saved_up(6000))
   trunks = sitting.game.race.forest.limbs.filter(limb => limb.wood is :trunk)
@@ -254,68 +198,4 @@ test "after a fall, B goes back to the trunk, and the fallen shoot waits until i
   expect sitting.type_keys("1").contains("climb  -42/s")
   sitting.wait(3 * 4)
   expect sitting.tip().y == 0 and sitting.tip().distance(landed) == 3 * space.step
-}
-
-// The standings and the welcome have an @ of their own.
-fn shows_steered_tip(screen: Str) -> Bool {
-  screen.lines()[1..].any(line => line.contains("@") and not line.contains("green @"))
-}
-
-fn Sitting.shows_standings_and_gauges(self, screen: Str, rows: Int) -> Bool {
-  (top, gauges) = (screen.lines()[0], screen.lines()[rows - 2])
-  top.count("%") == 4
-    and top.contains("Gap shuts in ")
-    and gauges.starts_with(" Sugar ")
-    and gauges.contains("/28")
-    and gauges.contains(if @vine().shoots.size == 5 { "full" } else { "◆" })
-}
-
-test "in a slightly small window, neither the welcome nor a refusal covers the @" {
-  (columns, rows) = each((80, 23), (50, 23), (50, 24), (60, 25), (50, 40))
-  (keys, words) = each(("", "You are the green @"), (" sbsbsb", "You need 144 sugar to branch"))
-  var sitting = Sitting.new(columns, rows)
-  screen = sitting.type_keys(keys)
-  expect screen.contains(words) and shows_steered_tip(screen)
-  expect sitting.shows_standings_and_gauges(screen, rows)
-}
-
-type Columns = Int where 50 <= it <= 250
-type Rows = Int where 23 <= it <= 70
-
-fn expect_welcome_beside_tip(edit sitting: Sitting, rows: Int) {
-  screen = sitting.screen()
-  expect screen.contains("Race for the Gap") and screen.contains("Space starts forest")
-  expect shows_steered_tip(screen) and sitting.shows_standings_and_gauges(screen, rows)
-}
-
-// Shoot 1 can never be cut, so there's always a refusal to be had.
-fn expect_warning_beside_tip(edit sitting: Sitting, rows: Int) {
-  screen = sitting.type_keys("1x")
-  expect screen.contains("can't be cut")
-  expect shows_steered_tip(screen) and sitting.shows_standings_and_gauges(screen, rows)
-}
-
-test "on every screen that's only just large enough, no words cover the @, even on the floor" {
-  rows = each(23..=27)
-  var landed = Sitting.new()
-  _ = landed.type_keys(" dddddddd")
-  while landed.tip().y > 0 { landed.game.tick() }
-  for columns in 50..=84 {
-    var sitting = Sitting.new(columns, rows)
-    expect_welcome_beside_tip(edit sitting, rows)
-    sitting.game = landed.game
-    expect_warning_beside_tip(edit sitting, rows)
-  }
-}
-
-test "from 50 by 23 up, no words cover the @, wherever it has got to" (
-  number: ForestNumber,
-  columns: Columns,
-  rows: Rows,
-  ticks: u8,
-) {
-  var sitting = Sitting.of(App.new(number), columns, rows)
-  expect_welcome_beside_tip(edit sitting, rows)
-  sitting.game = piloted(number, 4 * Int(ticks))
-  expect_warning_beside_tip(edit sitting, rows)
 }
