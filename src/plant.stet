@@ -1,6 +1,6 @@
 // A living vine: its shoots, the sugar that they share, and what's always true of them. Its parts
 // say what it can be told to do and how it grows, each beside the rules that it follows.
-part plant/commands, plant/command_rules, plant/growth, plant/growth_rules
+part plant/commands, plant/command_rules, plant/growth, plant/growth_proof, plant/growth_rules
 
 import ./forest { Forest }
 import ./shoot { Shoot, leaf_price, leaf_spacing, lowest_segment_price }

@@ -31,11 +31,12 @@ pub type Shoot {
   pub readonly stem: Stem,
   pub readonly heading: Heading = 0,
   pub readonly pace: Pace = :creep,
-  // A leaf has been asked for. The tip waits until there's sugar for it.
+  // A leaf has been asked for, and the tip stands still until it comes. The shoot is only *saving*
+  // if its plant can't pay for that leaf yet, which `Plant.is_saving` tells.
   pub readonly is_budding: Bool = false,
   pub readonly ticks_waited: Size = 0,
 }
-  // Its leaves are kept apart, and away from its base. That includes one that it's saving up for.
+  // Its leaves are kept apart, and away from its base. That includes one that's been asked for.
   claim every i in 1..@stem.leaves.size {
     @stem.leaves[i].node - @stem.leaves[i - 1].node >= leaf_spacing
   }
@@ -85,7 +86,7 @@ pub fn Shoot.slow_down(edit self) { @pace = @pace.slower }
 
 pub fn Shoot.grip(edit self) { @stem.grip() }
 
-// Asks for a leaf, or calls off the one that it's saving up for.
+// Asks for a leaf, or calls off the one that it has asked for.
 pub fn Shoot.toggle_bud(edit self) {
   proved require @has_room_for_leaf()
 

@@ -6,20 +6,47 @@ pub fn Plant.spare_sugar(self) -> Int { @sugar - grip_price * @shoots.size }
 
 pub fn Plant.can_afford(self, price: Int) -> Bool { @spare_sugar() >= price }
 
+// The shoots' queue for the `spare` sugar in one tick.
+data Queue {
+  spare: Int,
+  asked: Int = 0,
+  paid: Int = 0,
+  is_paid: [Bool; most_shoots] = [false; most_shoots],
+}
+
+// A price stays in the queue whether or not it's paid, so it holds up the shoots behind it.
+fn Queue.join(edit self, number: ShootIndex, price: Int) {
+  @asked += price
+  @is_paid[number] = @asked <= @spare
+  if @is_paid[number] { @paid += price }
+}
+
+// Works out which shoots are paid for in a tick that brings this many rays. The steered shoot is
+// first in the queue, and the others follow by number.
+fn Plant.queue(self, rays: Size) -> Queue {
+  claim never panics
+  claim every i in 0..@shoots.size { result.is_paid[i] == is_served(self, i, rays) }
+  claim result.paid == spent(self, @shoots.size, rays)
+  claim result.paid == 0 or 0 < result.paid <= @spare_sugar() + rays
+
+  var queue = Queue { spare: @spare_sugar() + rays }
+  queue.join(@steered, @steered_shoot().price_due(is_steered: true))
+  for i, each in @shoots {
+    invariant is_queued_as_far_as(queue, self, i, rays)
+
+    if i != @steered { queue.join(i, each.price_due(is_steered: false)) }
+  }
+
+  queue
+}
+
 // This shoot has asked for a leaf, and the plant can't pay for it until it has caught more light.
 pub fn Plant.is_saving(self, number: Size) -> Bool {
   require number < @shoots.size
 
   claim result == (@shoots[number].is_budding and not is_served(self, number, 0))
 
-  var queued = @steered_shoot().price_due(is_steered: true)
-  if number != @steered {
-    for i in 0..=number {
-      if i != @steered { queued += @shoots[i].price_due(is_steered: false) }
-    }
-  }
-
-  @shoots[number].is_budding and not @can_afford(queued)
+  @shoots[number].is_budding and not @queue(rays: 0).is_paid[number]
 }
 
 // The sugar that it takes to keep up the pace of its shoots for a second, whether or not it has
@@ -36,7 +63,9 @@ pub fn Plant.upkeep(self) -> Int {
 // Lives through the tick `now`, in which its leaves catch this many rays.
 pub fn Plant.live(edit self, rays: Size, now: Size) {
   proved require fits_age(self, now - 1) and now <= sky.round_ticks
+  proved require @caught + rays <= Size.largest()
 
+  claim never panics
   claim follows_tick_rules(old self, self, rays, now)
   claim fits_age(self, now)
 
@@ -59,69 +88,12 @@ pub fn Plant.live(edit self, rays: Size, now: Size) {
   }
 
   spec before = self
+  queue = @queue(rays)
   @caught += rays
-  @sugar += rays
-
-  // A price joins the queue whether or not it's paid, so it holds up the shoots behind it.
-  spare = @spare_sugar()
-  steered_price = @steered_shoot().price_due(is_steered: true)
-  var queued = steered_price
+  @sugar += rays - queue.paid
   for i in 0..@shoots.size {
-    invariant @shoots.size == before.shoots.size and @steered == before.steered
-    invariant @caught == before.caught + rays
-    invariant every j in i..@shoots.size { @shoots[j] == before.shoots[j] }
+    invariant have_lived(before, @shoots, i, rays, now)
 
-    // If anything has been spent, the grips and the steered shoot are still covered.
-    invariant queued == steered_price + others_bill(before, i)
-      and steered_price <= queued <= leaf_price * (i + 1)
-    invariant @sugar == before.sugar + rays - spent(before, i, rays)
-      and @sugar <= before.sugar + rays
-    invariant before.sugar + rays - @sugar + (if @steered >= i { steered_price } else { 0 })
-      <= queued
-    invariant @sugar == before.sugar + rays
-      or @sugar - (if @steered >= i { steered_price } else { 0 }) >= grip_price * @shoots.size
-    invariant @sugar >= grip_price * @shoots.count(each => each.stem.loose_length() > 0)
-    invariant @sugar + @shoots.sum(each => each.least_cost())
-      <= before.sugar + rays + before.shoots.sum(each => each.least_cost())
-
-    // The shoots that have had their turn kept to the rules.
-    invariant every j in 0..i {
-      shoot.follows_tick_rules(
-        before.shoots[j],
-        @shoots[j],
-        j == @steered,
-        is_served(before, j, rays),
-        now,
-      )
-    }
-
-    invariant every j in 0..@shoots.size { shoot.keeps_hold(before.shoots[j], @shoots[j]) }
-    invariant every j in 0..i { @shoots[j].fits_age(now) }
-
-    invariant every j in 0..i {
-      j == @steered
-        or @shoots[j].stem.nodes.size == before.shoots[j].stem.nodes.size
-        or @shoots[j].stem.weight_beyond_grip() <= 24
-    }
-
-    invariant every j in 0..i {
-      j == @steered or not shoot.has_crawled(before.shoots[j], @shoots[j])
-    }
-
-    invariant @sugar < before.sugar + rays or every j in 0..i {
-      @shoots[j].stem.nodes.size == before.shoots[j].stem.nodes.size
-        and @shoots[j].stem.leaves.size == before.shoots[j].stem.leaves.size
-    }
-
-    is_steered = i == @steered
-    price = @shoots[i].price_due(is_steered)
-    if not is_steered { queued += price }
-    is_paid = (if is_steered { steered_price } else { queued }) <= spare
-    prove price == bill_of(before, i)
-    prove others_bill(before, i + 1) == others_bill(before, i) + if is_steered { 0 } else { price }
-    prove is_paid == is_served(before, i, rays)
-    prove spent(before, i + 1, rays) == spent(before, i, rays) + if is_paid { price } else { 0 }
-    if is_paid { @sugar -= price }
-    @shoots[i].live(is_steered, is_paid, now)
+    @shoots[i].live(is_steered: i == @steered, is_paid: queue.is_paid[i], now: now)
   }
 }
