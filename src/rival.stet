@@ -47,6 +47,15 @@ data Trip { shoot_index: Size = 0, leaf_at: Point? = none, grip_at: Point? = non
 
 fn Trip.is_done(self) -> Bool { @leaf_at is none and @grip_at is none }
 
+// A climb goes straight to a hold, and a detour unfolds a leaf on the way to one. To lean out is to
+// unfold a leaf and stay there.
+type TripKind = climb | detour | lean_out
+
+// A rival thinks of these in turn, so this sets their proportions. Most trips try a spot for a
+// leaf, since that's a blind guess, while any hold in range can be climbed to. A shoot that has to
+// come back to bark makes a detour in place of leaning out.
+const trip_kinds: [TripKind; 4] = [:climb, :lean_out, :lean_out, :detour]
+
 pub type Rival {
   pub readonly who: Size,
   temper: Temper,
@@ -219,10 +228,14 @@ fn Rival.best_trip(
   var best: (Trip, Int)? = none
   for attempt in 0..trips_considered {
     hold = @rng.choice(holds) else break
-    trip = match attempt % 4 {
-      0 => Trip { shoot_index, grip_at: hold }
-      1 | 2 if may_stay_out => Trip { shoot_index, leaf_at: @spot_near(tip, tip, range) }
-      else => Trip { shoot_index, leaf_at: @spot_near(tip, hold, range / 2), grip_at: hold }
+    trip = match trip_kinds[attempt % trip_kinds.size] {
+      :climb => Trip { shoot_index, grip_at: hold }
+      :lean_out if may_stay_out => Trip { shoot_index, leaf_at: @spot_near(tip, tip, range) }
+      :lean_out | :detour => Trip {
+        shoot_index,
+        leaf_at: @spot_near(tip, hold, range / 2),
+        grip_at: hold,
+      }
     }
 
     // With no grip to come, there's no sense in going past the limit.

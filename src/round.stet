@@ -20,7 +20,7 @@ pub type Round {
   // Between them, the plants have never caught more light than there was.
   claim @plants.sum(each => each.caught) <= @rays_fallen
   // Nothing is counted faster than the clock allows, so no count can overflow.
-  claim @rays_fallen <= 160 * @sky.now
+  claim @rays_fallen <= sky.most_rays * @sky.now
   claim every each in @plants { plant.fits_age(each, @sky.now) }
   // The trees and the gap stay where they are, and time never runs backward.
   claim every method {
@@ -256,7 +256,7 @@ pub fn Round.tick(edit self) {
       == before.sum(each => each.caught) + caught[..i].sum()
 
     prove @plants[i] == before[i] and plant.fits_age(before[i], @sky.now - 1)
-    prove before[i].caught <= @rays_fallen and caught[i] <= 160
+    prove before[i].caught <= @rays_fallen and caught[i] <= sky.most_rays
     @plants[i].live(caught[i], @sky.now)
   }
 }

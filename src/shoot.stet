@@ -13,6 +13,10 @@ pub const leaf_spacing = 3
 pub const waiting_weight = stem.weight_limit - stem.leaf_weight
 
 // A faster pace costs more for each segment, as well as growing more of them.
+//
+// A resting tip counts no ticks and buys no segments, so the numbers for `rest` only fill its row.
+// Its 0 stands for never, and mustn't be divided by. Its price is a creep's, so that no pace looks
+// like a cheaper way to grow than creeping.
 pub table Pace | ticks_per_segment: Int | segment_price: Int   | slower: Pace | faster: Pace {
   rest         | 0                      | lowest_segment_price | :rest        | :creep
   creep        | 8                      | lowest_segment_price | :rest        | :climb
@@ -49,9 +53,12 @@ pub spec fn Shoot.bare_length(self) -> Int {
   @stem.nodes.size - 1 - if @stem.leaves.last() is some(newest) { newest.node } else { 0 }
 }
 
-// It has done no more than a seedling could in this many ticks.
+// The nodes and leaves of a seedling: its root, the ends of its three segments, and one leaf.
+const seedling_size = 1 + 3 + 1
+
+// It has done no more than a seedling could in this many ticks, at one node or leaf in each.
 pub spec fn Shoot.fits_age(self, ticks: Int) -> Bool {
-  @stem.nodes.size + @stem.leaves.size <= 5 + ticks
+  @stem.nodes.size + @stem.leaves.size <= seedling_size + ticks
     and @ticks_waited <= ticks
     and every leaf in @stem.leaves { leaf.opened <= ticks }
 }

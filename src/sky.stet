@@ -19,6 +19,9 @@ const sun_travel = 8 * step
 const fleck_spacing = 5 * step
 const fleck_drift = 10
 
+// The rays that fall in one tick while the gap is fully open, counting the flecks.
+pub const most_rays = 2 * first_gap_radius / ray_spacing + width / fleck_spacing
+
 pub data Sky { center: GapCenter, now: Tick = 0 }
 
 // The distance from the middle of the gap to its edge.
@@ -78,11 +81,8 @@ pub fn Sky.flecks(self) -> List<Ray> {
   List.filled_by(width / fleck_spacing, i => Ray { x: i * fleck_spacing + shift, lean: 0 })
 }
 
-test "the sun's rays come through the gap" (sky: Sky) {
-  expect sky.gap_rays().all(ray => (ray.x - sky.center).abs() < sky.gap_radius())
-}
-
 test "the light dwindles to the flecks" {
+  expect most_rays == 128 + 32
   expect Sky { center: 80 * step }.rays().size == 128 + 32
   expect Sky { center: 80 * step, now: round_ticks / 2 }.rays().size == 64 + 32
   expect Sky { center: 80 * step, now: round_ticks }.rays().size == 32

@@ -6,7 +6,7 @@ import ./light { Blade }
 import ./plant { Plant }
 import ./round { Round }
 import ./shoot { Shoot }
-import ./space { Point }
+import ./space { Heading, Point }
 import ./stem { Side }
 
 // How a racer's vine is drawn. `ink` is for drawing on paper.
@@ -121,7 +121,18 @@ pub fn draw_leaf(edit picture: Canvas, lens: Camera, blade: Blade, color: Rgb) {
   }
 }
 
-const arrows = ['↑', '↗', '→', '↘', '↓', '↙', '←', '↖']
+// There are twice as many headings as arrows. Those in between get the slanting one, so a straight
+// arrow always means that the tip is exactly upright or level.
+table arrow_for(heading: Heading) -> Char {
+  0       => '↑'
+  1..=3   => '↗'
+  4       => '→'
+  5..=7   => '↘'
+  8       => '↓'
+  9..=11  => '↙'
+  12      => '←'
+  13..=15 => '↖'
+}
 
 // An arrow ahead of the tip shows where it's going. Its place is finer than its shape. It keeps out
 // of the cells of the `marked` places, which include the tip.
@@ -135,6 +146,5 @@ fn draw_aim(edit picture: Canvas, lens: Camera, shoot: Shoot, marked: [Point]) {
     cell.0 += if tip.x < space.width / 2 { 1 } else { -1 }
   }
 
-  arrow = if shoot.heading % 2 == 0 { shoot.heading / 2 } else { shoot.heading / 4 * 2 + 1 }
-  picture.mark(cell, arrows[arrow], white)
+  picture.mark(cell, arrow_for(shoot.heading), white)
 }
