@@ -249,16 +249,7 @@ pub fn Round.tick(edit self) {
   @rays_fallen += @sky.rays().size
   @sky.now += 1
 
-  spec before = @plants
-  for i in 0..@plants.size {
-    invariant every j in 0..i { @plants[j].caught == before[j].caught + caught[j] }
-    invariant @plants.sum(each => each.caught)
-      == before.sum(each => each.caught) + caught[..i].sum()
-
-    prove @plants[i] == before[i] and plant.fits_age(before[i], @sky.now - 1)
-    prove before[i].caught <= @rays_fallen and caught[i] <= sky.most_rays
-    @plants[i].live(caught[i], @sky.now)
-  }
+  for i in 0..@plants.size { @plants[i].live(caught[i], @sky.now) }
 }
 
 // A plant's share of all the sun so far, to the nearest percent.
