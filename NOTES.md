@@ -37,7 +37,7 @@ These are the rules that neither SPEC.md nor README.md gives.
 - A shoot that's left alone keeps its heading. While it waits, it holds up no other shoot.
 - Shoots are numbered in the order that they began, and those after a cut move down one number.
 - A cut takes one press, and takes with it any leaf that the shoot had asked for.
-- A shoot counts as growing from any older one that has its base at or behind the last grip. So of two shoots from one fork, either can be cut.
+- A shoot counts as growing from every older one that passes through its base, at or behind that one's last grip. A cut has to leave it one of those, so of two shoots from one fork, either can be cut.
 
 ### Rivals
 - Ivy is steady, Bindweed takes on more weight than it can bear, and Fig unfolds a leaf for any gain.
